@@ -1,0 +1,52 @@
+// A run of cards on a spoke, and what it scores.
+import ./cards { Card }
+import ./ring { Ring, RingIndex, Spoke, spokes }
+import ./spoke { Span, runs_to_clear }
+
+pub data Place { ring: RingIndex, spoke: Spoke }
+
+// The cards are listed from the lamp outward.
+pub data Run { spoke: Spoke, span: Span, cards: List<Card> }
+
+pub fn Run.covers(self, place: Place) -> Bool { @spoke == place.spoke and @span.has(place.ring) }
+
+pub fn Run.is_one_suit(self) -> Bool { @cards.all(card => card.suit == @cards[0].suit) }
+
+pub fn Run.name(self) -> Text { @cards.map(card => "{card.rank}").join("-") }
+
+// Runs of three to six cards score 30, 80, 150 and 240.
+pub fn points_for_length(length: Int) -> Int { 10 * length * (length - 2) }
+
+fn Run.points(self) -> Int {
+  points_for_length(@cards.size) * (if @is_one_suit() { 2 } else { 1 })
+}
+
+// Runs that leave on the same beat are multiplied by how many they are.
+pub fn points_for(runs: [Run]) -> Int { runs.sum(run => run.points()) * runs.size }
+
+pub fn line_on(rings: [Ring], spoke: Spoke) -> List<Card?> {
+  claim result.size == rings.size
+  claim every ring in 0..rings.size { result[ring] == rings[ring][spoke] }
+
+  rings.map(ring => ring[spoke])
+}
+
+// The runs that leave when the rings stand like this.
+pub fn runs_on(rings: [Ring]) -> List<Run> {
+  claim every run in result { runs_to_clear(line_on(rings, run.spoke)).has(run.span) }
+  claim every spoke in 0..spokes {
+    every span in runs_to_clear(line_on(rings, spoke)) {
+      any run in result { run.spoke == spoke and run.span == span }
+    }
+  }
+
+  var runs = List<Run>()
+  for spoke in 0..spokes {
+    line = line_on(rings, spoke)
+    for span in runs_to_clear(line) {
+      runs.push(Run { spoke, span, cards: line[span.from..span.to].filter_map(card => card) })
+    }
+  }
+
+  runs
+}

@@ -1,0 +1,26 @@
+import ./helpers { rings_of }
+
+fn points_on(rows: [Str]) -> Int { points_for(runs_on(rings_of(rows))) }
+
+test "a longer run scores more" {
+  expect points_on(["1f", "2m", "4m"]) == 0
+  expect points_on(["1f", "2m", "3m"]) == 30
+  expect points_on(["1f", "2m", "3m", "4m"]) == 80
+  expect points_on(["1f", "2m", "3m", "4m", "5m"]) == 150
+  expect points_on(["1f", "2m", "3m", "4m", "5m", "6m"]) == 240
+}
+
+test "a run in one suit scores double" {
+  expect points_on(["3f", "2f", "1f", "7m"]) == 60
+  expect points_on(["3f", "2f", "1m"]) == 30
+}
+
+test "runs on one beat are multiplied by how many they are" {
+  expect points_on(["1f 5m", "2m 6m", "3m 7m"]) == (30 + 60) * 2
+  expect points_on(["1f 5f . 4m", "2m 6m . 3f", "3m 7m . 2m"]) == (30 + 30 + 30) * 3
+}
+
+test "a run knows its spoke, its rings and its cards" {
+  [run] = runs_on(rings_of([". . 7m", ". . 4m", ". . 3f", ". . 2m"])) else panic("expected one run")
+  expect (run.spoke, run.span, run.name()) == (2, Span { from: 1, to: 4 }, "4-3-2")
+}
