@@ -10,6 +10,8 @@ pub data Run { spoke: Spoke, span: Span, cards: List<Card> }
 
 pub fn Run.covers(self, place: Place) -> Bool { @spoke == place.spoke and @span.has(place.ring) }
 
+pub fn is_in_a_run(place: Place, runs: [Run]) -> Bool { runs.any(run => run.covers(place)) }
+
 pub fn Run.is_one_suit(self) -> Bool { @cards.all(card => card.suit == @cards[0].suit) }
 
 pub fn Run.name(self) -> Text { @cards.map(card => "{card.rank}").join("-") }
