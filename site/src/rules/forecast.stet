@@ -1,0 +1,75 @@
+// Looks ahead. It steps a copy of the circle with the very code that the game plays by.
+import ./cards { Card }
+import ./circle { Circle }
+import ./ring { pace, spoke_after, spokes }
+import ./run { Place, Run, is_in_a_run, points_for }
+
+// After this many beats the rings are back where they began, so there's nothing further to see.
+pub const horizon = spokes
+
+pub data Beat {
+  // The next beat is number 1.
+  number: Int,
+  runs: List<Run>,
+  // The gaps that will be left, if each card that's placed meanwhile makes no run.
+  gaps_left: Int,
+  // False if those cards would fill the last gap before this beat comes.
+  is_in_reach: Bool,
+}
+
+pub fn Beat.points(self) -> Int { points_for(@runs) }
+
+// Where a place will be after some beats, or where it was if `beats` is negative.
+pub fn carried(place: Place, beats: Int) -> Place {
+  Place { ..place, spoke: spoke_after(place.spoke, pace(place.ring) * beats) }
+}
+
+pub fn circle_after(circle: Circle, beats: Size) -> Circle {
+  if beats == 0 { return circle }
+  var ahead = circle_after(circle, beats - 1)
+  _ = ahead.step()
+  ahead
+}
+
+// If the card for the next beat isn't in the circle yet, a gap is set aside for it.
+pub fn forecast(circle: Circle, is_card_placed: Bool = false) -> List<Beat> {
+  var ahead = copy circle
+  var beats = List<Beat>()
+  var is_in_reach = not circle.is_full() or is_card_placed
+  for number in 1..=horizon {
+    runs = ahead.step()
+    cards_to_come = if is_card_placed { number - 1 } else { number }
+    gaps_left = if is_in_reach { ahead.gaps().size - cards_to_come } else { 0 }
+    beats.push(Beat { number, runs, gaps_left, is_in_reach })
+    is_in_reach = gaps_left > 0
+  }
+
+  beats
+}
+
+// The beat on which the card that's now at `place` will leave.
+pub fn departure(beats: [Beat], place: Place) -> Beat? {
+  beats.first_where(beat => is_in_a_run(carried(place, beat.number), beat.runs))
+}
+
+pub fn points_in_reach(beats: [Beat]) -> Int {
+  beats.sum(beat => if beat.is_in_reach { beat.points() } else { 0 })
+}
+
+// A gap in which a card would join a run. `gain` is what that adds to the points in reach, and is
+// negative if the new run would break up a better one.
+pub data Offer { place: Place, beat: Beat, gain: Int }
+
+pub fn offers(circle: Circle, card: Card) -> List<Offer> {
+  points_without = points_in_reach(forecast(circle))
+  circle.gaps().filter_map(place => {
+    var tried = copy circle
+    tried.put(card, place)
+    beats = forecast(tried, is_card_placed: true)
+    Offer {
+      place,
+      beat: try departure(beats, place),
+      gain: points_in_reach(beats) - points_without,
+    }
+  })
+}
