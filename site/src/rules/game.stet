@@ -1,0 +1,64 @@
+// A whole game: the circle, the stock and the score.
+import ./cards { Card, Deal, stock_card }
+import ./circle { Circle }
+import ./forecast { Beat, forecast }
+import ./opening { opening }
+import ./run { Place, Run, points_for }
+
+pub type Game {
+  pub readonly deal: Deal,
+  pub readonly circle: Circle,
+  pub readonly moves: List<Place> = [],
+  pub readonly score: Int = 0,
+  // What happened on the latest beat.
+  pub readonly last_runs: List<Run> = [],
+  pub readonly has_just_widened: Bool = false,
+}
+
+pub fn Game.new(deal: Deal) -> Game { Game { deal, circle: opening(deal) } }
+
+// The card in hand is 0 ahead.
+pub fn Game.card(self, ahead: Size = 0) -> Card { stock_card(@deal, @moves.size + ahead) }
+
+pub fn Game.is_over(self) -> Bool {
+  claim result == every place: Place { not @circle.is_gap(place) }
+
+  @circle.is_full()
+}
+
+// The circle with the card in hand put in a gap, before the rings have turned.
+pub fn Game.circle_with_card(self, aim: Place?) -> Circle {
+  var circle = copy @circle
+  if aim is some(place) { circle.put(@card(), place) }
+  circle
+}
+
+// The coming beats, with the card in hand at `aim` if there is one.
+pub fn Game.preview(self, aim: Place?) -> List<Beat> {
+  forecast(@circle_with_card(aim), is_card_placed: aim is not none)
+}
+
+// Places the card in hand and plays one beat. Returns false if there's no gap there.
+pub fn Game.play(edit self, place: Place) -> Bool {
+  claim result == (old @circle).is_gap(place)
+  claim result or identical(self, old self)
+
+  if not @circle.is_gap(place) { return false }
+  var circle = @circle_with_card(place)
+  @last_runs = circle.step()
+  @has_just_widened = circle.rings.size > @circle.rings.size
+  @circle = circle
+  @score += points_for(@last_runs)
+  @moves.push(place)
+  true
+}
+
+// Plays the moves in order, as far as they're legal.
+pub fn Game.after(self, moves: [Place]) -> Game {
+  var game = copy self
+  for place in moves {
+    if not game.play(place) { break }
+  }
+
+  game
+}

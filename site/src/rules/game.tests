@@ -1,0 +1,76 @@
+import ./forecast { carried, circle_after, departure, offers }
+import ./run { is_in_a_run }
+
+// Takes an offered gap when there is one, so that games go on long enough to widen.
+fn choose_gap(game: Game, choice: Int) -> Place {
+  best = offers(game.circle, game.card()).max_by(offer => offer.gain)
+  gaps = game.circle.gaps()
+  best?.place else gaps[choice % gaps.size]
+}
+
+// Every position of a game, from the deal to the end.
+fn whole_game(deal: Deal) -> List<Game> {
+  var game = Game(deal)
+  var positions: List<Game> = [game]
+  while not game.is_over() {
+    expect game.play(choose_gap(game, game.moves.size * 11 + deal))
+    positions.push(game)
+  }
+
+  positions
+}
+
+test "a deal opens with six cards, no run on its way, and one for the first card to make" (
+  deal: Deal,
+) {
+  game = Game(deal)
+  expect game.circle.gaps().size == 15
+  expect game.preview(none).all(beat => beat.runs.is_empty())
+  expect game.preview(choose_gap(game, 0)).any(beat => not beat.runs.is_empty())
+}
+
+test "a card can't go on another, or on a ring that hasn't opened" {
+  var game = Game(1)
+  taken =
+    game.circle.places().first_where(place => not game.circle.is_gap(place)) else panic("no cards")
+  expect not game.play(taken)
+  expect not game.play(Place { ring: 3, spoke: 0 })
+  expect game == Game(1)
+}
+
+test "a game ends full, with every card either on the rings or cleared" {
+  positions = whole_game(each(1..=6))
+  end = positions[positions.size - 1]
+  cleared = positions.sum(game => game.last_runs.sum(run => run.cards.size))
+  expect 6 + end.moves.size == end.circle.rings.size * 7 + cleared
+  expect end.preview(none).all(beat => not beat.is_in_reach)
+  expect Game(end.deal).after(end.moves) == end
+}
+
+test "these games reach the widest circle" {
+  expect any deal in 1..=6 { whole_game(deal).any(game => game.circle.rings.size == 6) }
+}
+
+test "every beat of a preview comes true, until a card that's placed later joins a run" {
+  positions = whole_game(each(1..=6))
+  moves = positions[positions.size - 1].moves
+  for start, aim in moves {
+    var later_cards = List<Place>()
+    for beat in positions[start].preview(aim) {
+      expect beat.is_in_reach == (start + beat.number < positions.size)
+      actual = positions.get(start + beat.number) else continue
+      if beat.number > 1 { later_cards.push(moves[start + beat.number - 1]) }
+      later_cards = later_cards.map(place => carried(place, 1))
+      if later_cards.any(place => is_in_a_run(place, actual.last_runs)) { break }
+
+      expect actual.last_runs == beat.runs
+      expect actual.circle.gaps().size == beat.gaps_left
+    }
+  }
+}
+
+test "no run lies beyond the preview's seven beats" {
+  for game in whole_game(each(1..=2)) {
+    expect forecast(circle_after(game.circle, 7)).all(beat => beat.runs.is_empty())
+  }
+}
