@@ -2,7 +2,7 @@
 import ./cards { Card }
 import ./circle { Circle }
 import ./ring { pace, spoke_after, spokes }
-import ./run { Place, Run, is_in_a_run, points_for }
+import ./run { Place, Run, is_in_a_run, points_for, runs_on }
 
 // After this many beats the rings are back where they began, so there's nothing further to see.
 pub const horizon = spokes
@@ -24,19 +24,41 @@ pub fn carried(place: Place, beats: Int) -> Place {
   Place { ..place, spoke: spoke_after(place.spoke, pace(place.ring) * beats) }
 }
 
+pub fn stepped(circle: Circle) -> Circle {
+  var next = copy circle
+  _ = next.step()
+  next
+}
+
+pub spec fn left_alone(circle: Circle, beats: Int) -> Circle {
+  if beats <= 0 { circle } else { stepped(left_alone(circle, beats - 1)) }
+}
+
 pub fn circle_after(circle: Circle, beats: Size) -> Circle {
-  if beats == 0 { return circle }
-  var ahead = circle_after(circle, beats - 1)
-  _ = ahead.step()
+  claim result == left_alone(circle, beats)
+
+  var ahead = copy circle
+  for done in 0..beats {
+    invariant ahead == left_alone(circle, done)
+
+    ahead = stepped(ahead)
+  }
+
   ahead
 }
 
 // If the card for the next beat isn't in the circle yet, a gap is set aside for it.
 pub fn forecast(circle: Circle, is_card_placed: Bool = false) -> List<Beat> {
-  var ahead = copy circle
-  var beats = List<Beat>()
-  var is_in_reach = not circle.is_full() or is_card_placed
+  claim result.size == horizon
+  claim every i, beat in result {
+    beat.number == i + 1 and beat.runs == runs_on(left_alone(circle, i).turned_rings())
+  }
+
+  var ahead = copy circle, beats = List<Beat>()
+  var is_in_reach = is_card_placed or not circle.is_full()
   for number in 1..=horizon {
+    invariant beats.size == number - 1 and ahead == left_alone(circle, number - 1)
+
     runs = ahead.step()
     cards_to_come = if is_card_placed { number - 1 } else { number }
     gaps_left = if is_in_reach { ahead.gaps().size - cards_to_come } else { 0 }

@@ -1,7 +1,7 @@
 // A whole game: the circle, the stock and the score.
 import ./cards { Card, Deal, stock_card }
 import ./circle { Circle }
-import ./forecast { Beat, forecast }
+import ./forecast { Beat, forecast, stepped }
 import ./opening { opening }
 import ./run { Place, Run, points_for }
 
@@ -42,6 +42,14 @@ pub fn Game.preview(self, aim: Place?) -> List<Beat> {
 pub fn Game.play(edit self, place: Place) -> Bool {
   claim result == (old @circle).is_gap(place)
   claim result or identical(self, old self)
+  claim if result { @circle == stepped((old self).circle_with_card(place)) }
+
+  // The runs that leave, and the points that they score, are those that the preview showed.
+  claim if result {
+    if (old self).preview(place) returns shown {
+      @last_runs == shown[0].runs and @score == old @score + shown[0].points()
+    }
+  }
 
   if not @circle.is_gap(place) { return false }
   var circle = @circle_with_card(place)

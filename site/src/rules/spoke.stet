@@ -10,7 +10,7 @@ pub data Span { from: Int, to: Int } where 0 <= from < to <= most_rings
 pub fn Span.length(self) -> Int { @to - @from }
 pub fn Span.has(self, ring: Int) -> Bool { @from <= ring < @to }
 
-fn Span.overlaps(self, other: Span) -> Bool {
+pub fn Span.overlaps(self, other: Span) -> Bool {
   claim result == any ring in 0..most_rings { @has(ring) and other.has(ring) }
 
   @from < other.to and other.from < @to

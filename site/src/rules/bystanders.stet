@@ -1,0 +1,152 @@
+// A preview can't know where later cards will go. These proofs show that it doesn't have to: a card
+// that joins no run is a bystander, and changes nothing about which other cards leave.
+import ./cards { Card }
+import ./circle { Circle }
+import ./forecast { carried, left_alone, stepped }
+import ./ring { most_rings, spokes }
+import ./run { Place, is_in_a_run, line_on, runs_on }
+import ./spoke { Span, is_run, runs_to_clear }
+
+spec fn card_on(line: [Card?], ring: Int) -> Card? {
+  if 0 <= ring < line.size { line[ring] } else { none }
+}
+
+// On this ring the lines agree, or else a gap in `shown` was filled by a card that doesn't leave.
+spec fn is_same_or_bystander(actual: [Card?], shown: [Card?], ring: Int) -> Bool {
+  stays = every span in runs_to_clear(actual) { not span.has(ring) }
+  card_on(actual, ring) == card_on(shown, ring) or (card_on(shown, ring) is none and stays)
+}
+
+spec fn differs_by_bystanders(actual: [Card?], shown: [Card?]) -> Bool {
+  every ring in 0..most_rings { is_same_or_bystander(actual, shown, ring) }
+}
+
+// A span wins over another just when it has a lower standing.
+spec fn standing(span: Span) -> Int { (most_rings - span.length()) * most_rings + span.from }
+
+proof fn cleared_unless_beaten(line: [Card?], span: Span) {
+  claim runs_to_clear(line).has(span)
+    == (is_run(line, span) and every other: Span {
+      not (runs_to_clear(line).has(other)
+        and other.overlaps(span)
+        and standing(other) < standing(span))
+    })
+}
+
+proof fn runs_carry_over(actual: [Card?], shown: [Card?], span: Span) {
+  require differs_by_bystanders(actual, shown)
+  claim if is_run(shown, span) { is_run(actual, span) }
+  claim if runs_to_clear(actual).has(span) { is_run(shown, span) }
+}
+
+proof fn same_spans_up_to(actual: [Card?], shown: [Card?], limit: Int) {
+  require differs_by_bystanders(actual, shown)
+  claim every span: Span {
+    if standing(span) < limit {
+      runs_to_clear(actual).has(span) == runs_to_clear(shown).has(span)
+    }
+  }
+
+  if limit <= 0 { return }
+  same_spans_up_to(actual, shown, limit - 1)
+  prove every span: Span {
+    if standing(span) < limit {
+      runs_to_clear(actual).has(span) == runs_to_clear(shown).has(span)
+    }
+  } by {
+    runs_carry_over(actual, shown, span)
+    cleared_unless_beaten(actual, span)
+    cleared_unless_beaten(shown, span)
+  }
+}
+
+spec fn holds_card_of(actual: Circle, shown: Circle, place: Place) -> Bool {
+  shown.card_at(place) is none or actual.card_at(place) == shown.card_at(place)
+}
+
+spec fn holds_all_of(actual: Circle, shown: Circle) -> Bool {
+  every place: Place { holds_card_of(actual, shown, place) }
+}
+
+spec fn next_line(circle: Circle, place: Place) -> List<Card?> {
+  line_on(circle.turned_rings(), place.spoke)
+}
+
+spec fn lands_at(circle: Circle, place: Place) -> Card? {
+  card_on(next_line(circle, place), place.ring)
+}
+
+// Whether the card that lands at this place on the next beat will leave.
+spec fn leaves(circle: Circle, place: Place) -> Bool {
+  any span in runs_to_clear(next_line(circle, place)) { span.has(place.ring) }
+}
+
+spec fn no_later_card_leaves(actual: Circle, shown: Circle) -> Bool {
+  every place: Place {
+    if leaves(actual, place) { lands_at(shown, place) is not none }
+  }
+}
+
+proof fn follow(circle: Circle, place: Place) {
+  claim lands_at(circle, place) == circle.card_at(carried(place, -1))
+}
+
+proof fn lands_or_leaves(circle: Circle, place: Place) {
+  claim leaves(circle, place) == is_in_a_run(place, runs_on(circle.turned_rings()))
+  claim stepped(circle).card_at(place)
+    == if leaves(circle, place) { none } else { lands_at(circle, place) }
+
+  follow(circle, place)
+}
+
+proof fn one_place(actual: Circle, shown: Circle, place: Place) {
+  require holds_all_of(actual, shown) and no_later_card_leaves(actual, shown)
+  claim is_same_or_bystander(next_line(actual, place), next_line(shown, place), place.ring)
+
+  follow(actual, place)
+  follow(shown, place)
+  prove holds_card_of(actual, shown, carried(place, -1))
+  prove if leaves(actual, place) { lands_at(shown, place) is not none }
+}
+
+proof fn one_beat(actual: Circle, shown: Circle, place: Place) {
+  require holds_all_of(actual, shown) and no_later_card_leaves(actual, shown)
+  claim leaves(actual, place) == leaves(shown, place)
+  claim holds_card_of(stepped(actual), stepped(shown), place)
+
+  spec actual_line = next_line(actual, place)
+  spec shown_line = next_line(shown, place)
+  prove every ring in 0..most_rings { is_same_or_bystander(actual_line, shown_line, ring) } by {
+    one_place(actual, shown, Place { ring, spoke: place.spoke })
+  }
+
+  same_spans_up_to(actual_line, shown_line, most_rings * most_rings)
+  lands_or_leaves(actual, place)
+  lands_or_leaves(shown, place)
+  follow(actual, place)
+  follow(shown, place)
+}
+
+// `played` has the circle as each beat began, and the preview was made from the first of them. Any
+// cards may be added between beats. Until one of those leaves, just the previewed cards do.
+pub proof fn the_preview_comes_true(played: [Circle], beat: Int) {
+  require 0 <= beat < played.size
+  require every i in 0..=beat { stepped(left_alone(played[0], i)) returns _ }
+  require every i in 0..=beat { stepped(played[i]) returns _ }
+  require every i in 0..beat { holds_all_of(played[i + 1], stepped(played[i])) }
+  require every i in 0..=beat { no_later_card_leaves(played[i], left_alone(played[0], i)) }
+
+  spec actual = played[beat]
+  spec shown = left_alone(played[0], beat)
+  claim every place: Place { leaves(actual, place) == leaves(shown, place) }
+  claim holds_all_of(stepped(actual), stepped(shown))
+
+  if beat > 0 { the_preview_comes_true(played, beat - 1) }
+  prove holds_all_of(actual, shown)
+  prove every place: Place {
+    leaves(actual, place) == leaves(shown, place)
+      and holds_card_of(stepped(actual), stepped(shown), place)
+  } by {
+    one_beat(actual, shown, place)
+  }
+}
