@@ -1,0 +1,23 @@
+// Helpers for the page's tests. Rings and spokes are counted from 1 here, as the page counts them.
+import test_tabs { BrowserTab, css, wait }
+
+pub fn gap(ring: Int, spoke: Int) -> Text { "Ring {ring}, spoke {spoke}: gap" }
+
+// Places the card in hand, and waits for the rings to come to rest.
+pub fn place_card(tab: BrowserTab, ring: Int, spoke: Int) {
+  tab.click(gap(ring, spoke))
+  wait(2s)
+}
+
+// Reads the ranks back from the drawing, as a row for each ring, clockwise from the top spoke.
+pub fn drawn_rings(tab: BrowserTab) -> List<Text> {
+  List.filled_by(tab.count(css(".dancers")), i => drawn_ring(tab, ".dancers.ring-{i}"))
+}
+
+fn drawn_ring(tab: BrowserTab, selector: Str) -> Text {
+  style = tab.attribute(css(selector), "style") else panic("the ring has no style")
+  angle = style.replace("rotate:", "").cut('d').0.trim().to_float() else panic("it has no angle")
+  steps = (angle * 7.0 / 360.0).round().to_int() else panic("the angle is out of range")
+  seats = tab.texts(css("{selector} .seat")).map(rank => rank.pad_start(1, '.'))
+  List.filled_by(7, spoke => seats[(spoke - steps).floor_mod(7)]).join("")
+}

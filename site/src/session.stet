@@ -1,0 +1,17 @@
+// The game that's being played, and what the player can do to it.
+import ./rules/game { Game }
+import ./rules/run { Place }
+
+// These match the animations in the style sheets.
+const time_to_turn = 550ms
+const time_to_turn_and_clear = 1500ms
+
+pub var game = Game(1)
+
+// A press is ignored while the rings move, so that a double click doesn't place two cards.
+pub action play(place: Place) {
+  skip if running
+
+  if not @game.play(place) { return }
+  await sleep(if @game.last_runs.is_empty() { time_to_turn } else { time_to_turn_and_clear })
+}

@@ -1,0 +1,26 @@
+// The dance floor, drawn in layers from the ground up.
+import ../rules/ring { spokes }
+import ../session
+import ./geometry { point, ring_radius, ring_width }
+import ./lamp { Lamp }
+import ./places { Places }
+import ./rings { Band, Dancers }
+
+const margin = 30.0
+
+pub view Floor() {
+  live rings = session.game.circle.rings
+  live edge = ring_radius(@rings.size) - ring_width / 2.0
+
+  <svg id="floor" viewBox="-500 -500 1000 1000" role="group" aria-label="The rings">
+    <g class="zoom" style.scale="{500.0 / (@edge + margin)}">
+      for ring in 0..@rings.size { <Band ring={ring}/> }
+      for spoke in 0..spokes { <path class="spoke" d="M 0 0 L {point(@edge, F64(spoke))}"/> }
+      <Lamp/>
+      for ring, cards in @rings key ring {
+        <Dancers ring={ring} cards={cards} beats={session.game.moves.size}/>
+      }
+      <Places/>
+    </g>
+  </svg>
+}

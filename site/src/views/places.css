@@ -1,0 +1,2 @@
+.place { fill: transparent }
+.gap { cursor: pointer }

@@ -1,0 +1,16 @@
+.band { fill: none }
+.cloth { stroke: #a12c4a4d }
+.backward .cloth { stroke: #3d3a9c4d }
+.hem { stroke: var(--gold); stroke-opacity: 0.4; stroke-width: 1 }
+
+.turning { transition: rotate var(--turn) var(--sway) }
+.hollow { fill: #0e081c66; stroke: #fdf3dc40; stroke-width: 1.2 }
+
+.footprints {
+  fill: none;
+  stroke: var(--gold);
+  stroke-opacity: 0.55;
+  stroke-width: 2.2;
+  stroke-linecap: round;
+  stroke-linejoin: round;
+}
