@@ -74,3 +74,53 @@ test "no run lies beyond the preview's seven beats" {
     expect forecast(circle_after(game.circle, 7)).all(beat => beat.runs.is_empty())
   }
 }
+
+// A plain model, in which cards keep their seats and it's the spokes that are worked out.
+type Model { seats: Map<(Int, Int), Card> = Map(), beat: Int = 0, score: Int = 0 }
+
+fn Model.seat(self, ring: Int, spoke: Int) -> (Int, Int) {
+  (ring, (spoke - [1, -1, 2, -2, 3, -3][ring] * @beat).floor_mod(7))
+}
+
+// Removes these cards if they're a run, and returns its points.
+fn Model.clear(edit self, spoke: Int, from: Int, length: Int) -> Int? {
+  seats = List.filled_by(length, i => @seat(from + i, spoke))
+  cards: List<Card> = seats.filter_map(seat => @seats.get(seat))
+  digits = cards.map(card => "{card.rank}").join("")
+  if cards.size < length or not "1234567 7654321".contains(digits) { return none }
+  for seat in seats { _ = @seats.swap_remove(seat) }
+  suits = Set.of(cards.map(card => card.suit)).size
+  [30, 80, 150, 240][length - 3] * (if suits == 1 { 2 } else { 1 })
+}
+
+fn Model.play(edit self, card: Card, place: Place) {
+  @seats[@seat(place.ring, place.spoke)] = card
+  @beat += 1
+  var points = List<Int>()
+  for length in [6, 5, 4, 3] {
+    for from in 0..=6 - length {
+      for spoke in 0..7 {
+        if @clear(spoke, from, length) is some(won) { points.push(won) }
+      }
+    }
+  }
+
+  @score += points.sum() * points.size
+}
+
+test "a game matches the model on every beat, whether it's played well or carelessly" {
+  var game = Game(each(1..=10)), model = Model {}
+  is_careless = each(false, true)
+  for place in game.circle.places() {
+    if game.circle.card_at(place) is some(card) { model.seats[(place.ring, place.spoke)] = card }
+  }
+
+  while game.circle.gaps().first() is some(first_gap) {
+    move = if is_careless { first_gap } else { choose_gap(game, game.score + game.moves.size) }
+    model.play(game.card(), move)
+    expect game.play(move) and game.score == model.score
+    for place in game.circle.places() {
+      expect game.circle.card_at(place) == model.seats.get(model.seat(place.ring, place.spoke))
+    }
+  }
+}
