@@ -20,6 +20,13 @@
 
 body { background: var(--night) }
 
+h2, dt {
+  color: var(--faint);
+  font: 600 0.7rem/1.5 var(--font-sans);
+  letter-spacing: 0.14em;
+  text-transform: uppercase;
+}
+
 @media (prefers-reduced-motion: reduce) {
   :root { --turn: 0ms }
 }

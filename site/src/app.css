@@ -1,6 +1,13 @@
 main {
   display: grid;
-  grid-template: "title floor" 1fr / 16rem minmax(0, 1fr);
+  grid-template:
+    "title  floor tools" auto
+    "player floor beats" minmax(0, 1fr)
+    "player words beats" 3rem
+    / 15rem minmax(0, 108vh) 17rem;
+  justify-content: center;
+  column-gap: 1rem;
+  min-height: 34rem;
   height: 100dvh;
   padding: 1rem 1.5rem;
   color: var(--ivory);
@@ -19,3 +26,13 @@ h1 small {
 }
 
 .middle { grid-area: floor; position: relative; min-height: 0 }
+.player { grid-area: player; display: grid; gap: 4vh; align-content: center }
+
+.commentary {
+  grid-area: words;
+  align-self: center;
+  margin: 0;
+  font: 1rem/1.35 var(--font-heading);
+  text-align: center;
+  text-wrap: balance;
+}

@@ -1,6 +1,7 @@
 // A first visit plays deal 1, whose stock begins 2, 3, 7, 5, 1, 7, 1, 2, 4.
 import test_tabs { css, open_tab, wait }
-import ./playing { drawn_rings, gap, place_card }
+import ./playing { drawn_rings, figures, gap, pictured, place_card, says }
+import ./rules/game { Game }
 
 with test_tabs
 
@@ -23,4 +24,38 @@ test "a double click places one card, though another gap comes under the pointer
   tab.double_click(gap(1, 1))
   wait(2s)
   expect drawn_rings(tab) == [".21..3.", "..61...", "5....1."]
+}
+
+test "the hand shows the card to place and the next three" {
+  tab = open_tab("/")
+  expect pictured(tab, ".current") == "2 of leaves"
+  expect tab.texts(css(".next li")) == ["3", "7", "5"]
+  place_card(tab, 3, 1)
+  expect pictured(tab, ".current") == "3 of flames"
+  expect tab.texts(css(".next li")) == ["7", "5", "1"]
+}
+
+test "a run leaves the rings and scores" {
+  tab = open_tab("/")
+  expect figures(tab) == ["0", "15", "0", "in 3 runs"]
+  place_card(tab, 2, 7)
+  expect drawn_rings(tab) == ["..1....", "..61...", "5......"]
+  expect figures(tab) == ["30", "17", "1", "in 2 runs"]
+  expect says(tab) == "Cleared 3-2-1 for 30 points."
+}
+
+test "the game ends when the last gap is filled, and not before" {
+  tab = open_tab("/")
+  var game = Game(1)
+  while game.circle.gaps().first() is some(place) {
+    expect not tab.is_visible(css(".ending"))
+    expect game.play(place)
+    place_card(tab, place.ring + 1, place.spoke + 1)
+  }
+
+  // Filling the gaps in order makes two runs by luck, which free six of them.
+  expect tab.texts(css(".ending .total, .ending .summary"))
+    == ["60 points", "2 runs in 21 beats, on 3 rings"]
+  expect figures(tab) == ["60", "0", "2", "in 1 run"]
+  expect says(tab) == "No gap remains, so the dance is over."
 }

@@ -21,3 +21,13 @@ fn drawn_ring(tab: BrowserTab, selector: Str) -> Text {
   seats = tab.texts(css("{selector} .seat")).map(rank => rank.pad_start(1, '.'))
   List.filled_by(7, spoke => seats[(spoke - steps).floor_mod(7)]).join("")
 }
+
+// The name of the card that's pictured inside the one element that the selector matches.
+pub fn pictured(tab: BrowserTab, selector: Str) -> Text { tab.name_of(css("{selector} svg")) }
+
+pub fn says(tab: BrowserTab) -> Text { tab.texts(css(".commentary")).join("") }
+
+// The score, the gaps, the runs and the next ring.
+pub fn figures(tab: BrowserTab) -> List<Text> {
+  ["score", "gaps", "runs", "widening"].flat_map(figure => tab.texts(css(".{figure} dd")))
+}

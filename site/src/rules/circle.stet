@@ -30,6 +30,16 @@ pub fn Circle.new() -> Circle {
   Circle { rings: List.filled(first_rings, empty_ring), runs_cleared: 0 }
 }
 
+// The runs that count toward the next ring, since the last one opened.
+pub data Progress { cleared: Int, needed: Int }
+
+// This is none once every ring is open.
+pub fn Circle.progress(self) -> Progress? {
+  if @rings.size == most_rings { return none }
+  start = runs_needed(@rings.size)
+  Progress { cleared: @runs_cleared - start, needed: runs_needed(@rings.size + 1) - start }
+}
+
 pub fn Circle.card_at(self, place: Place) -> Card? { (try @rings.get(place.ring))[place.spoke] }
 
 pub fn Circle.is_gap(self, place: Place) -> Bool {

@@ -1,0 +1,17 @@
+.hand { display: grid; gap: 1rem }
+.spent { opacity: 0.4 }
+h2 { margin-bottom: 0.5rem }
+ol { display: flex; gap: 0.3rem; margin: 0; padding: 0; list-style: none }
+
+.current { --card-size: clamp(4rem, 16vh, 9rem) }
+.next { --card-size: clamp(2.5rem, 7vh, 3.8rem) }
+
+.drawn {
+  width: fit-content;
+  filter: drop-shadow(0 0 1.2rem #f6c15b55);
+  animation: turn-over var(--turn) var(--sway);
+}
+
+@keyframes turn-over {
+  from { scale: 0 1 }
+}
