@@ -26,6 +26,7 @@ h1 small {
 }
 
 .middle { grid-area: floor; position: relative; min-height: 0 }
+.ahead { grid-area: beats; display: flex; flex-direction: column; justify-content: center }
 .player { grid-area: player; display: grid; gap: 4vh; align-content: center }
 
 .commentary {

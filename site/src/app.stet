@@ -1,9 +1,16 @@
 import ./commentary
+import ./outlook
 import ./session
+import ./views/beats { Beats }
 import ./views/ending { Ending }
 import ./views/floor { Floor }
 import ./views/hand { Hand }
 import ./views/tally { Tally }
+
+live sentence = match session.aim {
+  some(aim) => commentary.on_aim(aim, outlook.beats)
+  none => commentary.on_last_beat(session.game)
+}
 
 view Page() {
   <main class="dark">
@@ -13,6 +20,7 @@ view Page() {
       <Floor/>
       if session.game.is_over() and not session.play.running { <Ending/> }
     </div>
-    <p class="commentary" role="status">{commentary.on_last_beat(session.game)}</p>
+    <p class="commentary" role="status">{@sentence}</p>
+    <div class="ahead"><Beats/></div>
   </main>
 }

@@ -1,6 +1,7 @@
 // The sentence under the rings, which says what has happened and what to do next.
+import ./rules/forecast { Beat, carried, departure }
 import ./rules/game { Game }
-import ./rules/run { Run, points_for }
+import ./rules/run { Place, Run, points_for }
 
 pub fn on_last_beat(game: Game) -> Text {
   if game.is_over() { return "No gap remains, so the dance is over." }
@@ -10,8 +11,19 @@ pub fn on_last_beat(game: Game) -> Text {
   "Cleared {names(game.last_runs)} for {points_for(game.last_runs)} points.{widening}"
 }
 
+pub fn on_aim(aim: Place, beats: [Beat]) -> Text {
+  if beats[0].gaps_left == 0 { return "This fills the last gap, and ends the game." }
+  beat = departure(beats, aim) else return "Here it joins no run yet."
+
+  landed = carried(aim, beat.number)
+  run = names(beat.runs.filter(it => it.covers(landed)))
+  when = if beat.number == 1 { "on this beat" } else { "in {beat.number} beats" }
+  warning = if beat.is_in_reach { "" } else { ", but the gaps may run out first" }
+  "Here it makes {run} {when}{warning}."
+}
+
 fn names(runs: [Run]) -> Text {
   runs
-    .map(run => if run.is_one_suit() { "{run.name()} in one suit" } else { run.name() })
+    .map(run => if run.is_one_suit() { "a one-suit {run.name()}" } else { run.name() })
     .join(" and ")
 }

@@ -1,5 +1,6 @@
 // Helpers for the page's tests. Rings and spokes are counted from 1 here, as the page counts them.
-import test_tabs { BrowserTab, css, wait }
+import test_tabs { BrowserTab, css, open_tab, wait }
+import ./rules/game { Game }
 
 pub fn gap(ring: Int, spoke: Int) -> Text { "Ring {ring}, spoke {spoke}: gap" }
 
@@ -30,4 +31,29 @@ pub fn says(tab: BrowserTab) -> Text { tab.texts(css(".commentary")).join("") }
 // The score, the gaps, the runs and the next ring.
 pub fn figures(tab: BrowserTab) -> List<Text> {
   ["score", "gaps", "runs", "widening"].flat_map(figure => tab.texts(css(".{figure} dd")))
+}
+
+// These moves in deal 1 clear runs on beats 1, 4, 8, 15 and 17.
+const good_moves = [
+  (2, 7), (3, 3), (1, 5), (1, 7), (3, 1), (2, 4), (2, 4), (2, 4), (4, 5), (3, 3), (2, 1), (1, 4),
+  (3, 5), (1, 4), (4, 3), (4, 2), (4, 4),
+]
+
+pub fn open_after(beats: Int) -> BrowserTab {
+  tab = open_tab("/")
+  for (ring, spoke) in good_moves[..beats] { place_card(tab, ring, spoke) }
+  tab
+}
+
+// Plays deal 1 by always filling the first gap, which ends it after 21 beats.
+pub fn open_after_careless(beats: Int) -> BrowserTab {
+  tab = open_tab("/")
+  var game = Game(1)
+  for _ in 0..beats {
+    place = game.circle.gaps()[0]
+    _ = game.play(place)
+    place_card(tab, place.ring + 1, place.spoke + 1)
+  }
+
+  tab
 }

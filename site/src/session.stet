@@ -7,11 +7,21 @@ const time_to_turn = 550ms
 const time_to_turn_and_clear = 1500ms
 
 pub var game = Game(1)
+var pointed: Place? = none
+
+// The gap in which the player is trying the card in hand.
+pub live aim: Place? = match @pointed {
+  some(place) if @game.circle.is_gap(place) and not play.running => place
+  else => none
+}
+
+pub fn point_at(place: Place?) { @pointed = place }
 
 // A press is ignored while the rings move, so that a double click doesn't place two cards.
 pub action play(place: Place) {
   skip if running
 
+  @pointed = none
   if not @game.play(place) { return }
   await sleep(if @game.last_runs.is_empty() { time_to_turn } else { time_to_turn_and_clear })
 }

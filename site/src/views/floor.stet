@@ -1,4 +1,5 @@
 // The dance floor, drawn in layers from the ground up.
+import ../outlook
 import ../rules/ring { spokes }
 import ../session
 import ./geometry { point, ring_radius, ring_width }
@@ -9,7 +10,7 @@ import ./rings { Band, Dancers }
 const margin = 30.0
 
 pub view Floor() {
-  live rings = session.game.circle.rings
+  live rings = outlook.circle.rings
   live edge = ring_radius(@rings.size) - ring_width / 2.0
 
   <svg id="floor" viewBox="-500 -500 1000 1000" role="group" aria-label="The rings">

@@ -11,6 +11,12 @@ pub view Places() {
 
 view PlaceButton(place: Place) {
   live card = session.game.circle.card_at(place)
+  var is_touched = false
+
+  // A finger can't hover, so its first tap tries the card, and its second places it.
+  fn press() {
+    if @is_touched and session.aim != place { session.point_at(place) } else { session.play(place) }
+  }
 
   <path
     class="place"
@@ -20,6 +26,9 @@ view PlaceButton(place: Place) {
     aria-label="Ring {place.ring + 1}, spoke {place.spoke + 1}: {@card?.name() else "gap"}"
     tabindex="0"
     on.keydown.enter={session.play(place)}
-    on.click={session.play(place)}
+    on.pointermove={if not event.touch { session.point_at(place) }}
+    on.pointerleave={if not event.touch { session.point_at(none) }}
+    on.pointerdown={@is_touched = event.touch}
+    on.click={press()}
   />
 }

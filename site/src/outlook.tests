@@ -1,0 +1,50 @@
+import test_tabs { css, open_tab, wait }
+import ./playing { drawn_rings, figures, gap, open_after, open_after_careless, place_card, says }
+
+with test_tabs
+
+test "hovering over a gap tries the card there, until the pointer leaves" {
+  tab = open_after(2)
+  tab.hover(gap(1, 5))
+  expect drawn_rings(tab) == ["...17..", ".61....", "..5.3.."]
+  expect tab.texts(css(".beat"))[..3] == ["1 15 gaps", "2 7 6 5 +30 17 gaps", "3 16 gaps"]
+  expect says(tab) == "Here it makes 7-6-5 in 2 beats."
+
+  tab.hover(css("h1"))
+  expect drawn_rings(tab) == ["...1...", ".61....", "..5.3.."]
+  expect tab.texts(css(".beat"))[..3] == ["1 15 gaps", "2 14 gaps", "3 13 gaps"]
+  expect says(tab) == "Place the 7 of lotuses in a gap."
+}
+
+test "a previewed run comes nearer, and then leaves for the points that were shown" {
+  tab = open_after(3)
+  expect tab.texts(css(".beat.clears")) == ["1 7 6 5 +30 17 gaps"]
+  place_card(tab, 3, 1)
+  expect says(tab) == "Cleared 7-6-5 for 30 points."
+  expect figures(tab) == ["60", "17", "2", "in 1 run"]
+}
+
+test "the preview warns of a run that the gaps won't last for" {
+  tab = open_after_careless(16)
+  tab.hover(gap(3, 2))
+  expect tab.texts(css(".beat"))[3..] == ["4 1 gap", "5 0 gaps", "6", "7 5 6 7 too late"]
+  expect says(tab) == "Here it makes a one-suit 5-6-7 in 7 beats, but the gaps may run out first."
+}
+
+test "the preview warns of the move that ends the game" {
+  tab = open_after_careless(20)
+  tab.hover(gap(3, 4))
+  expect says(tab) == "This fills the last gap, and ends the game."
+}
+
+test "a finger tries the card with one tap, and places it with a second on the same gap" {
+  tab = open_tab("/")
+  tab.tap(gap(3, 1))
+  expect says(tab) == "Here it joins no run yet."
+  tab.tap(gap(2, 7))
+  expect says(tab) == "Here it makes 3-2-1 on this beat."
+  expect figures(tab)[..2] == ["0", "15"]
+  tab.tap(gap(2, 7))
+  wait(2s)
+  expect figures(tab)[..2] == ["30", "17"]
+}
