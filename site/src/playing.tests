@@ -1,6 +1,8 @@
 // Helpers for the page's tests. Rings and spokes are counted from 1 here, as the page counts them.
 import test_tabs { BrowserTab, css, open_tab, wait }
 import ./rules/game { Game }
+import ./rules/run { Place }
+import ./views/geometry { move_to }
 
 pub fn gap(ring: Int, spoke: Int) -> Text { "Ring {ring}, spoke {spoke}: gap" }
 
@@ -56,4 +58,17 @@ pub fn open_after_careless(beats: Int) -> BrowserTab {
   }
 
   tab
+}
+
+// The marks of one kind on the rings, each as "ring/spoke: its text".
+pub fn marks(tab: BrowserTab, kind: Str) -> List<Text> {
+  var found = List<Text>()
+  for ring in 0..6 {
+    for spoke in 0..7 {
+      texts = tab.texts(css(".{kind}[transform='{move_to(Place { ring, spoke })}']"))
+      for text in texts { found.push("{ring + 1}/{spoke + 1}: {text}") }
+    }
+  }
+
+  found
 }

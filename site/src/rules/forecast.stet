@@ -82,6 +82,10 @@ pub fn points_in_reach(beats: [Beat]) -> Int {
 // negative if the new run would break up a better one.
 pub data Offer { place: Place, beat: Beat, gain: Int }
 
+pub fn Offer.label(self) -> Text {
+  if not @beat.is_in_reach { "late" } else if @gain < 0 { "−{-@gain}" } else { "+{@gain}" }
+}
+
 pub fn offers(circle: Circle, card: Card) -> List<Offer> {
   points_without = points_in_reach(forecast(circle))
   circle.gaps().filter_map(place => {

@@ -6,7 +6,7 @@ fn runs_coming(circle: Circle) -> List<Text> {
 
 fn offers_for(rank: Int, rows: [Str]) -> List<Text> {
   offers(circle_of(rows), Card { rank, suit: :flames })
-    .map(offer => "{offer.place.ring}/{offer.place.spoke}: {offer.gain} in {offer.beat.number}")
+    .map(offer => "{offer.place.ring}/{offer.place.spoke}: {offer.label()} in {offer.beat.number}")
 }
 
 // In three beats these step 3, -3 and 6 spokes, which brings them all to spoke 3.
@@ -34,10 +34,10 @@ test "a run is out of reach if the gaps run out first" {
 }
 
 test "only the gap that completes a run is offered" {
-  expect offers_for(4, ["2m", ". . . . . . 3m", ""]) == ["2/4: 30 in 3"]
+  expect offers_for(4, ["2m", ". . . . . . 3m", ""]) == ["2/4: +30 in 3"]
   expect offers_for(6, ["2m", ". . . . . . 3m", ""]) == []
 }
 
 test "an offer counts the points of the run that it would break up" {
-  expect offers_for(4, ["2m . . . 2m", ". . . . . . 3m", ". . . . 4m"]) == ["2/3: -30 in 1"]
+  expect offers_for(4, ["2m . . . 2m", ". . . . . . 3m", ". . . . 4m"]) == ["2/3: −30 in 1"]
 }

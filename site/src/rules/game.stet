@@ -1,7 +1,7 @@
 // A whole game: the circle, the stock and the score.
 import ./cards { Card, Deal, stock_card }
 import ./circle { Circle }
-import ./forecast { Beat, forecast, stepped }
+import ./forecast { Beat, carried, forecast, offers, stepped }
 import ./opening { opening }
 import ./run { Place, Run, points_for }
 
@@ -36,6 +36,16 @@ pub fn Game.circle_with_card(self, aim: Place?) -> Circle {
 // The coming beats, with the card in hand at `aim` if there is one.
 pub fn Game.preview(self, aim: Place?) -> List<Beat> {
   forecast(@circle_with_card(aim), is_card_placed: aim is not none)
+}
+
+// The gaps in which the next card could join a run in time, if the card in hand went at `aim`.
+// They're given where they are now, so those that this beat will open are left out.
+pub fn Game.follow_ups(self, aim: Place) -> List<Place> {
+  circle = @circle_with_card(aim)
+  offers(stepped(circle), @card(1))
+    .filter(offer => offer.beat.is_in_reach)
+    .map(offer => carried(offer.place, -1))
+    .filter(place => circle.is_gap(place))
 }
 
 // Places the card in hand and plays one beat. Returns false if there's no gap there.

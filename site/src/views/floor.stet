@@ -3,6 +3,7 @@ import ../outlook
 import ../rules/ring { spokes }
 import ../session
 import ./geometry { point, ring_radius, ring_width }
+import ./hints { Hints, Trails }
 import ./lamp { Lamp }
 import ./places { Places }
 import ./rings { Band, Dancers }
@@ -18,9 +19,11 @@ pub view Floor() {
       for ring in 0..@rings.size { <Band ring={ring}/> }
       for spoke in 0..spokes { <path class="spoke" d="M 0 0 L {point(@edge, F64(spoke))}"/> }
       <Lamp/>
+      if session.aim is some(aim) { <Trails aim={aim}/> }
       for ring, cards in @rings key ring {
         <Dancers ring={ring} cards={cards} beats={session.game.moves.size}/>
       }
+      if not session.play.running and not session.game.is_over() { <Hints/> }
       <Places/>
     </g>
   </svg>

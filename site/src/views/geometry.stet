@@ -22,9 +22,11 @@ pub fn center_of(place: Place) -> Text { point(ring_radius(place.ring), F64(plac
 
 pub fn move_to(place: Place) -> Text { "translate({center_of(place)})" }
 
-// Goes on from a path's last point, for less than half a turn.
-pub fn arc_to(radius: F64, steps: F64, is_clockwise: Bool) -> Text {
-  "A {radius} {radius} 0 0 {if is_clockwise { 1 } else { 0 }} {point(radius, steps)}"
+// Goes on around the lamp from a path's last point, which is `from` spokes from the top.
+pub fn arc_to(radius: F64, from: F64, to: F64) -> Text {
+  large_arc = if degrees(to - from).abs() > 180.0 { 1 } else { 0 }
+  sweep = if to > from { 1 } else { 0 }
+  "A {radius} {radius} 0 {large_arc} {sweep} {point(radius, to)}"
 }
 
 // A place's whole share of its ring, which is far easier to hit with a finger than a card is.
@@ -32,5 +34,5 @@ pub fn sector(place: Place) -> Text {
   inner = ring_radius(place.ring) - ring_width / 2.0
   outer = inner + ring_width
   (from, to) = (F64(place.spoke) - 0.5, F64(place.spoke) + 0.5)
-  "M {point(outer, from)} {arc_to(outer, to, true)} L {point(inner, to)} {arc_to(inner, from, false)} Z"
+  "M {point(outer, from)} {arc_to(outer, from, to)} L {point(inner, to)} {arc_to(inner, to, from)} Z"
 }

@@ -1,2 +1,3 @@
-.place { fill: transparent }
+.place { fill: transparent; outline: none }
+.place:focus-visible { stroke: var(--ivory); stroke-width: 2 }
 .gap { cursor: pointer }

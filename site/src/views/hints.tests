@@ -1,0 +1,55 @@
+import test_tabs { css }
+import ../playing { gap, marks, open_after, open_after_careless, place_card }
+
+with test_tabs
+
+test "a gap that makes a run glows with the points that it adds" {
+  // A 6-5-4 is on its way. The 7 can lengthen it from 30 points to 80, or break it up for
+  // another 30.
+  expect marks(open_after(13), "offer") == ["1/4: +50", "3/2: +0"]
+}
+
+test "a gap whose run would come too late says so" {
+  expect marks(open_after_careless(16), "offer") == ["3/2: late", "3/3: +30", "3/7: +30"]
+}
+
+test "the cards of a coming run count down to it" {
+  tab = open_after(2)
+  expect marks(tab, "countdown") == []
+  tab.hover(gap(1, 5))
+  expect marks(tab, "countdown") == ["1/5: 2", "2/2: 2", "3/3: 2"]
+  place_card(tab, 1, 5)
+  expect marks(tab, "countdown") == ["1/6: 1", "2/1: 1", "3/5: 1"]
+}
+
+test "trails lead each card its own way round to the spoke where they'll meet" {
+  tab = open_after(2)
+  tab.hover(gap(1, 5))
+
+  // The seventh spoke is 51.4 degrees to the left of the top.
+  expect tab.attribute(css(".beam"), "d") == "M -81.3 -64.8 L -203.3 -162.1"
+
+  // Each arc ends 39 units short of that spoke. Only the second is counterclockwise, and only the
+  // third is more than half a turn.
+  for (start, end) in [
+    ("-45.1 93.7", "0 1 -99.5 -30.3"),
+    ("142.3 -113.5", "0 0 -114.7 -141.3"),
+    ("253.5 57.9", "1 1 -225.4 -129.7"),
+  ] {
+    expect tab.count(css(".trail .dotted[d^='M {start}'][d$='{end}']")) == 1
+  }
+}
+
+test "a gap that's marked for the next card glows once that card is drawn" {
+  tab = open_after(1)
+  tab.hover(gap(3, 3))
+  expect marks(tab, "follow-up") == ["1/4: 7"]
+  place_card(tab, 3, 3)
+  expect marks(tab, "offer") == ["1/5: +30"]
+}
+
+test "the next card's mark goes if this card would take its gap" {
+  tab = open_after(1)
+  tab.hover(gap(1, 4))
+  expect marks(tab, "follow-up") == []
+}
