@@ -27,6 +27,11 @@ h2, dt {
   text-transform: uppercase;
 }
 
+/* A ring that's new spreads out from the lamp. */
+@keyframes unfold {
+  from { opacity: 0; scale: 0.85 }
+}
+
 @media (prefers-reduced-motion: reduce) {
   :root { --turn: 0ms }
 }

@@ -1,6 +1,6 @@
 // A first visit plays deal 1, whose stock begins 2, 3, 7, 5, 1, 7, 1, 2, 4.
 import test_tabs { css, open_tab, wait }
-import ./playing { drawn_rings, figures, gap, pictured, place_card, says }
+import ./playing { drawn_rings, figures, gap, open_after, pictured, place_card, says }
 import ./rules/game { Game }
 
 with test_tabs
@@ -58,4 +58,24 @@ test "the game ends when the last gap is filled, and not before" {
     == ["60 points", "2 runs in 21 beats, on 3 rings"]
   expect figures(tab) == ["60", "0", "2", "in 1 run"]
   expect says(tab) == "No gap remains, so the dance is over."
+}
+
+test "a run is drawn lined up, with its points, before it goes" {
+  tab = open_tab("/")
+  tab.click(gap(2, 7))
+  expect drawn_rings(tab) == ["..1..3.", "..61.2.", "5....1."]
+  expect tab.texts(css(".leaving")) == ["3", "2", "1"]
+  expect tab.texts(css(".points")) == ["+30"]
+  wait(2s)
+  expect tab.count(css(".leaving, .points")) == 0
+}
+
+test "each run lights a lamp on the rim, and the third opens a ring" {
+  tab = open_after(7)
+  expect (tab.count(css(".lit")), tab.count(css(".little-lamp"))) == (2, 3)
+  place_card(tab, 2, 4)
+  expect says(tab) == "Cleared 1-2-3 for 30 points. A wider ring opens!"
+  expect drawn_rings(tab) == ["....5..", "71.1...", ".1.....", "......."]
+  expect figures(tab) == ["90", "23", "3", "in 7 runs"]
+  expect (tab.count(css(".lit")), tab.count(css(".little-lamp"))) == (0, 7)
 }

@@ -12,6 +12,11 @@ pub fn Run.covers(self, place: Place) -> Bool { @spoke == place.spoke and @span.
 
 pub fn is_in_a_run(place: Place, runs: [Run]) -> Bool { runs.any(run => run.covers(place)) }
 
+pub fn card_in_a_run(place: Place, runs: [Run]) -> Card? {
+  run = try runs.first_where(it => it.covers(place))
+  run.cards[place.ring - run.span.from]
+}
+
 pub fn Run.is_one_suit(self) -> Bool { @cards.all(card => card.suit == @cards[0].suit) }
 
 pub fn Run.name(self) -> Text { @cards.map(card => "{card.rank}").join("-") }

@@ -1,3 +1,3 @@
-.place { fill: transparent; outline: none }
+.place { fill: transparent; outline: none; pointer-events: fill }
 .place:focus-visible { stroke: var(--ivory); stroke-width: 2 }
 .gap { cursor: pointer }

@@ -1,4 +1,5 @@
 .band { fill: none }
+.band, .dancers { animation: unfold calc(var(--turn) * 1.5) var(--sway) }
 .cloth { stroke: #a12c4a4d }
 .backward .cloth { stroke: #3d3a9c4d }
 .hem { stroke: var(--gold); stroke-opacity: 0.4; stroke-width: 1 }
@@ -13,4 +14,11 @@
   stroke-width: 2.2;
   stroke-linecap: round;
   stroke-linejoin: round;
+}
+
+.leaving { animation: bow-out calc(var(--turn) * 1.2) var(--turn) ease-in-out forwards }
+
+@keyframes bow-out {
+  45% { scale: 1.15 }
+  to { scale: 0 }
 }

@@ -1,5 +1,6 @@
 // The rings, and the cards that ride on them.
 import ../rules/ring { Ring, RingIndex, pace, spoke_after, spokes }
+import ../rules/run { Place, Run, card_in_a_run }
 import ./card { Face }
 import ./geometry { card_radius, degrees, point, ring_radius, ring_width }
 
@@ -12,17 +13,21 @@ pub view Band(ring: RingIndex) {
 
 // A card keeps its seat on the ring, and the whole ring is rotated by all the steps that it has
 // taken. That lets a CSS transition play each turn, forward or back.
-pub view Dancers(ring: RingIndex, cards: Ring, beats: Int) {
+pub view Dancers(ring: RingIndex, cards: Ring, beats: Int, leaving: List<Run>) {
   live steps = pace(ring) * beats
   live angle = degrees(F64(@steps))
 
   <g class="dancers turning ring-{ring}" style.rotate="{@angle}deg" aria-hidden="true">
     for seat in 0..spokes {
+      place = Place { ring, spoke: spoke_after(seat, @steps) }
       <Footprints ring={ring} steps={F64(seat) + 0.5}/>
       <g class="seat" transform="translate({point(ring_radius(ring), F64(seat))})">
         <circle class="hollow" r={card_radius - 5.0}/>
         <g class="turning" style.rotate="{-@angle}deg">
-          if cards[spoke_after(seat, @steps)] is some(card) { <Face card={card}/> }
+          if cards[place.spoke] is some(card) { <Face card={card}/> }
+          if card_in_a_run(place, leaving) is some(card) {
+            <g class="leaving"><Face card={card}/></g>
+          }
         </g>
       </g>
     }
