@@ -37,3 +37,18 @@ h1 small {
   text-align: center;
   text-wrap: balance;
 }
+
+/* While a coming beat is shown, the whole floor is one button that leads back. */
+.veil { position: absolute; inset: 0; display: grid; place-content: center; width: 100%; height: 100%; background: none }
+
+.veil span {
+  padding: 0.4rem 0.7rem;
+  border-radius: 1rem;
+  background: var(--sky);
+  color: var(--night);
+  font-size: 0.75rem;
+  font-weight: 700;
+  line-height: 1.15;
+  width: 4rem;
+  text-align: center;
+}

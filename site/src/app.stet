@@ -7,9 +7,10 @@ import ./views/floor { Floor }
 import ./views/hand { Hand }
 import ./views/tally { Tally }
 
-live sentence = match session.aim {
-  some(aim) => commentary.on_aim(aim, outlook.beats)
-  none => commentary.on_last_beat(session.game)
+live sentence = match (outlook.viewed_beat, session.aim) {
+  (some(beat), _) => commentary.on_coming_beat(beat)
+  (_, some(aim)) => commentary.on_aim(aim, outlook.beats)
+  else => commentary.on_last_beat(session.game)
 }
 
 view Page() {
@@ -18,6 +19,11 @@ view Page() {
     <div class="player"><Hand/><Tally/></div>
     <div class="middle">
       <Floor/>
+      if session.beats_ahead > 0 {
+        <button class="plain veil" on.click={session.look_at_present()}>
+          <span>"Back to now"</span>
+        </button>
+      }
       if session.game.is_over() and not session.play.running { <Ending/> }
     </div>
     <p class="commentary" role="status">{@sentence}</p>

@@ -18,8 +18,16 @@ pub fn on_aim(aim: Place, beats: [Beat]) -> Text {
   landed = carried(aim, beat.number)
   run = names(beat.runs.filter(it => it.covers(landed)))
   when = if beat.number == 1 { "on this beat" } else { "in {beat.number} beats" }
-  warning = if beat.is_in_reach { "" } else { ", but the gaps may run out first" }
-  "Here it makes {run} {when}{warning}."
+  "Here it makes {run} {when}{warning(beat)}."
+}
+
+pub fn on_coming_beat(beat: Beat) -> Text {
+  runs = if beat.runs.is_empty() { "no run" } else { names(beat.runs) }
+  "In {beat.number.with_noun("beat", "beats")}: {runs}{warning(beat)}."
+}
+
+fn warning(beat: Beat) -> Text {
+  if beat.is_in_reach { "" } else { ", but the gaps may run out first" }
 }
 
 fn names(runs: [Run]) -> Text {

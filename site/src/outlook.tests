@@ -48,3 +48,27 @@ test "a finger tries the card with one tap, and places it with a second on the s
   wait(2s)
   expect figures(tab)[..2] == ["30", "17"]
 }
+
+test "choosing a beat turns the rings to it, and going back changes nothing" {
+  tab = open_after(3)
+  tab.click(css("#beat-1"))
+  expect drawn_rings(tab) == [".....17", "1.....6", ".3....5"]
+  expect says(tab) == "In 1 beat: 7-6-5." and tab.count(css(".beam")) == 1
+
+  tab.click(css("#beat-3"))
+  expect drawn_rings(tab) == ["1......", ".....1.", ".....3."]
+  expect says(tab) == "In 3 beats: no run." and tab.count(css(".beam, .place")) == 0
+
+  tab.click(each("Back to now", css("#beat-3")))
+  expect drawn_rings(tab) == ["....17.", "61.....", "....5.3"]
+  expect figures(tab) == ["30", "15", "1", "in 2 runs"]
+}
+
+test "a card that's being tried turns with the rest, and isn't placed" {
+  tab = open_tab("/")
+  tab.tap(gap(2, 7))
+  tab.tap(css("#beat-1"))
+  expect drawn_rings(tab) == ["..1..3.", "..61.2.", "5....1."]
+  tab.tap("Back to now")
+  expect says(tab) == "Here it makes 3-2-1 on this beat." and figures(tab)[0] == "0"
+}

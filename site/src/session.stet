@@ -9,6 +9,9 @@ const time_to_turn_and_clear = 1500ms
 pub var game = Game(1)
 var pointed: Place? = none
 
+// How many beats ahead the rings are being shown. It's 0 for the present.
+pub var beats_ahead = 0
+
 // The gap in which the player is trying the card in hand.
 pub live aim: Place? = match @pointed {
   some(place) if @game.circle.is_gap(place) and not play.running => place
@@ -16,6 +19,14 @@ pub live aim: Place? = match @pointed {
 }
 
 pub fn point_at(place: Place?) { @pointed = place }
+
+// Asking for the beat that's already shown goes back to the present.
+pub fn look_ahead(beats: Int) {
+  play.stop()
+  @beats_ahead = if beats == @beats_ahead { 0 } else { beats }
+}
+
+pub fn look_at_present() { @beats_ahead = 0 }
 
 // A press is ignored while the rings move, so that a double click doesn't place two cards.
 pub action play(place: Place) {

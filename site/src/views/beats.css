@@ -1,5 +1,6 @@
 .beats { display: flex; flex-direction: column; min-height: 0; --card-size: 2.3rem }
 ol { margin: 0.4rem 0 0; padding: 0; overflow-y: auto; list-style: none }
+p { margin: 0.6rem 0 0; color: var(--faint); font-size: 0.8rem }
 li + li { border-top: 1px solid var(--line) }
 
 .beat {
@@ -11,6 +12,10 @@ li + li { border-top: 1px solid var(--line) }
   min-height: clamp(2.9rem, 7.4vh, 3.8rem);
   padding: 0.25rem 0.5rem;
 }
+
+.beat:hover:enabled { background: #fdf3dc10 }
+.beat[aria-pressed="true"] { background: #8fe0e618; box-shadow: inset 0 0 0 1px var(--sky) }
+.beat:focus-visible { outline-offset: -2px }
 
 .count {
   display: grid;

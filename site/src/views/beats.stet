@@ -1,6 +1,7 @@
 // The list of coming beats.
 import ../outlook
 import ../rules/forecast { Beat }
+import ../session
 import ./card { Picture }
 
 pub view Beats() {
@@ -9,11 +10,20 @@ pub view Beats() {
     <ol>
       for beat in outlook.beats key beat.number { <li><BeatRow beat={beat}/></li> }
     </ol>
+    <p>"Choose a beat to see the rings turn to it."</p>
   </section>
 }
 
 view BeatRow(beat: Beat) {
-  <div class="beat" class.clears={not beat.runs.is_empty()} class.late={not beat.is_in_reach}>
+  <button
+    class="plain beat"
+    class.clears={not beat.runs.is_empty()}
+    class.late={not beat.is_in_reach}
+    id="beat-{beat.number}"
+    aria-pressed={session.beats_ahead == beat.number}
+    disabled={session.game.is_over()}
+    on.click={session.look_ahead(beat.number)}
+  >
     <span class="count">"{beat.number}"</span>
     <span class="lines">
       for run in beat.runs key (run.spoke, run.span.from) {
@@ -32,5 +42,5 @@ view BeatRow(beat: Beat) {
         <small class.last={beat.gaps_left == 0}>{beat.gaps_left.with_noun("gap", "gaps")}</small>
       }
     </span>
-  </div>
+  </button>
 }

@@ -11,7 +11,16 @@ svg {
 
 .zoom { transition: scale calc(var(--turn) * 2.5) var(--sway) }
 .spoke { stroke: var(--gold); stroke-opacity: 0.3; stroke-width: 1.5 }
+.ground { transition: opacity var(--turn) }
+.foreseen { opacity: 0.45 }
+
+/* These wait for the rings to arrive. */
+.late-light { animation: light-up calc(var(--turn) / 2) calc(var(--turn) * 0.7) backwards }
 .flash { opacity: 0; animation: flash calc(var(--turn) * 1.8) calc(var(--turn) * 0.8) }
+
+@keyframes light-up {
+  from { opacity: 0 }
+}
 
 @keyframes flash {
   20%, 60% { opacity: 1 }
