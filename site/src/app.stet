@@ -1,3 +1,4 @@
+import widgets/tooltips
 import ./commentary
 import ./outlook
 import ./session
@@ -6,6 +7,7 @@ import ./views/ending { Ending }
 import ./views/floor { Floor }
 import ./views/hand { Hand }
 import ./views/tally { Tally }
+import ./views/tools { Tools }
 
 live sentence = match (outlook.viewed_beat, session.aim) {
   (some(beat), _) => commentary.on_coming_beat(beat)
@@ -16,6 +18,7 @@ live sentence = match (outlook.viewed_beat, session.aim) {
 view Page() {
   <main class="dark">
     <header><h1>"Widening Circles " <small>"Patience"</small></h1></header>
+    <Tools/>
     <div class="player"><Hand/><Tally/></div>
     <div class="middle">
       <Floor/>
@@ -28,5 +31,6 @@ view Page() {
     </div>
     <p class="commentary" role="status">{@sentence}</p>
     <div class="ahead"><Beats/></div>
+    <tooltips.Tooltips/>
   </main>
 }

@@ -1,4 +1,7 @@
 // The game that's being played, and what the player can do to it.
+import json { Json }
+import storage
+import ./rules/cards { Deal }
 import ./rules/game { Game }
 import ./rules/run { Place }
 
@@ -6,7 +9,16 @@ import ./rules/run { Place }
 const time_to_turn = 550ms
 const time_to_turn_and_clear = 1500ms
 
-pub var game = Game(1)
+// The game is replayed from its moves, so no save can hold a position that the rules can't reach.
+data Saved { deal: Deal = 1, moves: List<Place> = [], best_score: Int = 0 }
+Saved is Json
+
+live saved = storage.slot("widening-circles", Saved {}, on.outside_change: come_to_rest())
+live deal = @saved.value.deal
+live first_position = Game(@deal)
+pub live game = @first_position.after(@saved.value.moves)
+pub live best_score = @saved.value.best_score
+
 var pointed: Place? = none
 
 // How many beats ahead the rings are being shown. It's 0 for the present.
@@ -33,6 +45,24 @@ pub action play(place: Place) {
   skip if running
 
   @pointed = none
-  if not @game.play(place) { return }
-  await sleep(if @game.last_runs.is_empty() { time_to_turn } else { time_to_turn_and_clear })
+  var next = copy @game
+  if not next.play(place) { return }
+  save(next)
+  await sleep(if next.last_runs.is_empty() { time_to_turn } else { time_to_turn_and_clear })
+}
+
+pub fn undo() {
+  if @game.moves.is_empty() { return }
+  come_to_rest()
+  save(@first_position.after(@game.moves[..@game.moves.size - 1]))
+}
+
+fn save(next: Game) {
+  @saved.set(Saved { deal: next.deal, moves: next.moves, best_score: max(@best_score, next.score) })
+}
+
+fn come_to_rest() {
+  play.stop()
+  @pointed = none
+  look_at_present()
 }

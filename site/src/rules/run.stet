@@ -1,9 +1,11 @@
 // A run of cards on a spoke, and what it scores.
+import json { Json }
 import ./cards { Card }
 import ./ring { Ring, RingIndex, Spoke, spokes }
 import ./spoke { Span, runs_to_clear }
 
 pub data Place { ring: RingIndex, spoke: Spoke }
+Place is Json
 
 // The cards are listed from the lamp outward.
 pub data Run { spoke: Spoke, span: Span, cards: List<Card> }

@@ -9,6 +9,7 @@ pub view Tally() {
 
   <dl class="tally">
     <div class="score"><dt>"Score"</dt><dd>{session.game.score.with_commas()}</dd></div>
+    <div class="best"><dt>"Best"</dt><dd>{session.best_score.with_commas()}</dd></div>
     <div class="gaps" class.few={@gaps <= few_gaps}><dt>"Gaps"</dt><dd>"{@gaps}"</dd></div>
     <div class="runs"><dt>"Runs"</dt><dd>"{@circle.runs_cleared}"</dd></div>
     <div class="widening">

@@ -1,0 +1,17 @@
+// The buttons in the corner.
+import icons { Icon }
+import ../session
+
+pub view Tools() {
+  <div class="tools">
+    <button
+      class="ghost icon"
+      aria-label="Undo"
+      data-tip="Undo"
+      disabled={session.game.moves.is_empty()}
+      on.click={session.undo()}
+    >
+      <Icon name={icons.undo_2}/>
+    </button>
+  </div>
+}
