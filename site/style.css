@@ -20,6 +20,20 @@
 
 body { background: var(--night) }
 
+/* The look's buttons, fields and dialogs take the night's colors. */
+main.dark {
+  --background: var(--night);
+  --foreground: var(--ivory);
+  --card: var(--dusk);
+  --popover: var(--dusk);
+  --accent: #362a52;
+  --muted: #362a52;
+  --muted-foreground: var(--faint);
+  --border: #4d3f63;
+}
+
+h3 { color: var(--gold); font: 1.4rem var(--font-heading) }
+
 h2, dt {
   color: var(--faint);
   font: 600 0.7rem/1.5 var(--font-sans);

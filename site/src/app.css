@@ -16,12 +16,11 @@ main {
 
 h1 { color: var(--gold); font-size: 1.6rem; font-weight: 400; line-height: 1.15 }
 
-h1 small {
-  display: block;
-  margin-top: 0.3rem;
+.subtitle {
+  margin: 0.3rem 0 0;
   color: var(--faint);
   font: 0.72rem var(--font-sans);
-  letter-spacing: 0.4em;
+  letter-spacing: 0.16em;
   text-transform: uppercase;
 }
 

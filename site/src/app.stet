@@ -1,13 +1,17 @@
 import widgets/tooltips
 import ./commentary
+import ./keys
 import ./outlook
 import ./session
 import ./views/beats { Beats }
 import ./views/ending { Ending }
 import ./views/floor { Floor }
 import ./views/hand { Hand }
+import ./views/new_game { NewGame }
 import ./views/tally { Tally }
 import ./views/tools { Tools }
+
+var is_choosing_deal = false
 
 live sentence = match (outlook.viewed_beat, session.aim) {
   (some(beat), _) => commentary.on_coming_beat(beat)
@@ -16,21 +20,28 @@ live sentence = match (outlook.viewed_beat, session.aim) {
 }
 
 view Page() {
-  <main class="dark">
-    <header><h1>"Widening Circles " <small>"Patience"</small></h1></header>
-    <Tools/>
+  <main class="dark" on.keydown={keys.hear(event)}>
+    <header>
+      <h1>"Widening Circles"</h1>
+      <p class="subtitle">"Patience · " <span class="deal">"Deal {session.game.deal}"</span></p>
+    </header>
+    <Tools on.new_game={@is_choosing_deal = true}/>
     <div class="player"><Hand/><Tally/></div>
     <div class="middle">
-      <Floor/>
+      // A new game gets a new floor, or the rings would spin all the way back to their start.
+      <Floor key={session.games_started}/>
       if session.beats_ahead > 0 {
         <button class="plain veil" on.click={session.look_at_present()}>
           <span>"Back to now"</span>
         </button>
       }
-      if session.game.is_over() and not session.play.running { <Ending/> }
+      if session.game.is_over() and not session.play.running {
+        <Ending on.new_game={@is_choosing_deal = true}/>
+      }
     </div>
     <p class="commentary" role="status">{@sentence}</p>
     <div class="ahead"><Beats/></div>
+    if @is_choosing_deal { <NewGame on.close={@is_choosing_deal = false}/> }
     <tooltips.Tooltips/>
   </main>
 }

@@ -57,6 +57,7 @@ test "the game ends when the last gap is filled, and not before" {
   expect tab.texts(css(".ending .total, .ending .summary"))
     == ["60 points", "2 runs in 21 beats, on 3 rings"]
   expect figures(tab) == ["60", "0", "2", "in 1 run"]
+  expect tab.is_visible("Your best yet")
   expect says(tab) == "No gap remains, so the dance is over."
 }
 

@@ -57,7 +57,7 @@ test "choosing a beat turns the rings to it, and going back changes nothing" {
 
   tab.click(css("#beat-3"))
   expect drawn_rings(tab) == ["1......", ".....1.", ".....3."]
-  expect says(tab) == "In 3 beats: no run." and tab.count(css(".beam, .place")) == 0
+  expect says(tab) == "In 3 beats: no run." and tab.count(css(".beam, .hints")) == 0
 
   tab.click(each("Back to now", css("#beat-3")))
   expect drawn_rings(tab) == ["....17.", "61.....", "....5.3"]

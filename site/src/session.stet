@@ -19,6 +19,7 @@ live first_position = Game(@deal)
 pub live game = @first_position.after(@saved.value.moves)
 pub live best_score = @saved.value.best_score
 
+pub var games_started = 0
 var pointed: Place? = none
 
 // How many beats ahead the rings are being shown. It's 0 for the present.
@@ -30,7 +31,10 @@ pub live aim: Place? = match @pointed {
   else => none
 }
 
-pub fn point_at(place: Place?) { @pointed = place }
+// The aim is held while a coming beat is shown, so that the tried card turns with the rest.
+pub fn point_at(place: Place?) {
+  if @beats_ahead == 0 { @pointed = place }
+}
 
 // Asking for the beat that's already shown goes back to the present.
 pub fn look_ahead(beats: Int) {
@@ -44,11 +48,16 @@ pub fn look_at_present() { @beats_ahead = 0 }
 pub action play(place: Place) {
   skip if running
 
+  if @beats_ahead > 0 { return }
   @pointed = none
   var next = copy @game
   if not next.play(place) { return }
   save(next)
   await sleep(if next.last_runs.is_empty() { time_to_turn } else { time_to_turn_and_clear })
+}
+
+pub fn play_aimed() {
+  if @aim is some(place) { play(place) }
 }
 
 pub fn undo() {
@@ -57,11 +66,17 @@ pub fn undo() {
   save(@first_position.after(@game.moves[..@game.moves.size - 1]))
 }
 
+pub fn start(new_deal: Deal) {
+  come_to_rest()
+  @games_started += 1
+  save(Game(new_deal))
+}
+
 fn save(next: Game) {
   @saved.set(Saved { deal: next.deal, moves: next.moves, best_score: max(@best_score, next.score) })
 }
 
-fn come_to_rest() {
+pub fn come_to_rest() {
   play.stop()
   @pointed = none
   look_at_present()

@@ -19,6 +19,8 @@ live leaving: List<Run> = if session.play.running { session.game.last_runs } els
 
 pub view Floor() {
   live beats = session.game.moves.size + session.beats_ahead
+  live is_awaiting_card =
+    session.beats_ahead == 0 and not session.play.running and not session.game.is_over()
 
   <svg id="floor" viewBox="-500 -500 1000 1000" role="group" aria-label="The rings">
     <g class="zoom" style.scale="{500.0 / (@edge + margin)}">
@@ -28,10 +30,8 @@ pub view Floor() {
         <Dancers ring={ring} cards={cards} beats={@beats} leaving={@leaving}/>
       }
       if not @leaving.is_empty() { <Celebration runs={@leaving}/> }
-      if session.beats_ahead == 0 {
-        if not session.play.running and not session.game.is_over() { <Hints/> }
-        <Places/>
-      }
+      if @is_awaiting_card { <Hints/> }
+      <Places/>
     </g>
   </svg>
 }

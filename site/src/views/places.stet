@@ -1,4 +1,5 @@
 // The unseen buttons that lie over the rings. They stay still while the cards turn beneath them.
+import ../keys
 import ../rules/run { Place }
 import ../session
 import ./geometry { sector }
@@ -24,8 +25,10 @@ view PlaceButton(place: Place) {
     d={sector(place)}
     role="button"
     aria-label="Ring {place.ring + 1}, spoke {place.spoke + 1}: {@card?.name() else "gap"}"
-    tabindex="0"
-    on.keydown.enter={session.play(place)}
+    id="place-{place.ring}-{place.spoke}"
+    tabindex={if place == keys.home { 0 } else { -1 }}
+    on.keydown.enter={session.play_aimed()}
+    on.keydown.space.prevent={session.play_aimed()}
     on.pointermove={if not event.touch { session.point_at(place) }}
     on.pointerleave={if not event.touch { session.point_at(none) }}
     on.pointerdown={@is_touched = event.touch}

@@ -2,7 +2,7 @@
 import icons { Icon }
 import ../session
 
-pub view Tools() {
+pub view Tools(on.new_game) {
   <div class="tools">
     <button
       class="ghost icon"
@@ -13,5 +13,6 @@ pub view Tools() {
     >
       <Icon name={icons.undo_2}/>
     </button>
+    <button on.click={on.new_game()}>"New game"</button>
   </div>
 }

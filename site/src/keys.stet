@@ -1,0 +1,53 @@
+// The keyboard's shortcuts.
+import widgets/shortcuts { Command }
+import ./rules/forecast { horizon }
+import ./rules/run { Place }
+import ./session
+import ./steering { Direction }
+
+pub type Move = steer(Direction) | look_further | look_back | let_go | undo
+
+pub const commands: List<Command<Move>> = [
+  Command { id: Move.steer(:clockwise), label: "Aim clockwise", keys: "right" },
+  Command { id: Move.steer(:counterclockwise), label: "Aim counterclockwise", keys: "left" },
+  Command { id: Move.steer(:outward), label: "Aim outward", keys: "up" },
+  Command { id: Move.steer(:inward), label: "Aim inward", keys: "down" },
+  Command { id: Move.look_further, label: "Look a beat further", keys: "f" },
+  Command { id: Move.look_back, label: "Look a beat back", keys: "b" },
+  Command { id: Move.let_go, label: "Stop looking ahead, or aiming", keys: "escape" },
+  Command { id: Move.undo, label: "Take back a move", keys: "u" },
+]
+
+var listener = shortcuts.Listener()
+
+pub fn hear(event: KeyEvent) {
+  match @listener.press(event, commands) else return {
+    :steer(direction) => steer(direction)
+    :look_further => if session.beats_ahead < horizon {
+      session.look_ahead(session.beats_ahead + 1)
+    }
+    :look_back => if session.beats_ahead > 0 { session.look_ahead(session.beats_ahead - 1) }
+    :let_go => if session.beats_ahead > 0 {
+      session.look_at_present()
+    } else {
+      session.point_at(none)
+    }
+    :undo => session.undo()
+  }
+}
+
+// The place that the Tab key lands on, and that the first arrow starts from.
+pub live home: Place = session.aim else session.game.moves.last() else Place { ring: 0, spoke: 0 }
+
+fn steer(direction: Direction) {
+  gaps = session.game.circle.gaps()
+  found = match session.aim {
+    some(aim) => steering.next_gap(gaps, aim, direction)
+    none => steering.nearest(gaps, @home)
+  }
+
+  target = found else session.aim else return
+  session.come_to_rest()
+  session.point_at(target)
+  Window.focus("place-{target.ring}-{target.spoke}")
+}

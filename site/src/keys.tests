@@ -1,0 +1,48 @@
+import test_tabs { css, open_tab, wait }
+import ./playing { figures, gap, marks, open_after, says }
+
+with test_tabs
+
+test "the arrows go from gap to gap, over cards, and stop at the edges" {
+  tab = open_tab("/")
+  for (key, aim) in [
+    ("down", "1/1"), ("down", "1/1"), ("right", "1/3"), ("right", "1/4"), ("up", "2/3"),
+    ("up", "3/3"), ("up", "3/3"), ("left", "3/2"), ("left", "3/1"), ("left", "3/7"),
+    ("down", "2/7"),
+  ] {
+    tab.press(key)
+    expect marks(tab, "aim") == ["{aim}: "]
+  }
+
+  expect tab.is_focused(gap(2, 7))
+  tab.press(each("enter", "space"))
+  wait(2s)
+  expect figures(tab)[0] == "30"
+  tab.press("u")
+  expect figures(tab)[0] == "0"
+}
+
+test "a key places nothing unless a card is seen in a gap, and in the present" {
+  tab = open_tab("/")
+  for key in ["up", "escape", "enter", "up", "f", "enter"] { tab.press(key) }
+  expect figures(tab)[1] == "15"
+  for key in ["escape", "enter"] { tab.press(key) }
+  expect figures(tab)[1] == "14"
+}
+
+test "F and B look through the seven beats, and no further" {
+  tab = open_after(3)
+  for _ in 0..9 { tab.press("f") }
+  expect says(tab) == "In 7 beats: no run."
+  for _ in 0..9 { tab.press("b") }
+  tab.press("f")
+  expect says(tab) == "In 1 beat: 7-6-5."
+}
+
+test "keys don't reach the game through a dialog" {
+  tab = open_after(1)
+  tab.click("New game")
+  tab.press("u")
+  tab.press("escape")
+  expect figures(tab)[0] == "30"
+}

@@ -1,0 +1,46 @@
+// Choosing a deal for a new game.
+import locale
+import widgets/dialog
+import ../rules/cards { Deal, last_deal }
+import ../session
+
+pub view NewGame(on.close) {
+  var deal: Deal? = 1 + Random.below(last_deal)
+
+  fn start() {
+    session.start(@deal else return)
+    on.close()
+  }
+
+  <dialog.Dialog aria-label="Choose a deal" on.close={on.close()}>
+    <form on.submit={start()}>
+      <h3>"Choose a deal"</h3>
+      <label>
+        "Deal number"
+        <input inputmode="numeric" value={edit @deal}/>
+        <small>
+          "From 1 to {last_deal}. A friend who plays the same number gets the same cards."
+        </small>
+      </label>
+      <div class="row">
+        <button type="button" class="small" on.click={@deal = todays_deal()}>"Today's deal"</button>
+        <button type="button" class="small" on.click={@deal = session.game.deal}>
+          "This deal again"
+        </button>
+      </div>
+      if not session.game.moves.is_empty() and not session.game.is_over() {
+        <p class="warning">"This replaces the game that you're playing."</p>
+      }
+      <footer>
+        <button type="button" on.click={on.close()}>"Cancel"</button>
+        <button class="primary" autofocus disabled={@deal is none}>"Deal"</button>
+      </footer>
+    </form>
+  </dialog.Dialog>
+}
+
+// The date as YYMMDD.
+fn todays_deal() -> Deal? {
+  today = try locale.local_date(Clock.now())
+  Deal.of(today.year % 100 * 10_000 + today.month * 100 + today.day)
+}

@@ -1,0 +1,50 @@
+import test_tabs { css, open_tab, wait }
+import ../playing { drawn_rings, figures, open_after, open_after_careless, says }
+
+with test_tabs
+
+const field = css("dialog input")
+
+test "a new game starts afresh, and keeps the best score" {
+  tab = open_after(4)
+  tab.click(css("#beat-2"))
+  tab.click("New game")
+  expect tab.is_visible("This replaces the game that you're playing.")
+  tab.type(field, "42")
+  tab.click("Deal")
+  expect figures(tab) == ["0", "15", "0", "in 3 runs"]
+  expect tab.texts(css(".best dd")) == ["60"] and tab.texts(css(".deal")) == ["Deal 42"]
+  expect says(tab).starts_with("Place the") and tab.is_disabled("Undo")
+}
+
+test "a number that isn't a deal can't be played, and Cancel keeps the game" {
+  tab = open_after(1)
+  tab.click("New game")
+  tab.type(field, each("", "0", "1000000", "seven"))
+  expect tab.is_disabled("Deal")
+  tab.click("Cancel")
+  expect figures(tab)[0] == "30" and not tab.is_visible("Cancel")
+}
+
+test "a finished deal can be played again" {
+  tab = open_after_careless(21)
+  tab.click("Play again")
+  expect not tab.is_visible("This replaces the game that you're playing.")
+  tab.click("This deal again")
+  tab.click("Deal")
+  expect drawn_rings(tab) == [".1..3..", "...61..", "...1.5."]
+}
+
+test "today's deal lasts for the day" {
+  tab = open_tab("/")
+  var numbers = List<Text>()
+  for pause in [1s, 1s, 24h] {
+    wait(pause)
+    tab.click("New game")
+    tab.click("Today's deal")
+    numbers.push(tab.value(field))
+    tab.press("escape")
+  }
+
+  expect numbers[0] == numbers[1] and numbers[1] != numbers[2]
+}
