@@ -7,11 +7,13 @@ import ./views/beats { Beats }
 import ./views/ending { Ending }
 import ./views/floor { Floor }
 import ./views/hand { Hand }
+import ./views/help { Help }
 import ./views/new_game { NewGame }
 import ./views/tally { Tally }
 import ./views/tools { Tools }
 
 var is_choosing_deal = false
+var is_reading_help = false
 
 live sentence = match (outlook.viewed_beat, session.aim) {
   (some(beat), _) => commentary.on_coming_beat(beat)
@@ -25,7 +27,7 @@ view Page() {
       <h1>"Widening Circles"</h1>
       <p class="subtitle">"Patience · " <span class="deal">"Deal {session.game.deal}"</span></p>
     </header>
-    <Tools on.new_game={@is_choosing_deal = true}/>
+    <Tools on.help={@is_reading_help = true} on.new_game={@is_choosing_deal = true}/>
     <div class="player"><Hand/><Tally/></div>
     <div class="middle">
       // A new game gets a new floor, or the rings would spin all the way back to their start.
@@ -42,6 +44,7 @@ view Page() {
     <p class="commentary" role="status">{@sentence}</p>
     <div class="ahead"><Beats/></div>
     if @is_choosing_deal { <NewGame on.close={@is_choosing_deal = false}/> }
+    if @is_reading_help { <Help on.close={@is_reading_help = false}/> }
     <tooltips.Tooltips/>
   </main>
 }

@@ -1,14 +1,28 @@
 // The sentence under the rings, which says what has happened and what to do next.
+import ./rules/circle { first_rings }
 import ./rules/forecast { Beat, carried, departure }
 import ./rules/game { Game }
 import ./rules/run { Place, Run, points_for }
 
 pub fn on_last_beat(game: Game) -> Text {
   if game.is_over() { return "No gap remains, so the dance is over." }
-  if game.last_runs.is_empty() { return "Place the {game.card().name()} in a gap." }
+  if game.last_runs.is_empty() {
+    return "Place the {game.card().name()} in a gap.{advice(game)}"
+  }
 
   widening = if game.has_just_widened { " A wider ring opens!" } else { "" }
   "Cleared {names(game.last_runs)} for {points_for(game.last_runs)} points.{widening}"
+}
+
+// A newcomer gets a word of help until their first new ring.
+fn advice(game: Game) -> Text {
+  if game.moves.is_empty() {
+    " Where one glows, the turning rings will line up three ranks in a row."
+  } else if game.circle.rings.size == first_rings {
+    " To start a run, put it one ring away from the rank above or below."
+  } else {
+    ""
+  }
 }
 
 pub fn on_aim(aim: Place, beats: [Beat]) -> Text {

@@ -13,7 +13,8 @@ test "hovering over a gap tries the card there, until the pointer leaves" {
   tab.hover(css("h1"))
   expect drawn_rings(tab) == ["...1...", ".61....", "..5.3.."]
   expect tab.texts(css(".beat"))[..3] == ["1 15 gaps", "2 14 gaps", "3 13 gaps"]
-  expect says(tab) == "Place the 7 of lotuses in a gap."
+  expect says(tab)
+    == "Place the 7 of lotuses in a gap. To start a run, put it one ring away from the rank above or below."
 }
 
 test "a previewed run comes nearer, and then leaves for the points that were shown" {

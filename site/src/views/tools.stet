@@ -2,7 +2,7 @@
 import icons { Icon }
 import ../session
 
-pub view Tools(on.new_game) {
+pub view Tools(on.help, on.new_game) {
   <div class="tools">
     <button
       class="ghost icon"
@@ -12,6 +12,9 @@ pub view Tools(on.new_game) {
       on.click={session.undo()}
     >
       <Icon name={icons.undo_2}/>
+    </button>
+    <button class="ghost icon" aria-label="How to play" data-tip="How to play" on.click={on.help()}>
+      <Icon name={icons.circle_question_mark}/>
     </button>
     <button on.click={on.new_game()}>"New game"</button>
   </div>

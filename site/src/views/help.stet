@@ -1,0 +1,96 @@
+// The rules, as the player reads them.
+import icons { Icon }
+import widgets/dialog
+import widgets/shortcuts
+import ../keys
+import ../rules/cards { Card, Rank, Suit }
+import ../rules/circle { runs_needed }
+import ../rules/run { points_for_length }
+import ../rules/spoke { runs_to_clear }
+import ./card { Picture }
+
+pub view Help(on.close) {
+  <dialog.Dialog class="help" aria-label="The rules" on.close={on.close()}>
+    <header>
+      <h3>"How to play"</h3>
+      <button class="ghost icon" aria-label="Close" on.click={on.close()}>
+        <Icon name={icons.x}/>
+      </button>
+    </header>
+    <div class="pages">
+      <div><Rules/></div>
+      <div><Planning/></div>
+    </div>
+  </dialog.Dialog>
+}
+
+view Rules() {
+  <h4>"Place a card, and the rings step"</h4>
+  <p>
+    "Put your card in any gap. Then comes a beat: every ring steps one spoke for each of its "
+    "arrowheads. The game ends when a beat leaves no gap."
+  </p>
+
+  <h4>"Runs leave along the spokes"</h4>
+  <p>
+    "A run is three or more cards side by side on a spoke, counting up or down. Three score "
+    "{points_for_length(3)}, four {points_for_length(4)}, five {points_for_length(5)} and six "
+    "{points_for_length(6)}. One suit doubles a run. Two runs on one beat score double, three "
+    "triple, and so on."
+  </p>
+  <Example ranks={[7, 2, 3, 4]}>"A run can start on any ring."</Example>
+  <Example ranks={[3, 4, 5, 4, 3, 2]}>"If runs share a card, the longest leaves."</Example>
+  <Example ranks={[3, 4, 5, 4, 3]}>"In a tie, the one nearer the lamp leaves."</Example>
+
+  <h4>"The circle widens"</h4>
+  <p>
+    "Each run lights a lamp on the rim. A new ring opens after {runs_needed(4)}, "
+    "{runs_needed(5)} and {runs_needed(6)} runs in all."
+  </p>
+}
+
+view Planning() {
+  <h4>"Plan a few beats ahead"</h4>
+  <p>
+    "Any two cards on different rings meet once in seven beats. So put a 4 one ring away from a 5, "
+    "and it's only the third card that needs an exact place."
+  </p>
+  <ul>
+    <li>
+      <span class="mark glow">"+30"</span>
+      "Your card makes a run here, and changes the coming points by this much."
+    </li>
+    <li>
+      <span class="mark dashed">"7"</span>
+      "After the move that you're trying, your next card could make a run here."
+    </li>
+    <li><span class="mark solid">"2"</span>"This card leaves in two beats."</li>
+  </ul>
+  <p>
+    "The coming beats happen just as they're shown, unless a card that you place later joins a "
+    "run. Point at a gap to try your card there. With a finger, tap to try and tap again to place."
+  </p>
+
+  <details>
+    <summary>"Keys"</summary>
+    <p>"Aim with the arrows, and place the card with Enter or Space."</p>
+    <shortcuts.Sheet commands={keys.commands}/>
+  </details>
+}
+
+// A spoke with the lamp on its left. The game's own rule picks the cards that are lit.
+view Example(ranks: List<Rank>, children: view()) {
+  live cards =
+    List.filled_by(ranks.size, i => Card { rank: ranks[i], suit: Suit.all[i % Suit.all.size] })
+  live cleared = runs_to_clear(@cards.map(card => some(card)))
+
+  <figure>
+    <div class="spoke">
+      <Icon name={icons.flame}/>
+      for ring, card in @cards key ring {
+        <span class.cleared={@cleared.any(span => span.has(ring))}><Picture card={card}/></span>
+      }
+    </div>
+    <figcaption>children()</figcaption>
+  </figure>
+}

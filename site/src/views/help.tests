@@ -1,0 +1,11 @@
+import test_tabs { css, open_tab }
+
+test "the help states the rule for a shared card, and its pictures agree" with test_tabs {
+  tab = open_tab("/")
+  tab.click("How to play")
+  expect tab.is_visible("In a tie, the one nearer the lamp leaves.")
+  lit = [1, 2, 3].map(n => tab.texts(css("figure:nth-of-type({n}) .cleared")).join(""))
+  expect lit == ["234", "5432", "345"]
+  tab.click("Close")
+  expect not tab.is_visible("In a tie, the one nearer the lamp leaves.")
+}
