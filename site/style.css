@@ -26,6 +26,7 @@ main.dark {
   --foreground: var(--ivory);
   --card: var(--dusk);
   --popover: var(--dusk);
+  --secondary: #362a52;
   --accent: #362a52;
   --muted: #362a52;
   --muted-foreground: var(--faint);
@@ -34,11 +35,15 @@ main.dark {
 
 h3 { color: var(--gold); font: 1.4rem var(--font-heading) }
 
-h2, dt {
+h2, .tally dt {
   color: var(--faint);
   font: 600 0.7rem/1.5 var(--font-sans);
   letter-spacing: 0.14em;
   text-transform: uppercase;
+}
+
+@media (width < 60rem) {
+  h2, .tally dt { font-size: 0.6rem; letter-spacing: 0.06em; white-space: nowrap }
 }
 
 /* A ring that's new spreads out from the lamp. */

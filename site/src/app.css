@@ -8,6 +8,7 @@ main {
   justify-content: center;
   column-gap: 1rem;
   min-height: 34rem;
+  overflow: clip;
   height: 100dvh;
   padding: 1rem 1.5rem;
   color: var(--ivory);
@@ -37,17 +38,58 @@ h1 { color: var(--gold); font-size: 1.6rem; font-weight: 400; line-height: 1.15 
   text-wrap: balance;
 }
 
+@media (hover: none) {
+  .commentary.aiming::after { content: " Tap it again to place it."; color: var(--gold) }
+}
+
 /* While a coming beat is shown, the whole floor is one button that leads back. */
-.veil { position: absolute; inset: 0; display: grid; place-content: center; width: 100%; height: 100%; background: none }
+.veil { position: absolute; inset: 0; display: grid; place-content: end; width: 100%; height: 100%; background: none }
 
 .veil span {
-  padding: 0.4rem 0.7rem;
+  margin-right: 0.4rem;
+  padding: 0.3rem 0.7rem;
   border-radius: 1rem;
   background: var(--sky);
   color: var(--night);
-  font-size: 0.75rem;
+  font-size: 0.8rem;
   font-weight: 700;
-  line-height: 1.15;
-  width: 4rem;
-  text-align: center;
+}
+
+/* A narrow or upright screen stacks everything, with the floor at its full width. */
+@media (width < 60rem) and (orientation: portrait), (width < 40rem) {
+  main {
+    grid-template:
+      "title  tools" auto
+      "player player" auto
+      "floor  floor" min(100vw, 58dvh)
+      "words  words" 3.6rem
+      "beats  beats" auto
+      / minmax(0, 1fr) auto;
+    align-content: start;
+    gap: 0.3rem 0;
+    height: auto;
+    min-height: 100dvh;
+    padding: 0.6rem 0.75rem;
+  }
+
+  h1 { font-size: 1.1rem }
+  .subtitle { margin-top: 0.1rem; font-size: 0.6rem }
+  .player { grid-template-columns: auto auto; justify-content: space-between; gap: 0.5rem; margin: 0.4rem 0 }
+  .middle { margin: 0 -0.75rem }
+  .commentary { font-size: 0.85rem }
+}
+
+/* A phone on its side keeps the three columns, and makes them slim. */
+@media (40rem <= width < 60rem) and (orientation: landscape) {
+  main {
+    grid-template-columns: 9.5rem minmax(0, 1fr) 13.5rem;
+    column-gap: 0.5rem;
+    min-height: 22rem;
+    padding: 0.5rem 0.75rem 0;
+  }
+
+  h1 { font-size: 1.1rem }
+  .subtitle { font-size: 0.6rem; letter-spacing: 0.05em }
+  .player { gap: 0.5rem }
+  .commentary { font-size: 0.75rem }
 }

@@ -41,7 +41,13 @@ view Page() {
         <Ending on.new_game={@is_choosing_deal = true}/>
       }
     </div>
-    <p class="commentary" role="status">{@sentence}</p>
+    <p
+      class="commentary"
+      class.aiming={session.aim is not none and session.beats_ahead == 0}
+      role="status"
+    >
+      {@sentence}
+    </p>
     <div class="ahead"><Beats/></div>
     if @is_choosing_deal { <NewGame on.close={@is_choosing_deal = false}/> }
     if @is_reading_help { <Help on.close={@is_reading_help = false}/> }

@@ -17,7 +17,7 @@ pub fn on_last_beat(game: Game) -> Text {
 // A newcomer gets a word of help until their first new ring.
 fn advice(game: Game) -> Text {
   if game.moves.is_empty() {
-    " Where one glows, the turning rings will line up three ranks in a row."
+    " Try the glowing one: the rings will turn and line up three ranks in a row."
   } else if game.circle.rings.size == first_rings {
     " To start a run, put it one ring away from the rank above or below."
   } else {

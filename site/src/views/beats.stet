@@ -10,7 +10,7 @@ pub view Beats() {
     <ol>
       for beat in outlook.beats key beat.number { <li><BeatRow beat={beat}/></li> }
     </ol>
-    <p>"Choose a beat to see the rings turn to it."</p>
+    if not session.game.is_over() { <p>"Choose a beat to see the rings turn to it."</p> }
   </section>
 }
 

@@ -15,3 +15,15 @@ ol { display: flex; gap: 0.3rem; margin: 0; padding: 0; list-style: none }
 @keyframes turn-over {
   from { scale: 0 1 }
 }
+
+@media (width < 60rem) {
+  .hand { gap: 0.4rem }
+  h2 { margin-bottom: 0.2rem }
+  .current { --card-size: 3.8rem }
+  .next { --card-size: clamp(1.4rem, 8vw, 2.6rem) }
+}
+
+@media (width < 60rem) and (orientation: portrait), (width < 40rem) {
+  .hand { display: flex }
+  ol { gap: 0.1rem; margin-top: 1rem }
+}

@@ -5,7 +5,7 @@
 .hem { stroke: var(--gold); stroke-opacity: 0.4; stroke-width: 1 }
 
 .turning { transition: rotate var(--turn) var(--sway) }
-.hollow { fill: #0e081c66; stroke: #fdf3dc40; stroke-width: 1.2 }
+.hollow { fill: #0e081c66; stroke: #fdf3dc4d; vector-effect: non-scaling-stroke }
 
 .footprints {
   fill: none;

@@ -1,1 +1,8 @@
 .tools { grid-area: tools; display: flex; gap: 0.2rem; justify-content: end; align-items: start }
+.new { border: 1px solid #f6c15b66; color: var(--gold) }
+
+@media (width < 60rem) {
+  .tools { gap: 0 }
+  .new { padding-inline: 0.5rem }
+  .new span { display: none }
+}

@@ -16,6 +16,9 @@ pub view Tools(on.help, on.new_game) {
     <button class="ghost icon" aria-label="How to play" data-tip="How to play" on.click={on.help()}>
       <Icon name={icons.circle_question_mark}/>
     </button>
-    <button on.click={on.new_game()}>"New game"</button>
+    <button class="ghost new" aria-label="New game" on.click={on.new_game()}>
+      <Icon name={icons.shuffle}/>
+      <span>"New game"</span>
+    </button>
   </div>
 }
