@@ -4,6 +4,7 @@ import storage
 import ./rules/cards { Deal }
 import ./rules/game { Game }
 import ./rules/run { Place }
+import ./sound
 
 // These match the animations in the style sheets.
 const time_to_turn = 550ms
@@ -53,6 +54,7 @@ pub action play(place: Place) {
   var next = copy @game
   if not next.play(place) { return }
   save(next)
+  sound.play_beat(next.last_runs, time_to_turn)
   await sleep(if next.last_runs.is_empty() { time_to_turn } else { time_to_turn_and_clear })
 }
 

@@ -1,4 +1,5 @@
 .tools { grid-area: tools; display: flex; gap: 0.2rem; justify-content: end; align-items: start }
+.icon:not(:hover) { background: none; color: var(--faint) }
 .new { border: 1px solid #f6c15b66; color: var(--gold) }
 
 @media (width < 60rem) {

@@ -1,6 +1,7 @@
 // The buttons in the corner.
 import icons { Icon }
 import ../session
+import ../sound
 
 pub view Tools(on.help, on.new_game) {
   <div class="tools">
@@ -12,6 +13,15 @@ pub view Tools(on.help, on.new_game) {
       on.click={session.undo()}
     >
       <Icon name={icons.undo_2}/>
+    </button>
+    <button
+      class="ghost icon"
+      aria-label="Sound"
+      data-tip="Sound"
+      aria-pressed={sound.is_on}
+      on.click={sound.toggle()}
+    >
+      <Icon name={if sound.is_on { icons.volume_2 } else { icons.volume_x }}/>
     </button>
     <button class="ghost icon" aria-label="How to play" data-tip="How to play" on.click={on.help()}>
       <Icon name={icons.circle_question_mark}/>
