@@ -1,4 +1,5 @@
 // Helpers for the page's tests. Rings and spokes are counted from 1 here, as the page counts them.
+import json
 import test_tabs { BrowserTab, css, open_tab, wait }
 import ./rules/game { Game }
 import ./rules/run { Place }
@@ -42,21 +43,24 @@ const good_moves = [
 ]
 
 pub fn open_after(beats: Int) -> BrowserTab {
-  tab = open_tab("/")
-  for (ring, spoke) in good_moves[..beats] { place_card(tab, ring, spoke) }
-  tab
+  open_with(good_moves[..beats].map(((ring, spoke)) => Place { ring: ring - 1, spoke: spoke - 1 }))
 }
 
 // Plays deal 1 by always filling the first gap, which ends it after 21 beats.
 pub fn open_after_careless(beats: Int) -> BrowserTab {
-  tab = open_tab("/")
   var game = Game(1)
-  for _ in 0..beats {
-    place = game.circle.gaps()[0]
-    _ = game.play(place)
-    place_card(tab, place.ring + 1, place.spoke + 1)
-  }
+  for _ in 0..beats { _ = game.play(game.circle.gaps()[0]) }
+  open_with(game.moves)
+}
 
+// Only the last move is clicked. The others come from a save, which is much quicker.
+fn open_with(moves: [Place]) -> BrowserTab {
+  last = moves[moves.size - 1]
+  earlier: List<Place> = moves[..moves.size - 1]
+  tab = open_tab("/")
+  tab.store(:local, "widening-circles", `{"deal":1,"moves":` + json.encode(earlier) + "}")
+  wait(2s)
+  place_card(tab, last.ring + 1, last.spoke + 1)
   tab
 }
 

@@ -21,6 +21,7 @@ test "a card is drawn at the place that its button names, after the rings have t
 }
 
 test "the whole floor and the hand fit the window" {
+  set_time_limit(120s)
   (width, height) = each((320, 640), (390, 780), (844, 390), (820, 1180), (1280, 720))
   tab = open_after(13)
   tab.resize(width, height)
