@@ -46,3 +46,12 @@ test "keys don't reach the game through a dialog" {
   tab.press("escape")
   expect figures(tab)[0] == "30"
 }
+
+test "Enter tries the card in a gap that's been tabbed to, and holding it down does no more" {
+  tab = open_tab("/")
+  tab.focus(gap(1, 1))
+  tab.key_down("enter")
+  tab.key_repeat("enter")
+  tab.key_up("enter")
+  expect marks(tab, "aim") == ["1/1: "] and figures(tab)[1] == "15"
+}

@@ -58,10 +58,6 @@ pub action play(place: Place) {
   await sleep(if next.last_runs.is_empty() { time_to_turn } else { time_to_turn_and_clear })
 }
 
-pub fn play_aimed() {
-  if @aim is some(place) { play(place) }
-}
-
 pub fn undo() {
   if @game.moves.is_empty() { return }
   come_to_rest()

@@ -19,6 +19,12 @@ view PlaceButton(place: Place) {
     if @is_touched and session.aim != place { session.point_at(place) } else { session.play(place) }
   }
 
+  // A key places the card where it's seen, which the mouse may have moved from the focus.
+  fn press_key(event: KeyEvent) {
+    if event.repeat { return }
+    if session.aim is some(aim) { session.play(aim) } else { session.point_at(place) }
+  }
+
   <path
     class="place"
     class.gap={@card is none}
@@ -27,8 +33,8 @@ view PlaceButton(place: Place) {
     aria-label="Ring {place.ring + 1}, spoke {place.spoke + 1}: {@card?.name() else "gap"}"
     id="place-{place.ring}-{place.spoke}"
     tabindex={if place == keys.home { 0 } else { -1 }}
-    on.keydown.enter={session.play_aimed()}
-    on.keydown.space.prevent={session.play_aimed()}
+    on.keydown.enter={press_key(event)}
+    on.keydown.space.prevent={press_key(event)}
     on.pointermove={if not event.touch { session.point_at(place) }}
     on.pointerleave={if not event.touch { session.point_at(none) }}
     on.pointerdown={@is_touched = event.touch}

@@ -22,3 +22,8 @@
   45% { scale: 1.15 }
   to { scale: 0 }
 }
+
+/* With no animation, a run stands in line until the beat is over. */
+@media (prefers-reduced-motion: reduce) {
+  .leaving { animation: none; filter: drop-shadow(0 0 10px var(--gold)) }
+}
