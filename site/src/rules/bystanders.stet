@@ -39,6 +39,8 @@ proof fn runs_carry_over(actual: [Card?], shown: [Card?], span: Span) {
   claim if runs_to_clear(actual).has(span) { is_run(shown, span) }
 }
 
+// By induction from the strongest span down, since only stronger ones decide whether one is
+// cleared.
 proof fn same_spans_up_to(actual: [Card?], shown: [Card?], limit: Int) {
   require differs_by_bystanders(actual, shown)
   claim every span: Span {

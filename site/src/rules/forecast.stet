@@ -30,6 +30,7 @@ pub fn stepped(circle: Circle) -> Circle {
   next
 }
 
+// The circle after some beats in which no card is placed.
 pub spec fn left_alone(circle: Circle, beats: Int) -> Circle {
   if beats <= 0 { circle } else { stepped(left_alone(circle, beats - 1)) }
 }

@@ -28,6 +28,10 @@ pub fn Game.is_over(self) -> Bool {
 
 // The circle with the card in hand put in a gap, before the rings have turned.
 pub fn Game.circle_with_card(self, aim: Place?) -> Circle {
+  claim every place: Place {
+    result.card_at(place) == if place == aim { some(@card()) } else { @circle.card_at(place) }
+  }
+
   var circle = copy @circle
   if aim is some(place) { circle.put(@card(), place) }
   circle

@@ -33,6 +33,21 @@ pub fn is_run(line: [Card?], span: Span) -> Bool {
   counts_up or counts_down
 }
 
+spec fn counts_by(line: [Card?], span: Span, step: Int) -> Bool {
+  first = line[span.from] else return false
+  every ring in span.from..span.to {
+    line[ring] is some(card) and card.rank == first.rank + step * (ring - span.from)
+  }
+}
+
+// The claims below lean on `is_run`, so this says what it means without using its code.
+pub proof fn a_run_is_in_rank_order(line: [Card?], span: Span) {
+  claim is_run(line, span)
+    == (span.to <= line.size
+      and span.to - span.from >= 3
+      and (counts_by(line, span, 1) or counts_by(line, span, -1)))
+}
+
 // The longer run wins a shared card. Of two that are as long, the one nearer the lamp wins.
 spec fn wins_over(a: Span, b: Span) -> Bool {
   a.length() > b.length() or (a.length() == b.length() and a.from < b.from)
