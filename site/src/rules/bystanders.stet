@@ -57,6 +57,8 @@ proof fn same_spans_up_to(actual: [Card?], shown: [Card?], limit: Int) {
     }
   } by {
     runs_carry_over(actual, shown, span)
+
+    // The same rule decides on both lines.
     cleared_unless_beaten(actual, span)
     cleared_unless_beaten(shown, span)
   }
@@ -89,26 +91,17 @@ spec fn no_later_card_leaves(actual: Circle, shown: Circle) -> Bool {
   }
 }
 
-proof fn follow(circle: Circle, place: Place) {
-  claim lands_at(circle, place) == circle.card_at(carried(place, -1))
-}
-
 proof fn lands_or_leaves(circle: Circle, place: Place) {
   claim leaves(circle, place) == is_in_a_run(place, runs_on(circle.turned_rings()))
   claim stepped(circle).card_at(place)
     == if leaves(circle, place) { none } else { lands_at(circle, place) }
-
-  follow(circle, place)
 }
 
 proof fn one_place(actual: Circle, shown: Circle, place: Place) {
   require holds_all_of(actual, shown) and no_later_card_leaves(actual, shown)
   claim is_same_or_bystander(next_line(actual, place), next_line(shown, place), place.ring)
 
-  follow(actual, place)
-  follow(shown, place)
   prove holds_card_of(actual, shown, carried(place, -1))
-  prove if leaves(actual, place) { lands_at(shown, place) is not none }
 }
 
 proof fn one_beat(actual: Circle, shown: Circle, place: Place) {
@@ -124,9 +117,6 @@ proof fn one_beat(actual: Circle, shown: Circle, place: Place) {
 
   same_spans_up_to(actual_line, shown_line, most_rings * most_rings)
   lands_or_leaves(actual, place)
-  lands_or_leaves(shown, place)
-  follow(actual, place)
-  follow(shown, place)
 }
 
 // `played` has the circle as each beat began, and the preview was made from the first of them. Any
@@ -144,6 +134,8 @@ pub proof fn the_preview_comes_true(played: [Circle], beat: Int) {
   claim holds_all_of(stepped(actual), stepped(shown))
 
   if beat > 0 { the_preview_comes_true(played, beat - 1) }
+
+  // The earlier beats came true, so every previewed card is still where the preview has it.
   prove holds_all_of(actual, shown)
   prove every place: Place {
     leaves(actual, place) == leaves(shown, place)
