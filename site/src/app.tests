@@ -1,6 +1,8 @@
 // A first visit plays deal 1, whose stock begins 2, 3, 7, 5, 1, 7, 1, 2, 4.
 import test_tabs { css, open_tab, wait }
-import ./playing { drawn_rings, figures, gap, open_after, pictured, place_card, says }
+import ./playing {
+  angle_of, drawn_rings, open_after_careless, figures, gap, open_after, pictured, place_card, says,
+}
 import ./rules/game { Game }
 
 with test_tabs
@@ -79,4 +81,21 @@ test "each run lights a lamp on the rim, and the third opens a ring" {
   expect drawn_rings(tab) == ["....5..", "71.1...", ".1.....", "......."]
   expect figures(tab) == ["90", "23", "3", "in 7 runs"]
   expect (tab.count(css(".lit")), tab.count(css(".little-lamp"))) == (0, 7)
+}
+
+test "each ring's arrowheads show its pace, and its cards stay upright as it turns" {
+  tab = open_after(8)
+  for ring, (count, facing) in [(1, 1), (1, -1), (2, 1), (2, -1)] {
+    expect tab.count(css(".ring-{ring} [transform$='scale({facing} 1)'] path")) == 7 * count
+    turn = angle_of(tab, ".ring-{ring}")
+    expect angle_of(tab, ".ring-{ring} .seat:last-child .turning") == -turn
+  }
+}
+
+test "a score that's short of the best isn't called the best" {
+  tab = open_after_careless(21)
+  save = tab.stored(:local, "widening-circles") else panic("nothing was saved")
+  tab.store(:local, "widening-circles", save.replace(`"best_score":60`, `"best_score":70`))
+  tab.reload()
+  expect tab.is_visible("60 points") and not tab.is_visible("Your best yet")
 }

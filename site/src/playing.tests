@@ -18,9 +18,13 @@ pub fn drawn_rings(tab: BrowserTab) -> List<Text> {
   List.filled_by(tab.count(css(".dancers")), i => drawn_ring(tab, ".dancers.ring-{i}"))
 }
 
+pub fn angle_of(tab: BrowserTab, selector: Str) -> F64 {
+  style = tab.attribute(css(selector), "style") else panic("it has no style")
+  style.replace("rotate:", "").cut('d').0.trim().to_float() else panic("it has no angle")
+}
+
 fn drawn_ring(tab: BrowserTab, selector: Str) -> Text {
-  style = tab.attribute(css(selector), "style") else panic("the ring has no style")
-  angle = style.replace("rotate:", "").cut('d').0.trim().to_float() else panic("it has no angle")
+  angle = angle_of(tab, selector)
   steps = (angle * 7.0 / 360.0).round().to_int() else panic("the angle is out of range")
   seats = tab.texts(css("{selector} .seat")).map(rank => rank.pad_start(1, '.'))
   List.filled_by(7, spoke => seats[(spoke - steps).floor_mod(7)]).join("")

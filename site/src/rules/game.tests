@@ -124,3 +124,15 @@ test "a game matches the model on every beat, whether it's played well or carele
     }
   }
 }
+
+test "the next card's gaps are just those where it would go on to make a run in time" {
+  for game in whole_game(1) {
+    aim = game.circle.gaps().first() else continue
+    next = game.after([aim])
+    marked = game.follow_ups(aim).sorted_by(place => (place.ring, place.spoke))
+    expect marked == game.circle.gaps()[1..].filter(place => {
+      landed = carried(place, 1)
+      departure(next.preview(landed), landed)?.is_in_reach else false
+    })
+  }
+}

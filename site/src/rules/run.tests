@@ -23,4 +23,6 @@ test "runs on one beat are multiplied by how many they are" {
 test "a run knows its spoke, its rings and its cards" {
   [run] = runs_on(rings_of([". . 7m", ". . 4m", ". . 3f", ". . 2m"])) else panic("expected one run")
   expect (run.spoke, run.span, run.name()) == (2, Span { from: 1, to: 4 }, "4-3-2")
+  names = [0, 1, 2, 3].map(ring => card_in_a_run(Place { ring, spoke: 2 }, [run])?.name() else "")
+  expect names == ["", "4 of moons", "3 of flames", "2 of moons"]
 }

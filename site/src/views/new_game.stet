@@ -1,5 +1,6 @@
 // Choosing a deal for a new game.
 import locale
+import time
 import widgets/dialog
 import ../rules/cards { Deal, last_deal }
 import ../session
@@ -39,8 +40,9 @@ pub view NewGame(on.close) {
   </dialog.Dialog>
 }
 
+fn todays_deal() -> Deal? { deal_for(try locale.local_date(Clock.now())) }
+
 // The date as YYMMDD.
-fn todays_deal() -> Deal? {
-  today = try locale.local_date(Clock.now())
-  Deal.of(today.year % 100 * 10_000 + today.month * 100 + today.day)
+fn deal_for(date: time.Date) -> Deal? {
+  Deal.of(date.year % 100 * 10_000 + date.month * 100 + date.day)
 }

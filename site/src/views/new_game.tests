@@ -48,3 +48,5 @@ test "today's deal lasts for the day" {
 
   expect numbers[0] == numbers[1] and numbers[1] != numbers[2]
 }
+
+expect deal_for(time.Date { year: 2027, month: 11, day: 28 }) == 271128
