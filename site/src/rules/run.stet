@@ -31,13 +31,48 @@ fn Run.points(self) -> Int {
 }
 
 // Runs that leave on the same beat are multiplied by how many they are.
-pub fn points_for(runs: [Run]) -> Int { runs.sum(run => run.points()) * runs.size }
+pub fn points_for(runs: [Run]) -> Int {
+  claim if every run in runs { 3 <= run.cards.size <= 6 } { result == worth(runs) }
+
+  runs.sum(run => run.points()) * runs.size
+}
+
+// The scoring as README.md gives it, with none of the code above.
+pub spec fn worth(runs: [Run]) -> Int { runs.size * runs.sum(run => worth_alone(run.cards)) }
+
+spec fn worth_alone(cards: [Card]) -> Int {
+  mixed = match cards.size {
+    3 => 30
+    4 => 80
+    5 => 150
+    6 => 240
+    else => 0
+  }
+
+  if every a in cards {
+    every b in cards { a.suit == b.suit }
+  } {
+    2 * mixed
+  } else {
+    mixed
+  }
+}
 
 pub fn line_on(rings: [Ring], spoke: Spoke) -> List<Card?> {
   claim result.size == rings.size
   claim every ring in 0..rings.size { result[ring] == rings[ring][spoke] }
 
   rings.map(ring => ring[spoke])
+}
+
+pub spec fn lies_on(run: Run, rings: [Ring]) -> Bool {
+  run.span.from + 3 <= run.span.to <= rings.size
+    and run.cards.size == run.span.to - run.span.from
+    and every i, card in run.cards { rings[run.span.from + i][run.spoke] == card }
+}
+
+pub spec fn are_apart(a: Run, b: Run) -> Bool {
+  a.spoke != b.spoke or a.span.to <= b.span.from or b.span.to <= a.span.from
 }
 
 // The runs that leave when the rings stand like this.
@@ -49,10 +84,24 @@ pub fn runs_on(rings: [Ring]) -> List<Run> {
     }
   }
 
+  // Each run holds just the cards that lie on its spoke and span, and no card is in two of them.
+  claim every run in result { lies_on(run, rings) }
+  claim every later in 0..result.size {
+    every earlier in 0..later { are_apart(result[earlier], result[later]) }
+  }
+
   var runs = List<Run>()
   for spoke in 0..spokes {
+    invariant every run in runs { run.spoke < spoke }
+
     line = line_on(rings, spoke)
-    for span in runs_to_clear(line) {
+    spans = runs_to_clear(line)
+    for done, span in spans {
+      invariant every run in runs { run.spoke <= spoke }
+      invariant every run in runs {
+        run.spoke < spoke or every next in done..spans.size { not spans[next].overlaps(run.span) }
+      }
+
       runs.push(Run { spoke, span, cards: line[span.from..span.to].filter_map(card => card) })
     }
   }

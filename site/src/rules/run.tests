@@ -26,3 +26,14 @@ test "a run knows its spoke, its rings and its cards" {
   names = [0, 1, 2, 3].map(ring => card_in_a_run(Place { ring, spoke: 2 }, [run])?.name() else "")
   expect names == ["", "4 of moons", "3 of flames", "2 of moons"]
 }
+
+test "two runs on one spoke are each listed once, with their own cards" {
+  runs = runs_on(rings_of(["1f", "2f", "3f", "7m", "6f", "5m"]))
+  expect runs.map(run => (run.span.from, run.name())) == [(0, "1-2-3"), (3, "7-6-5")]
+  expect points_for(runs) == (60 + 30) * 2
+}
+
+test "a run that loses a shared card scores nothing, even if it's worth more" {
+  expect points_on(["3m", "4m", "5f", "4f", "3f"]) == 30
+  expect points_on(["3f", "4f", "5f", "4m", "3m", "2m"]) == 80
+}
