@@ -3,7 +3,7 @@ import ./cards { Card, Deal, stock_card }
 import ./circle { Circle }
 import ./forecast { Beat, carried, forecast, offers, stepped }
 import ./opening { opening }
-import ./run { Place, Run, points_for }
+import ./run { Place, Run, points_for, worth }
 
 pub type Game {
   pub readonly deal: Deal,
@@ -15,7 +15,11 @@ pub type Game {
   pub readonly has_just_widened: Bool = false,
 }
 
-pub fn Game.new(deal: Deal) -> Game { Game { deal, circle: opening(deal) } }
+pub fn Game.new(deal: Deal) -> Game {
+  claim result.deal == deal and result.moves.is_empty() and result.score == 0
+
+  Game { deal, circle: opening(deal) }
+}
 
 // The card in hand is 0 ahead.
 pub fn Game.card(self, ahead: Size = 0) -> Card { stock_card(@deal, @moves.size + ahead) }
@@ -57,6 +61,18 @@ pub fn Game.play(edit self, place: Place) -> Bool {
   claim result == (old @circle).is_gap(place)
   claim result or identical(self, old self)
   claim if result { @circle == stepped((old self).circle_with_card(place)) }
+  claim if result { @score == old @score + worth(@last_runs) }
+  claim if result {
+    @has_just_widened == (@circle.rings.size > (old @circle).rings.size)
+  }
+
+  // The move is recorded after the earlier ones, in the same deal. A save holds only these two.
+  claim if result { @moves == old @moves + [place] and @deal == old @deal }
+
+  // The cards come in the order that the hand showed.
+  claim if result {
+    every ahead: u8 { @card(ahead) == (old self).card(Int(ahead) + 1) }
+  }
 
   // The runs that leave, and the points that they score, are those that the preview showed.
   claim if result {
@@ -75,10 +91,34 @@ pub fn Game.play(edit self, place: Place) -> Bool {
   true
 }
 
+fn played(game: Game, place: Place) -> Game {
+  var next = copy game
+  _ = next.play(place)
+  next
+}
+
+// The game after a call of `play` for each of the moves.
+pub spec fn played_out(game: Game, moves: [Place]) -> Game {
+  last = moves.last() else return game
+  played(played_out(game, moves[..moves.size - 1]), last)
+}
+
+pub spec fn are_legal(game: Game, moves: [Place]) -> Bool {
+  every i, place in moves { played_out(game, moves[..i]).circle.is_gap(place) }
+}
+
 // Plays the moves in order, as far as they're legal.
 pub fn Game.after(self, moves: [Place]) -> Game {
+  spec count = result.moves.size - @moves.size
+  claim 0 <= count <= moves.size and result.moves == @moves + moves[..count]
+  claim result == played_out(self, moves[..count]) and result.deal == @deal
+  claim count == moves.size or not result.circle.is_gap(moves[count])
+
   var game = copy self
-  for place in moves {
+  for done, place in moves {
+    invariant game == played_out(self, moves[..done])
+    invariant game.moves == @moves + moves[..done] and game.deal == @deal
+
     if not game.play(place) { break }
   }
 
