@@ -1,7 +1,9 @@
 // All the rings together, and what one beat does to them.
 import ./cards { Card }
-import ./ring { Ring, RingIndex, empty_ring, most_rings, pace, spokes, turned }
+import ./ring { Ring, RingIndex, empty_ring, gaps_on, most_rings, pace, spokes, turned }
 import ./run { Place, Run, is_in_a_run, runs_on }
+
+part proofs/circle
 
 pub const first_rings = 3
 
@@ -35,6 +37,14 @@ pub data Progress { cleared: Int, needed: Int }
 
 // This is none once every ring is open.
 pub fn Circle.progress(self) -> Progress? {
+  claim match result {
+    none => @runs_cleared >= 20
+    some(progress) => {
+      to_go = progress.needed - progress.cleared
+      [3, 10, 20].first_where(needed => needed > @runs_cleared) == @runs_cleared + to_go
+    }
+  }
+
   if @rings.size == most_rings { return none }
   start = runs_needed(@rings.size)
   Progress { cleared: @runs_cleared - start, needed: runs_needed(@rings.size + 1) - start }
@@ -56,14 +66,34 @@ pub fn Circle.is_full(self) -> Bool {
 
 // Every place, ring by ring from the lamp outward.
 pub fn Circle.places(self) -> List<Place> {
+  claim result.size == @rings.size * spokes and is_in_order(result)
+
   List.filled_by(@rings.size * spokes, i => Place { ring: i / spokes, spoke: i % spokes })
 }
 
-pub fn Circle.gaps(self) -> List<Place> { @places().filter(place => @is_gap(place)) }
+spec fn is_in_order(places: [Place]) -> Bool {
+  every i, place in places { place.ring * spokes + place.spoke == i }
+}
+
+pub spec fn gap_count(circle: Circle) -> Int { circle.rings.sum(gaps_on) }
+
+pub fn Circle.gaps(self) -> List<Place> {
+  claim every place: Place { result.has(place) == @is_gap(place) }
+  claim result.size == gap_count(self)
+
+  places = @places()
+  prove every place: Place {
+    if @is_gap(place) { places[place.ring * spokes + place.spoke] == place }
+  }
+
+  proof gaps_ring_by_ring(self, places, @rings.size)
+  places.filter(place => @is_gap(place))
+}
 
 pub fn Circle.put(edit self, card: Card, place: Place) {
   require @is_gap(place)
-  claim @card_at(place) == card
+  claim @card_at(place) == card and @runs_cleared == old @runs_cleared
+  claim gap_count(self) == gap_count(old self) - 1
   claim every other: Place {
     other == place or @card_at(other) == (old self).card_at(other)
   }
@@ -79,9 +109,24 @@ pub fn Circle.turned_rings(self) -> List<Ring> {
   List.filled_by(@rings.size, ring => turned(@rings[ring], pace(ring)))
 }
 
+spec fn freed_on(ring: Int, runs: [Run]) -> Int {
+  range_list(0, spokes)
+    .count(spoke => any run in runs { run.spoke == spoke and run.span.has(ring) })
+}
+
+pub spec fn places_freed(runs: [Run], ring_count: Int) -> Int {
+  range_list(0, ring_count).sum(ring => freed_on(ring, runs))
+}
+
 fn without_runs(cards: Ring, ring: RingIndex, runs: [Run]) -> Ring {
   claim every spoke in 0..spokes {
     result[spoke] == if is_in_a_run(Place { ring, spoke }, runs) { none } else { cards[spoke] }
+  }
+
+  claim if every spoke in 0..spokes {
+    cards[spoke] is not none or not is_in_a_run(Place { ring, spoke }, runs)
+  } {
+    gaps_on(result) == gaps_on(cards) + freed_on(ring, runs)
   }
 
   var left = cards
@@ -108,10 +153,18 @@ pub fn Circle.step(edit self) -> List<Run> {
     @card_at(landed) == if is_in_a_run(landed, result) { none } else { (old self).card_at(start) }
   }
 
+  claim gap_count(self)
+    == gap_count(old self)
+      + places_freed(result, old @rings.size)
+      + spokes * (@rings.size - old @rings.size)
+
   rings = @turned_rings()
   runs = runs_on(rings)
   @rings = List.filled_by(rings.size, ring => without_runs(rings[ring], ring, runs))
+  proof gaps_after_leaving(old @rings, @rings, runs, rings.size)
   @runs_cleared += runs.size
+  spec narrow = @rings
   @rings.grow_by(rings_earned(@runs_cleared) - @rings.size, empty_ring)
+  proof gaps_after_widening(narrow, @rings)
   runs
 }

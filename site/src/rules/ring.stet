@@ -26,9 +26,12 @@ pub table pace(ring: RingIndex) -> Int {
 
 pub fn spoke_after(spoke: Spoke, steps: Int) -> Spoke { (spoke + steps).floor_mod(spokes) }
 
+pub spec fn gaps_on(ring: Ring) -> Int { ring.count(card => card is none) }
+
 pub fn turned(ring: Ring, steps: Int) -> Ring {
   require -spokes < steps < spokes
   claim every spoke in 0..spokes { result[(spoke + steps + spokes) % spokes] == ring[spoke] }
+  claim gaps_on(result) == gaps_on(ring) by { cases steps }
 
   var moved = empty_ring
   for spoke in 0..spokes { moved[spoke] = ring[spoke_after(spoke, -steps)] }
