@@ -26,6 +26,8 @@ fn advice(game: Game) -> Text {
 }
 
 pub fn on_aim(aim: Place, beats: [Beat]) -> Text {
+  claim result.starts_with("This fills the last gap") == (beats[0].gaps_left == 0)
+
   if beats[0].gaps_left == 0 { return "This fills the last gap, and ends the game." }
   beat = departure(beats, aim) else return "Here it joins no run yet."
 
@@ -33,6 +35,15 @@ pub fn on_aim(aim: Place, beats: [Beat]) -> Text {
   run = names(beat.runs.filter(it => it.covers(landed)))
   when = if beat.number == 1 { "on this beat" } else { "in {beat.number} beats" }
   "Here it makes {run} {when}{warning(beat)}."
+}
+
+// No move ends the game without that warning, and no move that gets it lets the game go on.
+pub fn the_last_gap_is_announced(before: Game, aim: Place) -> Bool {
+  claim result
+
+  var game = copy before
+  if not game.play(aim) { return true }
+  on_aim(aim, before.preview(aim)).starts_with("This fills the last gap") == game.is_over()
 }
 
 pub fn on_coming_beat(beat: Beat) -> Text {

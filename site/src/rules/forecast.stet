@@ -1,6 +1,6 @@
 // Looks ahead. It steps a copy of the circle with the very code that the game plays by.
 import ./cards { Card }
-import ./circle { Circle }
+import ./circle { Circle, full_means_no_gaps, gap_count }
 import ./ring { pace, spoke_after, spokes }
 import ./run { Place, Run, is_in_a_run, points_for, runs_on }
 
@@ -48,6 +48,11 @@ pub fn circle_after(circle: Circle, beats: Size) -> Circle {
   ahead
 }
 
+pub spec fn counts_gaps(beat: Beat, circle: Circle, is_card_placed: Bool) -> Bool {
+  spare = gap_count(left_alone(circle, beat.number)) - beat.number + Int(is_card_placed)
+  beat.gaps_left == if beat.is_in_reach { spare } else { 0 }
+}
+
 // If the card for the next beat isn't in the circle yet, a gap is set aside for it.
 pub fn forecast(circle: Circle, is_card_placed: Bool = false) -> List<Beat> {
   claim result.size == horizon
@@ -55,10 +60,22 @@ pub fn forecast(circle: Circle, is_card_placed: Bool = false) -> List<Beat> {
     beat.number == i + 1 and beat.runs == runs_on(left_alone(circle, i).turned_rings())
   }
 
+  // Each card still to be placed takes a gap, and a beat comes only if the one before left a gap.
+  claim result[0].is_in_reach == (is_card_placed or gap_count(circle) > 0)
+  claim every i in 1..horizon { result[i].is_in_reach == (result[i - 1].gaps_left > 0) }
+  claim every beat in result { counts_gaps(beat, circle, is_card_placed) }
+
+  proof full_means_no_gaps(circle)
   var ahead = copy circle, beats = List<Beat>()
   var is_in_reach = is_card_placed or not circle.is_full()
   for number in 1..=horizon {
     invariant beats.size == number - 1 and ahead == left_alone(circle, number - 1)
+    invariant is_in_reach
+      == if number == 1 {
+        is_card_placed or gap_count(circle) > 0
+      } else {
+        beats[number - 2].gaps_left > 0
+      }
 
     runs = ahead.step()
     cards_to_come = if is_card_placed { number - 1 } else { number }
@@ -84,6 +101,8 @@ pub fn points_in_reach(beats: [Beat]) -> Int {
 pub data Offer { place: Place, beat: Beat, gain: Int }
 
 pub fn Offer.label(self) -> Text {
+  claim (result == "late") == not @beat.is_in_reach
+
   if not @beat.is_in_reach { "late" } else if @gain < 0 { "−{-@gain}" } else { "+{@gain}" }
 }
 

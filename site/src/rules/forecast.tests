@@ -33,6 +33,13 @@ test "a run is out of reach if the gaps run out first" {
   expect beats[2].points() == 60 and points_in_reach(beats) == 0
 }
 
+test "a run on the very beat that takes the last gap is in reach, and the game goes on" {
+  crowded = ["2m 7m 7m 7m 7m 7m 7m", "7m 7m 7m 7m 7m 7m 3m", "7m 7m 7m . 4m"]
+  beats = forecast(circle_of(crowded))
+  expect beats.map(beat => beat.gaps_left) == [2, 1, 3, 2, 1, 0, 0]
+  expect beats.count(beat => beat.is_in_reach) == 6 and points_in_reach(beats) == 60
+}
+
 test "only the gap that completes a run is offered" {
   expect offers_for(4, ["2m", ". . . . . . 3m", ""]) == ["2/4: +30 in 3"]
   expect offers_for(6, ["2m", ". . . . . . 3m", ""]) == []

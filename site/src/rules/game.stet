@@ -1,6 +1,6 @@
 // A whole game: the circle, the stock and the score.
 import ./cards { Card, Deal, stock_card }
-import ./circle { Circle }
+import ./circle { Circle, full_means_no_gaps, gap_count }
 import ./forecast { Beat, carried, forecast, offers, stepped }
 import ./opening { opening }
 import ./run { Place, Run, points_for, worth }
@@ -35,6 +35,9 @@ pub fn Game.circle_with_card(self, aim: Place?) -> Circle {
   claim every place: Place {
     result.card_at(place) == if place == aim { some(@card()) } else { @circle.card_at(place) }
   }
+
+  claim result.runs_cleared == @circle.runs_cleared
+  claim gap_count(result) == gap_count(@circle) - Int(aim is not none)
 
   var circle = copy @circle
   if aim is some(place) { circle.put(@card(), place) }
@@ -81,6 +84,13 @@ pub fn Game.play(edit self, place: Place) -> Bool {
     }
   }
 
+  // It leaves as many gaps as the preview counted, and so ends the game just if that said none.
+  claim if result {
+    if (old self).preview(place) returns shown {
+      gap_count(@circle) == shown[0].gaps_left and @is_over() == (shown[0].gaps_left == 0)
+    }
+  }
+
   if not @circle.is_gap(place) { return false }
   var circle = @circle_with_card(place)
   @last_runs = circle.step()
@@ -88,6 +98,7 @@ pub fn Game.play(edit self, place: Place) -> Bool {
   @circle = circle
   @score += points_for(@last_runs)
   @moves.push(place)
+  proof full_means_no_gaps(@circle)
   true
 }
 
