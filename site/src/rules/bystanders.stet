@@ -1,10 +1,10 @@
 // A preview can't know where later cards will go. These proofs show that it doesn't have to: a card
 // that joins no run is a bystander, and changes nothing about which other cards leave.
 import ./cards { Card }
-import ./circle { Circle }
+import ./circle { Circle, gap_count }
 import ./forecast { carried, left_alone, stepped }
-import ./ring { most_rings, spokes }
-import ./run { Place, is_in_a_run, line_on, runs_on }
+import ./ring { Spoke, most_rings, spokes }
+import ./run { Place, Run, is_in_a_run, is_listed_before, lies_on, line_on, runs_on }
 import ./spoke { Span, is_run, runs_to_clear }
 
 spec fn card_on(line: [Card?], ring: Int) -> Card? {
@@ -143,4 +143,62 @@ pub proof fn the_preview_comes_true(played: [Circle], beat: Int) {
   } by {
     one_beat(actual, shown, place)
   }
+}
+
+pub spec fn next_runs(circle: Circle) -> List<Run> { runs_on(circle.turned_rings()) }
+
+proof fn same_spans(actual: Circle, shown: Circle, spoke: Spoke) {
+  require holds_all_of(actual, shown) and no_later_card_leaves(actual, shown)
+
+  spec actual_line = line_on(actual.turned_rings(), spoke)
+  spec shown_line = line_on(shown.turned_rings(), spoke)
+  claim differs_by_bystanders(actual_line, shown_line)
+  claim every span: Span {
+    runs_to_clear(actual_line).has(span) == runs_to_clear(shown_line).has(span)
+  }
+
+  prove every ring in 0..most_rings { is_same_or_bystander(actual_line, shown_line, ring) } by {
+    one_place(actual, shown, Place { ring, spoke })
+  }
+
+  same_spans_up_to(actual_line, shown_line, most_rings * most_rings)
+}
+
+// A run is listed if its span is cleared and it has the cards that lie there.
+proof fn is_listed(circle: Circle, run: Run) {
+  require stepped(circle) returns _
+  require runs_to_clear(line_on(circle.turned_rings(), run.spoke)).has(run.span)
+  require lies_on(run, circle.turned_rings())
+  claim next_runs(circle).has(run)
+
+  prove every other in next_runs(circle) {
+    if other.spoke == run.spoke and other.span == run.span { other.cards == run.cards }
+  }
+}
+
+proof fn same_run(actual: Circle, shown: Circle, run: Run) {
+  require stepped(actual) returns _ and stepped(shown) returns _
+  require holds_all_of(actual, shown) and no_later_card_leaves(actual, shown)
+  claim next_runs(actual).has(run) == next_runs(shown).has(run)
+
+  same_spans(actual, shown, run.spoke)
+  if next_runs(actual).has(run) { is_listed(shown, run) }
+  if next_runs(shown).has(run) { is_listed(actual, run) }
+}
+
+// Bystanders change nothing in the list of runs: not their places, their cards or their order.
+pub proof fn same_runs(actual: Circle, shown: Circle) {
+  require stepped(actual) returns _ and stepped(shown) returns _
+  require holds_all_of(actual, shown) and no_later_card_leaves(actual, shown)
+  claim next_runs(actual) == next_runs(shown)
+
+  prove every run in next_runs(actual) { next_runs(shown).has(run) } by {
+    same_run(actual, shown, run)
+  }
+
+  prove every run in next_runs(shown) { next_runs(actual).has(run) } by {
+    same_run(actual, shown, run)
+  }
+
+  same_members_sorted(next_runs(actual), next_runs(shown), is_listed_before)
 }

@@ -2,7 +2,7 @@
 import json { Json }
 import ./cards { Card }
 import ./ring { Ring, RingIndex, Spoke, spokes }
-import ./spoke { Span, runs_to_clear }
+import ./spoke { Span, runs_to_clear, wins_over }
 
 pub data Place { ring: RingIndex, spoke: Spoke }
 Place is Json
@@ -75,6 +75,10 @@ pub spec fn are_apart(a: Run, b: Run) -> Bool {
   a.spoke != b.spoke or a.span.to <= b.span.from or b.span.to <= a.span.from
 }
 
+pub spec fn is_listed_before(a: Run, b: Run) -> Bool {
+  a.spoke < b.spoke or (a.spoke == b.spoke and wins_over(a.span, b.span))
+}
+
 // The runs that leave when the rings stand like this.
 pub fn runs_on(rings: [Ring]) -> List<Run> {
   claim every run in result { runs_to_clear(line_on(rings, run.spoke)).has(run.span) }
@@ -90,6 +94,11 @@ pub fn runs_on(rings: [Ring]) -> List<Run> {
     every earlier in 0..later { are_apart(result[earlier], result[later]) }
   }
 
+  // The order is fixed, so the same runs always make the same list.
+  claim every later in 0..result.size {
+    every earlier in 0..later { is_listed_before(result[earlier], result[later]) }
+  }
+
   var runs = List<Run>()
   for spoke in 0..spokes {
     invariant every run in runs { run.spoke < spoke }
@@ -99,7 +108,9 @@ pub fn runs_on(rings: [Ring]) -> List<Run> {
     for done, span in spans {
       invariant every run in runs { run.spoke <= spoke }
       invariant every run in runs {
-        run.spoke < spoke or every next in done..spans.size { not spans[next].overlaps(run.span) }
+        run.spoke < spoke or every next in done..spans.size {
+          not spans[next].overlaps(run.span) and wins_over(run.span, spans[next])
+        }
       }
 
       runs.push(Run { spoke, span, cards: line[span.from..span.to].filter_map(card => card) })

@@ -49,7 +49,7 @@ pub proof fn a_run_is_in_rank_order(line: [Card?], span: Span) {
 }
 
 // The longer run wins a shared card. Of two that are as long, the one nearer the lamp wins.
-spec fn wins_over(a: Span, b: Span) -> Bool {
+pub spec fn wins_over(a: Span, b: Span) -> Bool {
   a.length() > b.length() or (a.length() == b.length() and a.from < b.from)
 }
 
@@ -59,11 +59,20 @@ spec fn is_settled(span: Span, cleared: [Span]) -> Bool {
   }
 }
 
+spec fn is_tried_before(span: Span, length: Int, from: Int) -> Bool {
+  span.length() > length or (span.length() == length and span.from < from)
+}
+
 pub fn runs_to_clear(line: [Card?]) -> List<Span> {
   // Only runs are cleared, and no card is cleared twice.
   claim every span in result { is_run(line, span) }
   claim every i in 0..result.size {
     every j in 0..i { not result[i].overlaps(result[j]) }
+  }
+
+  // They're listed from the strongest down.
+  claim every i in 0..result.size {
+    every j in 0..i { wins_over(result[j], result[i]) }
   }
 
   // A run stays only if it shares a card with one that wins over it, and that one is cleared.
@@ -73,7 +82,17 @@ pub fn runs_to_clear(line: [Card?]) -> List<Span> {
 
   var cleared = List<Span>()
   for length in reverse shortest_run..=most_rings {
+    invariant every other in cleared { other.length() > length }
+    invariant every span: Span {
+      if span.length() > length and is_run(line, span) { is_settled(span, cleared) }
+    }
+
     for from in 0..=most_rings - length {
+      invariant every other in cleared { is_tried_before(other, length, from) }
+      invariant every span: Span {
+        if is_tried_before(span, length, from) and is_run(line, span) { is_settled(span, cleared) }
+      }
+
       span = Span { from, to: from + length }
       if is_run(line, span) and not cleared.any(other => other.overlaps(span)) {
         cleared.push(span)
