@@ -187,7 +187,7 @@ proof fn same_run(actual: Circle, shown: Circle, run: Run) {
 }
 
 // Bystanders change nothing in the list of runs: not their places, their cards or their order.
-pub proof fn same_runs(actual: Circle, shown: Circle) {
+proof fn same_runs(actual: Circle, shown: Circle) {
   require stepped(actual) returns _ and stepped(shown) returns _
   require holds_all_of(actual, shown) and no_later_card_leaves(actual, shown)
   claim next_runs(actual) == next_runs(shown)
@@ -201,4 +201,64 @@ pub proof fn same_runs(actual: Circle, shown: Circle) {
   }
 
   same_members_sorted(next_runs(actual), next_runs(shown), is_listed_before)
+}
+
+spec fn agrees_at(actual: Circle, shown: Circle, later: [Place], place: Place) -> Bool {
+  shown.card_at(place) == if later.has(place) { none } else { actual.card_at(place) }
+}
+
+// `actual` is `shown`, but for cards in some of its gaps. `later` lists those places.
+pub spec fn has_later_cards(actual: Circle, shown: Circle, later: [Place]) -> Bool {
+  actual.runs_cleared == shown.runs_cleared
+    and every place: Place { agrees_at(actual, shown, later, place) }
+}
+
+proof fn lands_from(circle: Circle, place: Place) {
+  require stepped(circle) returns _
+  claim lands_at(circle, place) == circle.card_at(carried(place, -1))
+}
+
+proof fn landed_from(later: [Place], landed: [Place], place: Place) {
+  require landed.size == later.size
+    and every i in 0..later.size { landed[i] == carried(later[i], 1) }
+  claim landed.has(place) == later.has(carried(place, -1))
+
+  prove every i in 0..later.size { (landed[i] == place) == (later[i] == carried(place, -1)) }
+}
+
+// If none of the later cards leaves, a beat does the same to both circles.
+pub proof fn bystanders_ride_along(actual: Circle, shown: Circle, later: [Place], landed: [Place]) {
+  require stepped(actual) returns _ and stepped(shown) returns _
+  require has_later_cards(actual, shown, later)
+  require landed.size == later.size
+    and every i in 0..later.size { landed[i] == carried(later[i], 1) }
+  require every place in landed { not is_in_a_run(place, next_runs(actual)) }
+  claim next_runs(actual) == next_runs(shown)
+  claim has_later_cards(stepped(actual), stepped(shown), landed)
+  claim gap_count(stepped(actual)) - gap_count(actual)
+    == gap_count(stepped(shown)) - gap_count(shown)
+
+  prove every place: Place { holds_card_of(actual, shown, place) } by {
+    prove agrees_at(actual, shown, later, place)
+  }
+
+  prove every place: Place {
+    if leaves(actual, place) { lands_at(shown, place) is not none }
+  } by {
+    lands_or_leaves(actual, place)
+    lands_from(actual, place)
+    lands_from(shown, place)
+    landed_from(later, landed, place)
+    prove agrees_at(actual, shown, later, carried(place, -1))
+  }
+
+  same_runs(actual, shown)
+  prove every place: Place { agrees_at(stepped(actual), stepped(shown), landed, place) } by {
+    lands_or_leaves(actual, place)
+    lands_or_leaves(shown, place)
+    lands_from(actual, place)
+    lands_from(shown, place)
+    landed_from(later, landed, place)
+    prove agrees_at(actual, shown, later, carried(place, -1))
+  }
 }

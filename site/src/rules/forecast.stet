@@ -60,6 +60,8 @@ pub fn forecast(circle: Circle, is_card_placed: Bool = false) -> List<Beat> {
     beat.number == i + 1 and beat.runs == runs_on(left_alone(circle, i).turned_rings())
   }
 
+  claim every i in 0..horizon { stepped(left_alone(circle, i)) returns _ }
+
   // Each card still to be placed takes a gap, and a beat comes only if the one before left a gap.
   claim result[0].is_in_reach == (is_card_placed or gap_count(circle) > 0)
   claim every i in 1..horizon { result[i].is_in_reach == (result[i - 1].gaps_left > 0) }
@@ -70,6 +72,7 @@ pub fn forecast(circle: Circle, is_card_placed: Bool = false) -> List<Beat> {
   var is_in_reach = is_card_placed or not circle.is_full()
   for number in 1..=horizon {
     invariant beats.size == number - 1 and ahead == left_alone(circle, number - 1)
+    invariant every i in 0..number - 1 { stepped(left_alone(circle, i)) returns _ }
     invariant is_in_reach
       == if number == 1 {
         is_card_placed or gap_count(circle) > 0
