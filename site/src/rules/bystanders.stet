@@ -76,7 +76,7 @@ spec fn next_line(circle: Circle, place: Place) -> List<Card?> {
   line_on(circle.turned_rings(), place.spoke)
 }
 
-spec fn lands_at(circle: Circle, place: Place) -> Card? {
+pub spec fn lands_at(circle: Circle, place: Place) -> Card? {
   card_on(next_line(circle, place), place.ring)
 }
 
@@ -91,7 +91,7 @@ spec fn no_later_card_leaves(actual: Circle, shown: Circle) -> Bool {
   }
 }
 
-proof fn lands_or_leaves(circle: Circle, place: Place) {
+pub proof fn lands_or_leaves(circle: Circle, place: Place) {
   claim leaves(circle, place) == is_in_a_run(place, runs_on(circle.turned_rings()))
   claim stepped(circle).card_at(place)
     == if leaves(circle, place) { none } else { lands_at(circle, place) }
@@ -213,7 +213,7 @@ pub spec fn has_later_cards(actual: Circle, shown: Circle, later: [Place]) -> Bo
     and every place: Place { agrees_at(actual, shown, later, place) }
 }
 
-proof fn lands_from(circle: Circle, place: Place) {
+pub proof fn lands_from(circle: Circle, place: Place) {
   require stepped(circle) returns _
   claim lands_at(circle, place) == circle.card_at(carried(place, -1))
 }
