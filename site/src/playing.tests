@@ -2,8 +2,9 @@
 import json
 import test_tabs { BrowserTab, css, open_tab, wait }
 import ./rules/game { Game }
+import ./rules/recordings { Recording }
 import ./rules/run { Place }
-import ./views/geometry { move_to }
+import ./views/geometry { center_of, move_to }
 
 pub fn gap(ring: Int, spoke: Int) -> Text { "Ring {ring}, spoke {spoke}: gap" }
 
@@ -57,13 +58,23 @@ pub fn open_after_careless(beats: Int) -> BrowserTab {
   open_with(game.moves)
 }
 
+pub fn open_saved(deal: Int, moves: List<Place>) -> BrowserTab {
+  tab = open_tab("/")
+  tab.store(:local, "widening-circles", "\{\"deal\":{deal},\"moves\":{json.encode(moves)}}")
+  wait(2s)
+  tab
+}
+
+// Opens a recorded game with this many of its moves still to play.
+pub fn open_recording(recording: Recording, moves_left: Int) -> BrowserTab {
+  moves = recording.moves()
+  open_saved(recording.deal, moves[..moves.size - moves_left])
+}
+
 // Only the last move is clicked. The others come from a save, which is much quicker.
 fn open_with(moves: [Place]) -> BrowserTab {
   last = moves[moves.size - 1]
-  earlier: List<Place> = moves[..moves.size - 1]
-  tab = open_tab("/")
-  tab.store(:local, "widening-circles", `{"deal":1,"moves":` + json.encode(earlier) + "}")
-  wait(2s)
+  tab = open_saved(1, moves[..moves.size - 1])
   place_card(tab, last.ring + 1, last.spoke + 1)
   tab
 }
@@ -78,5 +89,22 @@ pub fn marks(tab: BrowserTab, kind: Str) -> List<Text> {
     }
   }
 
+  found
+}
+
+// The runs that are lit up, each as "first ring-last ring/spoke".
+pub fn beams(tab: BrowserTab) -> List<Text> {
+  var found = List<Text>()
+  for inner in 0..4 {
+    for outer in inner + 2..6 {
+      for spoke in 0..7 {
+        (from, to) = (Place { ring: inner, spoke }, Place { ring: outer, spoke })
+        count = tab.count(css(".beam[d='M {center_of(from)} L {center_of(to)}']"))
+        for _ in 0..count { found.push("{inner + 1}-{outer + 1}/{spoke + 1}") }
+      }
+    }
+  }
+
+  expect found.size == tab.count(css(".beam"))
   found
 }

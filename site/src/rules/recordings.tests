@@ -1,0 +1,49 @@
+// Real games whose last beat is a rare one. They were found by playing 2,500 deals.
+import ./cards { Deal }
+import ./run { Place }
+
+// Each move is two digits: its ring and its spoke, counted from 1 as the page counts them.
+pub data Recording { deal: Deal, places: Text }
+
+pub fn Recording.moves(self) -> List<Place> {
+  @places.words().list().map(word => Place { ring: word[0] - '1', spoke: word[1] - '1' })
+}
+
+// Two runs of three share a card, on five rings.
+pub const tied_rivals = Recording {
+  deal: 357,
+  places: """
+    31 25 22 15 15 11 24 31 31 23 24 35 45 25 15 41 33 34 33 22 46 47 46 21 26 26 33 45 11 16
+    11 23 32 54 31 22 13 31 46 41
+    """,
+}
+
+// The seventh spoke reads 6 5 4 5 6 7, so the longer run is the one further from the lamp.
+pub const longer_rival = Recording {
+  deal: 2350,
+  places: """
+    14 16 36 26 14 21 25 34 33 25 25 22 31 44 34 41 21 26 12 44 15 14 31 25 32 43 23 47 23 41
+    35 17 24 46 37 45 44 33 34 33 52 54 26 35 43 33 51 31 35 46 42 51 25 47 17 27 35 55 24 41
+    14 16 42 54 31 37 51 43 31 41 26 46 27 36 24 27 17 43 51 36 24 53 34 24 65 41 63
+    """,
+}
+
+// Four runs leave together, and two of them are on the first spoke.
+pub const four_at_once = Recording {
+  deal: 366,
+  places: """
+    31 37 26 17 27 14 26 26 22 34 44 27 16 32 41 16 21 45 13 31 25 34 22 12 34 14 22 42 12 34
+    47 44 15 36 25 43 37 41 47 35 52 24 21 11 17 35 24 36 51 43 55 15 54 23 31 23 33 11 36 25
+    47 33 36 31 53 21 35 15 33 53 27 45 65 67 33 64 36 42 63 26 57 63 15 21
+    """,
+}
+
+// A run takes up the whole of the fifth spoke.
+pub const run_of_six = Recording {
+  deal: 967,
+  places: """
+    12 37 37 26 16 23 21 16 33 37 21 45 46 35 43 12 26 47 26 22 35 22 15 41 34 32 15 26 42 34
+    12 36 37 45 13 46 53 22 11 34 36 26 24 27 43 51 41 56 41 37 56 23 21 56 54 17 42 33 25 34
+    37 25 15 37 36 57 41 15 34 23 12 34 45 23 62 22 44 61 61
+    """,
+}
