@@ -1,9 +1,11 @@
 // A first visit plays deal 1, whose stock begins 2, 3, 7, 5, 1, 7, 1, 2, 4.
 import test_tabs { css, open_tab, wait }
 import ./playing {
-  angle_of, drawn_rings, open_after_careless, figures, gap, open_after, pictured, place_card, says,
+  angle_of, drawn_rings, open_after_careless, figures, gap, open_after, open_recording, pictured,
+  place_card, says,
 }
 import ./rules/game { Game }
+import ./rules/recordings { run_of_six, tied_rivals }
 
 with test_tabs
 
@@ -83,9 +85,31 @@ test "each run lights a lamp on the rim, and the third opens a ring" {
   expect (tab.count(css(".lit")), tab.count(css(".little-lamp"))) == (0, 7)
 }
 
+test "the tenth run opens the fifth ring" {
+  tab = open_recording(tied_rivals, moves_left: 9)
+  expect drawn_rings(tab).size == 4 and figures(tab)[2..] == ["9", "in 1 run"]
+  expect (tab.count(css(".lit")), tab.count(css(".little-lamp"))) == (6, 7)
+  place_card(tab, 2, 3)
+  expect says(tab) == "Cleared 3-2-1 for 30 points. A wider ring opens!"
+  expect drawn_rings(tab) == ["..12...", "6.77...", ".......", ".....21", "......."]
+  expect figures(tab) == ["460", "28", "10", "in 10 runs"]
+}
+
+test "the twentieth run opens the last ring, which takes a card at once" {
+  tab = open_recording(run_of_six, moves_left: 6)
+  expect drawn_rings(tab).size == 5 and figures(tab) == ["640", "12", "18", "in 2 runs"]
+  place_card(tab, 2, 3)
+  expect says(tab) == "Cleared 3-4-5 and 3-2-1 for 120 points. A wider ring opens!"
+  expect figures(tab) == ["760", "24", "20", "all open"]
+  place_card(tab, 6, 2)
+  expect says(tab) == "Cleared 6-5-4 for 30 points."
+  expect drawn_rings(tab) == ["271.7.7", "1...64.", "..14...", "...71..", "7..1..6", ".....7."]
+}
+
 test "each ring's arrowheads show its pace, and its cards stay upright as it turns" {
-  tab = open_after(8)
-  for ring, (count, facing) in [(1, 1), (1, -1), (2, 1), (2, -1)] {
+  ring_count = each(4, 6)
+  tab = if ring_count == 4 { open_after(8) } else { open_recording(run_of_six, moves_left: 0) }
+  for ring, (count, facing) in [(1, 1), (1, -1), (2, 1), (2, -1), (3, 1), (3, -1)][..ring_count] {
     expect tab.count(css(".ring-{ring} [transform$='scale({facing} 1)'] path")) == 7 * count
     turn = angle_of(tab, ".ring-{ring}")
     expect angle_of(tab, ".ring-{ring} .seat:last-child .turning") == -turn

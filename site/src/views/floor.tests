@@ -1,6 +1,8 @@
 // These tests need a real layout, so they run in Chromium.
+import math
 import test_tabs { css, open_tab }
-import ../playing { gap, open_after }
+import ../playing { gap, open_after, open_recording }
+import ../rules/recordings { longer_rival }
 
 with test_tabs
 
@@ -18,6 +20,30 @@ test "a card is drawn at the place that its button names, after the rings have t
     expect place.x < card.x + card.width / 2.0 < place.x + place.width
     expect place.y < card.y + card.height / 2.0 < place.y + place.height
   }
+}
+
+test "on six rings, each card is drawn on its own ring and spoke, and all fit a small phone" {
+  tab = open_recording(longer_rival, moves_left: 0)
+  tab.resize(320, 640)
+  tab.reload()
+  floor = tab.bounding_box(css("#floor"))
+  var rows = List.filled(6, List.filled(7, Text(".")))
+  ranks = tab.texts(css("#floor .face"))
+  for i, box in tab.bounding_boxes(css("#floor .face .paper")) {
+    expect box.x >= floor.x and box.x + box.width <= floor.x + floor.width
+    expect box.y >= floor.y and box.y + box.height <= floor.y + floor.height
+    right = box.x + box.width / 2.0 - (floor.x + floor.width / 2.0)
+    up = floor.y + floor.height / 2.0 - (box.y + box.height / 2.0)
+
+    // The floor's edge is 563 units from the lamp, and the rings are 78 apart, from 104 outward.
+    radius = (right * right + up * up).sqrt() * 563.0 / (min(floor.width, floor.height) / 2.0)
+    ring = ((radius - 104.0) / 78.0).round().to_int() else panic("it's off the floor")
+    steps = (right.atan2(up) * 7.0 / math.tau).round().to_int() else panic("it has no angle")
+    rows[ring][steps.floor_mod(7)] = ranks[i]
+  }
+
+  expect rows.map(row => row.join(""))
+    == ["1276.76", "72..255", ".7771..", ".216...", "7.7.71.", "..6...."]
 }
 
 test "the whole floor and the hand fit the window" {
