@@ -1,4 +1,5 @@
 import ./forecast { carried, circle_after, departure, offers }
+import ./recordings { four_at_once, longer_rival, run_of_six, tied_rivals }
 import ./run { is_in_a_run }
 
 // Takes an offered gap when there is one, so that games go on long enough to widen.
@@ -76,7 +77,7 @@ test "no run lies beyond the preview's seven beats" {
 }
 
 // A plain model, in which cards keep their seats and it's the spokes that are worked out.
-type Model { seats: Map<(Int, Int), Card> = Map(), beat: Int = 0, score: Int = 0 }
+type Model { seats: Map<(Int, Int), Card> = Map(), beat: Int = 0, score: Int = 0, runs: Int = 0 }
 
 fn Model.seat(self, ring: Int, spoke: Int) -> (Int, Int) {
   (ring, (spoke - [1, -1, 2, -2, 3, -3][ring] * @beat).floor_mod(7))
@@ -95,6 +96,10 @@ fn Model.clear(edit self, spoke: Int, from: Int, length: Int) -> Int? {
 
 fn Model.play(edit self, card: Card, place: Place) {
   @seats[@seat(place.ring, place.spoke)] = card
+  @step()
+}
+
+fn Model.step(edit self) {
   @beat += 1
   var points = List<Int>()
   for length in [6, 5, 4, 3] {
@@ -106,19 +111,30 @@ fn Model.play(edit self, card: Card, place: Place) {
   }
 
   @score += points.sum() * points.size
+  @runs += points.size
+}
+
+fn Model.gaps(self) -> Int {
+  7 * (3 + [3, 10, 20].count(needed => @runs >= needed)) - @seats.size
+}
+
+fn Model.of(dealt: Game) -> Model {
+  var model = Model {}
+  for place in dealt.circle.places() {
+    if dealt.circle.card_at(place) is some(card) { model.seats[(place.ring, place.spoke)] = card }
+  }
+
+  model
 }
 
 test "a game matches the model on every beat, whether it's played well or carelessly" {
-  var game = Game(each(1..=10)), model = Model {}
+  var game = Game(each(1..=10)), model = Model.of(game)
   is_careless = each(false, true)
-  for place in game.circle.places() {
-    if game.circle.card_at(place) is some(card) { model.seats[(place.ring, place.spoke)] = card }
-  }
-
   while game.circle.gaps().first() is some(first_gap) {
     move = if is_careless { first_gap } else { choose_gap(game, game.score + game.moves.size) }
     model.play(game.card(), move)
     expect game.play(move) and game.score == model.score
+    expect game.circle.gaps().size == model.gaps()
     for place in game.circle.places() {
       expect game.circle.card_at(place) == model.seats.get(model.seat(place.ring, place.spoke))
     }
@@ -134,5 +150,53 @@ test "the next card's gaps are just those where it would go on to make a run in 
       landed = carried(place, 1)
       departure(next.preview(landed), landed)?.is_in_reach else false
     })
+  }
+}
+
+// The points that come before the gaps run out, and when the card at `watched` leaves, if it does.
+data Prospect { points: Int = 0, leaves_on: Int? = none, is_in_time: Bool = false }
+
+fn Model.prospect(self, watched: Place, card: Card?) -> Prospect {
+  var ahead = copy self, prospect = Prospect {}, is_alive = true
+  seat = @seat(watched.ring, watched.spoke)
+  if card is some(placed) { ahead.seats[seat] = placed }
+  for beat in 1..=7 {
+    was_seated = ahead.seats.has(seat)
+    ahead.step()
+    if is_alive { prospect.points = ahead.score - @score }
+    if was_seated and not ahead.seats.has(seat) {
+      prospect = Prospect { ..prospect, leaves_on: beat, is_in_time: is_alive }
+    }
+
+    is_alive = is_alive and ahead.gaps() > beat - Int(card is not none)
+  }
+
+  prospect
+}
+
+test "the glowing gaps and the countdowns match the model, through rare beats and on to the end" {
+  set_time_limit(120s)
+  recording = each(tied_rivals, longer_rival, four_at_once, run_of_six)
+  moves = recording.moves()
+  var game = Game(recording.deal), model = Model.of(game)
+  while game.circle.gaps().first() is some(first_gap) {
+    beats = game.preview(none)
+    var glowing = List<(Place, Int, Bool, Int)>()
+    for place in game.circle.places() {
+      untouched = model.prospect(place, none)
+      expect departure(beats, place)?.number == untouched.leaves_on
+      if not game.circle.is_gap(place) { continue }
+      tried = model.prospect(place, game.card())
+      beat = tried.leaves_on else continue
+      glowing.push((place, beat, tried.is_in_time, tried.points - untouched.points))
+    }
+
+    expect offers(game.circle, game.card())
+        .map(it => (it.place, it.beat.number, it.beat.is_in_reach, it.gain))
+      == glowing
+
+    move = moves.get(game.moves.size) else first_gap
+    model.play(game.card(), move)
+    expect game.play(move) and game.score == model.score and game.circle.gaps().size == model.gaps()
   }
 }
