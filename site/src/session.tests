@@ -1,5 +1,10 @@
+import random
 import test_tabs { css, open_tab, wait }
-import ./playing { drawn_rings, figures, gap, open_after, pictured, place_card, says }
+import ./playing {
+  drawn_rings, figures, gap, open_after, open_recording, pictured, place_card, says,
+}
+import ./rules/game { Game }
+import ./rules/recordings { run_of_six }
 
 with test_tabs
 
@@ -59,4 +64,65 @@ test "a damaged save is played as far as it makes sense" {
   tab.store(:local, "widening-circles", text)
   tab.reload()
   expect figures(tab)[1] == gaps
+}
+
+fn ranks_of(now: Game) -> List<Text> {
+  now.circle.rings.map(ring => ring.map(held => held.map(card => "{card.rank}") else ".").join(""))
+}
+
+// The page replays its moves, so this keeps each position instead.
+test "moves, Undo, reloads and new games in two tabs match a stack of positions" {
+  set_time_limit(120s)
+  var rng = random.new(each(1..=3))
+  moves = run_of_six.moves()
+  var now = Game(run_of_six.deal), earlier = List<Game>(), best = 0
+  for place in moves[..moves.size - 5] {
+    earlier.push(now)
+    expect now.play(place)
+  }
+
+  // The last of those moves opened the sixth ring, and the first step takes it back.
+  tabs = [open_recording(run_of_six, moves_left: 5), open_tab("/")]
+  var steps: List<Str> =
+    "play play play play play play undo undo undo reload reload deal".words().list()
+  rng.shuffle(edit steps)
+  steps.insert(0, "undo")
+  for i, step in steps {
+    // The tabs take turns with no wait, so each may act while the other's rings are still moving.
+    (tab, other) = (tabs[i % 2], tabs[1 - i % 2])
+    match step {
+      "play" => {
+        gaps = now.circle.gaps()
+        place = gaps[rng.below(gaps.size)]
+        tab.click(gap(place.ring + 1, place.spoke + 1))
+        earlier.push(now)
+        expect now.play(place)
+      }
+      "undo" => if earlier.pop() is some(before) {
+        tab.click("Undo")
+        now = before
+      } else {
+        expect tab.is_disabled("Undo")
+        wait(2s)
+      }
+      "reload" => {
+        tab.reload()
+        wait(2s)
+      }
+      else => {
+        (now, earlier) = (Game(42), [])
+        tab.click("New game")
+        tab.type(css("dialog input"), "42")
+        tab.click("Deal")
+      }
+    }
+
+    best = max(best, now.score)
+    expect drawn_rings(other) == ranks_of(now)
+    for shown in tabs {
+      expect figures(shown)[..2] == [now.score.with_commas(), "{now.circle.gaps().size}"]
+      expect shown.texts(css(".deal, .best dd")) == ["Deal {now.deal}", best.with_commas()]
+      expect pictured(shown, ".current") == now.card().name()
+    }
+  }
 }
