@@ -58,8 +58,10 @@ proof fn same_spans_up_to(actual: [Card?], shown: [Card?], limit: Int) {
   } by {
     runs_carry_over(actual, shown, span)
 
-    // The same rule decides on both lines.
+    // Only stronger spans decide whether this one is cleared.
     cleared_unless_beaten(actual, span)
+
+    // The same rule decides on the other line, where those spans have fared alike.
     cleared_unless_beaten(shown, span)
   }
 }
@@ -170,10 +172,6 @@ proof fn is_listed(circle: Circle, run: Run) {
   require runs_to_clear(line_on(circle.turned_rings(), run.spoke)).has(run.span)
   require lies_on(run, circle.turned_rings())
   claim next_runs(circle).has(run)
-
-  prove every other in next_runs(circle) {
-    if other.spoke == run.spoke and other.span == run.span { other.cards == run.cards }
-  }
 }
 
 proof fn same_run(actual: Circle, shown: Circle, run: Run) {
@@ -196,9 +194,7 @@ proof fn same_runs(actual: Circle, shown: Circle) {
     same_run(actual, shown, run)
   }
 
-  prove every run in next_runs(shown) { next_runs(actual).has(run) } by {
-    same_run(actual, shown, run)
-  }
+  prove every run in next_runs(shown) { next_runs(actual).has(run) }
 
   same_members_sorted(next_runs(actual), next_runs(shown), is_listed_before)
 }
@@ -222,8 +218,6 @@ proof fn landed_from(later: [Place], landed: [Place], place: Place) {
   require landed.size == later.size
     and every i in 0..later.size { landed[i] == carried(later[i], 1) }
   claim landed.has(place) == later.has(carried(place, -1))
-
-  prove every i in 0..later.size { (landed[i] == place) == (later[i] == carried(place, -1)) }
 }
 
 // If none of the later cards leaves, a beat does the same to both circles.
@@ -238,27 +232,18 @@ pub proof fn bystanders_ride_along(actual: Circle, shown: Circle, later: [Place]
   claim gap_count(stepped(actual)) - gap_count(actual)
     == gap_count(stepped(shown)) - gap_count(shown)
 
-  prove every place: Place { holds_card_of(actual, shown, place) } by {
-    prove agrees_at(actual, shown, later, place)
-  }
+  prove every place: Place { holds_card_of(actual, shown, place) }
 
   prove every place: Place {
     if leaves(actual, place) { lands_at(shown, place) is not none }
   } by {
     lands_or_leaves(actual, place)
     lands_from(actual, place)
-    lands_from(shown, place)
     landed_from(later, landed, place)
-    prove agrees_at(actual, shown, later, carried(place, -1))
   }
 
   same_runs(actual, shown)
   prove every place: Place { agrees_at(stepped(actual), stepped(shown), landed, place) } by {
-    lands_or_leaves(actual, place)
-    lands_or_leaves(shown, place)
-    lands_from(actual, place)
-    lands_from(shown, place)
     landed_from(later, landed, place)
-    prove agrees_at(actual, shown, later, carried(place, -1))
   }
 }

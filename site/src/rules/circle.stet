@@ -153,6 +153,7 @@ pub fn Circle.step(edit self) -> List<Run> {
     @card_at(landed) == if is_in_a_run(landed, result) { none } else { (old self).card_at(start) }
   }
 
+  // Gaps come only from the cards that leave, and from a new ring.
   claim gap_count(self)
     == gap_count(old self)
       + places_freed(result, old @rings.size)
@@ -163,8 +164,6 @@ pub fn Circle.step(edit self) -> List<Run> {
   @rings = List.filled_by(rings.size, ring => without_runs(rings[ring], ring, runs))
   proof gaps_after_leaving(old @rings, @rings, runs, rings.size)
   @runs_cleared += runs.size
-  spec narrow = @rings
   @rings.grow_by(rings_earned(@runs_cleared) - @rings.size, empty_ring)
-  proof gaps_after_widening(narrow, @rings)
   runs
 }

@@ -26,8 +26,10 @@ pub fn follow_preview(start: Game, moves: [Place], is_aimed: Bool) -> Outcome {
   for i, beat in shown {
     invariant i > 0 or (game == start and later_cards.is_empty())
     invariant i == 0 or has_later_cards(game.circle, left_alone(seen, i), later_cards)
-    invariant i == 0 or gap_count(game.circle) == gap_count(left_alone(seen, i)) - i + Int(is_aimed)
     invariant i == 0 or gap_count(game.circle) == shown[i - 1].gaps_left
+
+    // Each later card has cost one gap.
+    invariant i == 0 or gap_count(game.circle) == gap_count(left_alone(seen, i)) - i + Int(is_aimed)
 
     proof full_means_no_gaps(game.circle)
     if game.is_over() {

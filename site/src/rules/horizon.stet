@@ -41,8 +41,6 @@ proof fn is_carried_round(circle: Circle, from: Size, beats: Size, place: Place)
   if beats == 0 { return }
   is_carried_round(circle, from, beats - 1, carried(place, -1))
   lands_or_leaves(left_alone(circle, from + beats - 1), place)
-  lands_from(left_alone(circle, from + beats - 1), place)
-  prove carried(carried(place, -1), 1 - beats) == carried(place, -beats) by { cases place.ring }
 }
 
 pub proof fn no_run_lies_beyond_the_horizon(circle: Circle, beyond: u32) {
@@ -62,7 +60,6 @@ pub proof fn no_run_lies_beyond_the_horizon(circle: Circle, beyond: u32) {
     prove lands_at(far, place) is not none
     lands_from(far, place)
     is_carried_round(circle, beyond + 1, horizon - 1, carried(place, -1))
-    prove carried(carried(place, -1), 1 - horizon) == place by { cases ring }
   }
 
   same_cards_are_a_run(

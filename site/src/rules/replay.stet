@@ -10,7 +10,6 @@ pub fn reached(deal: Deal, tries: [Place]) -> Game {
   start = Game(deal)
   var game = copy start
   for place in tries {
-    invariant game.deal == deal
     invariant game == played_out(start, game.moves) and are_legal(start, game.moves)
 
     _ = game.play(place)

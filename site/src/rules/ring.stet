@@ -31,7 +31,7 @@ pub spec fn gaps_on(ring: Ring) -> Int { ring.count(card => card is none) }
 pub fn turned(ring: Ring, steps: Int) -> Ring {
   require -spokes < steps < spokes
   claim every spoke in 0..spokes { result[(spoke + steps + spokes) % spokes] == ring[spoke] }
-  claim gaps_on(result) == gaps_on(ring) by { cases steps }
+  claim gaps_on(result) == gaps_on(ring)
 
   var moved = empty_ring
   for spoke in 0..spokes { moved[spoke] = ring[spoke_after(spoke, -steps)] }

@@ -82,11 +82,6 @@ pub fn runs_to_clear(line: [Card?]) -> List<Span> {
 
   var cleared = List<Span>()
   for length in reverse shortest_run..=most_rings {
-    invariant every other in cleared { other.length() > length }
-    invariant every span: Span {
-      if span.length() > length and is_run(line, span) { is_settled(span, cleared) }
-    }
-
     for from in 0..=most_rings - length {
       invariant every other in cleared { is_tried_before(other, length, from) }
       invariant every span: Span {

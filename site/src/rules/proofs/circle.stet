@@ -7,13 +7,7 @@ proof fn gaps_ring_by_ring(circle: Circle, places: [Place], count: Int) {
 
   if count == 0 { return }
   spec inner = places[..places.size - spokes]
-  spec outer = places[places.size - spokes..]
   gaps_ring_by_ring(circle, inner, count - 1)
-  prove every spoke in 0..spokes {
-    circle.is_gap(outer[spoke]) == (circle.rings[count - 1][spoke] is none)
-  }
-
-  prove outer.count(place => circle.is_gap(place)) == gaps_on(circle.rings[count - 1])
 }
 
 proof fn gaps_after_leaving(before: [Ring], after: [Ring], runs: [Run], count: Int) {
@@ -32,12 +26,4 @@ pub proof fn full_means_no_gaps(circle: Circle) {
 
   spec gaps = circle.gaps()
   prove if gaps.size > 0 { circle.is_gap(gaps[0]) }
-}
-
-proof fn gaps_after_widening(narrow: [Ring], wide: [Ring]) {
-  require narrow.is_prefix_of(wide)
-  require every ring in narrow.size..wide.size { wide[ring] == empty_ring }
-  claim wide.sum(gaps_on) == narrow.sum(gaps_on) + spokes * (wide.size - narrow.size)
-
-  if wide.size > narrow.size { gaps_after_widening(narrow, wide[..wide.size - 1]) }
 }
