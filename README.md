@@ -26,25 +26,36 @@ The game and your best score are kept in the browser. A first visit plays deal 1
 
 ## What's proved
 
-These hold for every position, for calls that return. It isn't proved that the code never panics.
+These hold for every position, for calls that return. It isn't proved that the code never panics, or that dealing ends. Each proof stops at the values that the rules give the page, so what the page passes them, and what it draws, is only tested.
 
-- **Turning a ring never changes the order of its cards.** On a beat, each card either leaves in a run or lands where its ring's pace takes it, and none appears from nowhere (`turning_keeps_the_order`, `Circle.step`).
-- **The longest run wins a shared card, and then the one nearest the lamp.** Only runs leave, and no two that leave share a card. A run is passed over only if it loses a card to such a winner (`runs_to_clear`, `a_run_is_in_rank_order`, `runs_on`).
-- **The preview comes true.** A move clears just the runs, and scores just the points, that its preview had for the first beat (`Game.play`). On later beats just the previewed cards leave, wherever more are placed, until one of those newer cards leaves in a run itself or the game ends (`forecast`, `the_preview_comes_true`).
-- A move is accepted exactly when it names a gap, and a refused one changes nothing. The game is over exactly when there's no gap, and rings open at 3, 10 and 20 runs.
+- **Turning a ring never changes the order of its cards.** On a beat, each card either leaves in a run or lands where its ring's pace takes it, and none appears from nowhere (`turning_keeps_the_order`, `Circle.step`). That the paces are those above is only tested.
+- **The longest run wins a shared card, and then the one nearest the lamp.** Only runs leave, and no two that leave share a card. A run is passed over only if it loses a card to such a winner, and none is left standing (`runs_to_clear`, `a_run_is_in_rank_order`, `no_run_is_left_standing`).
+- **Each run counts once, for its own cards.** It's listed once, with the cards that lie on its spoke and rings (`runs_on`). A move scores as the rules above say, with the suit and the multiplier (`points_for`, `Game.play`). Rings open at 3, 10 and 20 runs, and the number of runs still needed is right (`Circle`, `Circle.progress`).
+- **The preview comes true.** Take a preview, with a card tried in a gap or not, and play any legal moves, starting with that one. Each of the seven beats has just the runs, the cards, the points and the number of gaps that it gave. The game ends just when that number is 0, and the beats after that, and no others, are the ones that are "too late" (`follow_preview`).
+  - This stops at the first beat on which a card that the preview didn't have leaves in a run. That can break up runs that were shown, and so leave fewer gaps than were counted. The first beat of a tried card has no exception (`Game.play`).
+  - Unless more cards are placed, no run lies beyond the seven beats (`no_run_lies_beyond_the_horizon`).
+- **"This fills the last gap" is the sentence for a move exactly when that move ends the game** (`the_last_gap_is_announced`). The count of gaps is exact, and the game is over exactly when there's none (`Circle.gaps`, `Game.is_over`).
+- **A move is accepted exactly when it names a gap.** It's then added to the game's moves, the deal stays the same, and the cards come in the order that was shown. A refused move changes nothing (`Game.play`).
+- **A game's deal and moves replay to that very game,** and without the last move, to the game as it was before it (`reached`, `undo_takes_back_one_move`). A replay stops at the first illegal move (`Game.after`). That the page saves those moves, and that its Undo drops one, is only tested.
 
 ## What's only tested
 
-- The paces and the scoring, by examples and by playing whole games beside a separate, plain model.
-- The preview's count of gaps and its "too late" warning, the cards and points that it lists for later beats, and that no run lies beyond its seven beats.
+- The paces, by examples and by playing whole games beside a separate, plain model.
+- Which gaps glow and with what points, and the cards' countdowns, beside that model on every beat of four long games. The next card's marks are compared with the next preview.
 - Shuffling, and that each deal gives the first card a run to make.
-- The page itself: the drawing, the glowing gaps and other marks, the figures, the mouse, touch and keys, Undo, saving, two tabs at once, and small screens.
+- The page itself, on three to six rings: the drawing of the present and of coming beats, the marks, the figures, the words "too late" and the other sentences, the mouse, touch and keys, Undo, saving, the best score, two tabs at once, and small screens.
+- How the page shows rare beats: rival runs that tie or don't, two runs on one spoke, and a run of six. site/src/rules/recordings.tests has real games that reach them. A change to the shuffle would break those, as it would players' saves.
 
 No test checks how the animations look or how the sounds sound.
 
+## What's checked at run time
+
+- A save's deal and places have to be in range, or the page starts from deal 1.
+- A card can only be tried or put in a gap, and no index may be out of range or sum overflow. The code panics otherwise.
+
 ## The code
 
-site/src/rules/ has the rules and their proofs, with no vars or views. session.stet holds the game that's being played, outlook.stet derives the preview from it, and views/ draws them.
+site/src/rules/ has the rules and their proofs, with no vars or views. The promises that span several calls are in foresight.stet, horizon.stet and replay.stet, which the page never runs. session.stet holds the game that's being played, outlook.stet derives the preview from it, and views/ draws them.
 
 The page uses Stet's look, icons, dialog, tooltips and shortcuts. It leaves out three parts that might have fitted:
 
