@@ -55,3 +55,11 @@ test "Enter tries the card in a gap that's been tabbed to, and holding it down d
   tab.key_up("enter")
   expect marks(tab, "aim") == ["1/1: "] and figures(tab)[1] == "15"
 }
+
+test "holding U down takes back one move" {
+  tab = open_after(8)
+  tab.key_down("u")
+  for _ in 0..8 { tab.key_repeat("u") }
+  tab.key_up("u")
+  expect figures(tab) == ["60", "14", "2", "in 1 run"]
+}
