@@ -63,3 +63,23 @@ test "holding U down takes back one move" {
   tab.key_up("u")
   expect figures(tab) == ["60", "14", "2", "in 1 run"]
 }
+
+test "no key changes the game any further by being held down, wherever the focus is" {
+  set_time_limit(120s)
+  focus = each(gap(1, 1), "Undo", "New game")
+  for key in commands.map(command => Text(command.keys)) + ["enter", "space"] {
+    tab = open_after(8)
+    tab.focus(focus)
+    tab.key_down(key)
+    pressed = figures(tab)
+    for _ in 0..2 {
+      wait(2s)
+      tab.key_repeat(key)
+    }
+
+    // This comes before the release, which is when Space presses a button.
+    expect (key, figures(tab)) == (key, pressed)
+    tab.key_up(key)
+    tab.close()
+  }
+}
