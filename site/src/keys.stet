@@ -32,7 +32,8 @@ pub fn hear(event: KeyEvent) {
     } else {
       session.point_at(none)
     }
-    :undo => session.undo()
+    // There's no Redo, so each move that's taken back needs a press of its own.
+    :undo => if not event.repeat { session.undo() }
   }
 }
 
