@@ -26,6 +26,13 @@ test "a number that isn't a deal can't be played, and Cancel keeps the game" {
   expect figures(tab)[0] == "30" and not tab.is_visible("Cancel")
 }
 
+test "Enter, pressed twice on New game, keeps the game that's being played" {
+  tab = open_after(4)
+  tab.press_in("New game", "enter")
+  tab.press("enter")
+  expect figures(tab) == ["60", "17", "2", "in 1 run"]
+}
+
 test "a finished deal can be played again" {
   tab = open_after_careless(21)
   tab.click("Play again")
