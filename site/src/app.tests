@@ -123,3 +123,22 @@ test "a score that's short of the best isn't called the best" {
   tab.reload()
   expect tab.is_visible("60 points") and not tab.is_visible("Your best yet")
 }
+
+test "no button but Undo changes the game when it's pressed twice by mistake" {
+  set_time_limit(120s)
+  way = each("enter", "space", "mouse")
+  tab = open_after(4)
+  tools = List.filled_by(tab.count(css(".tools button")), i => css(".tools > :nth-child({i + 1})"))
+  for button in tools + [css("#beat-1")] {
+    if tab.name_of(button) == "Undo" { continue }
+    if way == "mouse" {
+      tab.double_click(button)
+    } else {
+      tab.press_in(button, way)
+      tab.press(way)
+    }
+
+    tab.reload()
+    expect (button, figures(tab)) == (button, ["60", "17", "2", "in 1 run"])
+  }
+}
