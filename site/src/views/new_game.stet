@@ -7,6 +7,7 @@ import ../session
 
 pub view NewGame(on.close) {
   var deal: Deal? = 1 + Random.below(last_deal)
+  live is_under_way = not session.game.moves.is_empty() and not session.game.is_over()
 
   fn start() {
     session.start(@deal else return)
@@ -29,12 +30,15 @@ pub view NewGame(on.close) {
           "This deal again"
         </button>
       </div>
-      if not session.game.moves.is_empty() and not session.game.is_over() {
+      if @is_under_way {
         <p class="warning">"This replaces the game that you're playing."</p>
       }
       <footer>
-        <button type="button" on.click={on.close()}>"Cancel"</button>
-        <button class="primary" autofocus disabled={@deal is none}>"Deal"</button>
+        // A replaced game can't be brought back, so a second press of Enter mustn't replace it.
+        <button type="button" autofocus={@is_under_way} on.click={on.close()}>"Cancel"</button>
+        <button class="primary" autofocus={not @is_under_way} disabled={@deal is none}>
+          "Deal"
+        </button>
       </footer>
     </form>
   </dialog.Dialog>

@@ -33,6 +33,14 @@ test "Enter, pressed twice on New game, keeps the game that's being played" {
   expect figures(tab) == ["60", "17", "2", "in 1 run"]
 }
 
+test "Deal has the focus unless a game is under way, and then it's one Tab further" {
+  (beats, keys) = each((21, "enter"), (20, "tab enter"))
+  tab = open_after_careless(beats)
+  tab.press_in("New game", "enter")
+  for key in keys.words() { tab.press(key) }
+  expect figures(tab) == ["0", "15", "0", "in 3 runs"]
+}
+
 test "a finished deal can be played again" {
   tab = open_after_careless(21)
   tab.click("Play again")
