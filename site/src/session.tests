@@ -8,6 +8,12 @@ import ./rules/recordings { run_of_six }
 
 with test_tabs
 
+// The first four moves of `open_after`, from a player who has done better before.
+const later_save = """
+  \{"deal":1,"best_score":900,"moves":[
+  \{"ring":1,"spoke":6},\{"ring":2,"spoke":2},\{"ring":0,"spoke":4},\{"ring":0,"spoke":6}]}
+  """
+
 test "a reload carries on with the same game, which can still be undone" {
   tab = open_after(4)
   tab.reload()
@@ -44,6 +50,14 @@ test "two tabs play the same game, and a move in one drops the other's aim" {
   expect says(second) == "Cleared 3-2-1 for 30 points."
   place_card(second, 3, 3)
   expect figures(first)[..2] == ["30", "16"]
+}
+
+test "a move in a tab that missed the other's saves doesn't erase them" {
+  tab = open_after(1)
+  tab.store(:local, "widening-circles", later_save, is_heard: false)
+  place_card(tab, 3, 3)
+  tab.reload()
+  expect figures(tab) == ["60", "17", "2", "in 1 run"] and tab.texts(css(".best dd")) == ["900"]
 }
 
 test "the game goes on when it can't be saved" {
