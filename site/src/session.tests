@@ -52,10 +52,19 @@ test "two tabs play the same game, and a move in one drops the other's aim" {
   expect figures(first)[..2] == ["30", "16"]
 }
 
-test "a move in a tab that missed the other's saves doesn't erase them" {
+test "a tab that missed the other's saves catches up, and nothing done in it erases them" {
   tab = open_after(1)
   tab.store(:local, "widening-circles", later_save, is_heard: false)
-  place_card(tab, 3, 3)
+  match each("play", "undo", "deal") {
+    "play" => tab.click(gap(3, 3))
+    "undo" => tab.click("Undo")
+    else => {
+      tab.click("New game")
+      tab.click("Deal")
+    }
+  }
+
+  expect figures(tab) == ["60", "17", "2", "in 1 run"] and tab.count(css(".leaving")) == 0
   tab.reload()
   expect figures(tab) == ["60", "17", "2", "in 1 run"] and tab.texts(css(".best dd")) == ["900"]
 }
