@@ -52,8 +52,7 @@ pub action play(place: Place) {
   if @beats_ahead > 0 { return }
   @pointed = none
   var next = copy @game
-  if not next.play(place) { return }
-  save(next)
+  if not next.play(place) or not save(next) { return }
   sound.play_beat(next.last_runs, time_to_turn)
   await sleep(if next.last_runs.is_empty() { time_to_turn } else { time_to_turn_and_clear })
 }
@@ -61,17 +60,28 @@ pub action play(place: Place) {
 pub fn undo() {
   if @game.moves.is_empty() { return }
   come_to_rest()
-  save(@first_position.after(@game.moves[..@game.moves.size - 1]))
+  _ = save(@first_position.after(@game.moves[..@game.moves.size - 1]))
 }
 
 pub fn start(new_deal: Deal) {
   come_to_rest()
   @games_started += 1
-  save(Game(new_deal))
+  _ = save(Game(new_deal))
 }
 
-fn save(next: Game) {
-  @saved.set(Saved { deal: next.deal, moves: next.moves, best_score: max(@best_score, next.score) })
+// Returns false if another tab has saved something that this one hadn't seen. That's kept instead.
+fn save(next: Game) -> Bool {
+  seen = copy @saved.value
+  @saved.change(newest => {
+    if newest != seen { return false }
+    newest = Saved {
+      deal: next.deal,
+      moves: next.moves,
+      best_score: max(seen.best_score, next.score),
+    }
+
+    true
+  })
 }
 
 pub fn come_to_rest() {
