@@ -69,6 +69,17 @@ test "a tab that missed the other's saves catches up, and nothing done in it era
   expect figures(tab) == ["60", "17", "2", "in 1 run"] and tab.texts(css(".best dd")) == ["900"]
 }
 
+// A test can't kill the browser, so this takes away what that may: everything outside `:unsent`.
+test "the game and the best score outlast a browser that's killed" {
+  tab = open_tab("/")
+  place_card(tab, 2, 7)
+  for key in tab.stored_keys(:local) { tab.store(:local, key, none, is_heard: false) }
+  tab.close()
+
+  again = open_tab("/")
+  expect figures(again) == ["30", "17", "1", "in 2 runs"] and again.texts(css(".best dd")) == ["30"]
+}
+
 test "the game goes on when it can't be saved" {
   tab = open_tab("/")
   tab.set_storage_full(true)
