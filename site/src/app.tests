@@ -118,8 +118,8 @@ test "each ring's arrowheads show its pace, and its cards stay upright as it tur
 
 test "a score that's short of the best isn't called the best" {
   tab = open_after_careless(21)
-  save = tab.stored(:local, "widening-circles") else panic("nothing was saved")
-  tab.store(:local, "widening-circles", save.replace(`"best_score":60`, `"best_score":70`))
+  save = tab.stored(:unsent, "widening-circles") else panic("nothing was saved")
+  tab.store(:unsent, "widening-circles", save.replace(`"best_score":60`, `"best_score":70`))
   tab.reload()
   expect tab.is_visible("60 points") and not tab.is_visible("Your best yet")
 }

@@ -60,7 +60,7 @@ pub fn open_after_careless(beats: Int) -> BrowserTab {
 
 pub fn open_saved(deal: Int, moves: List<Place>) -> BrowserTab {
   tab = open_tab("/")
-  tab.store(:local, "widening-circles", "\{\"deal\":{deal},\"moves\":{json.encode(moves)}}")
+  tab.store(:unsent, "widening-circles", "\{\"deal\":{deal},\"moves\":{json.encode(moves)}}")
   wait(2s)
   tab
 }

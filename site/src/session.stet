@@ -14,7 +14,17 @@ const time_to_turn_and_clear = 1500ms
 data Saved { deal: Deal = 1, moves: List<Place> = [], best_score: Int = 0 }
 Saved is Json
 
-live saved = storage.slot("widening-circles", Saved {}, on.outside_change: come_to_rest())
+// Only `:unsent` outlasts a crash. Until there's a save there, the one that an earlier version of
+// the page left in `:local` stands in.
+live old_save = storage.slot("widening-circles", Saved {})
+
+live saved = storage.slot(
+  "widening-circles",
+  @old_save.value,
+  area: :unsent,
+  on.outside_change: come_to_rest(),
+)
+
 live deal = @saved.value.deal
 live first_position = Game(@deal)
 pub live game = @first_position.after(@saved.value.moves)

@@ -54,7 +54,7 @@ test "two tabs play the same game, and a move in one drops the other's aim" {
 
 test "a tab that missed the other's saves catches up, and nothing done in it erases them" {
   tab = open_after(1)
-  tab.store(:local, "widening-circles", later_save, is_heard: false)
+  tab.store(:unsent, "widening-circles", later_save, is_heard: false)
   match each("play", "undo", "deal") {
     "play" => tab.click(gap(3, 3))
     "undo" => tab.click("Undo")
@@ -80,6 +80,27 @@ test "the game and the best score outlast a browser that's killed" {
   expect figures(again) == ["30", "17", "1", "in 2 runs"] and again.texts(css(".best dd")) == ["30"]
 }
 
+test "a game that an earlier version saved carries on, with its best score" {
+  tab = open_tab("/")
+  tab.store(:local, "widening-circles", later_save)
+  if each(false, true) { tab.reload() }
+  expect figures(tab) == ["60", "17", "2", "in 1 run"]
+  tab.click("Undo")
+  tab.reload()
+  expect figures(tab) == ["30", "15", "1", "in 2 runs"] and tab.texts(css(".best dd")) == ["900"]
+}
+
+test "moves that couldn't be saved are saved with the next one that can" {
+  tab = open_after(1)
+  tab.set_storage_full(true)
+  place_card(tab, 3, 3)
+  place_card(tab, 1, 5)
+  tab.set_storage_full(false)
+  place_card(tab, 1, 7)
+  tab.reload()
+  expect figures(tab) == ["60", "17", "2", "in 1 run"]
+}
+
 test "the game goes on when it can't be saved" {
   tab = open_tab("/")
   tab.set_storage_full(true)
@@ -95,9 +116,14 @@ test "a damaged save is played as far as it makes sense" {
     (`{"deal":1,"moves":[{"ring":1,"spoke":6},{"ring":5,"spoke":0},{"ring":0,"spoke":0}]}`, "17"),
   )
   tab = open_tab("/")
-  tab.store(:local, "widening-circles", text)
+  tab.store(:unsent, "widening-circles", text)
   tab.reload()
   expect figures(tab)[1] == gaps
+
+  // It isn't mistaken for another tab's newer save, which would stop the game from going on.
+  place_card(tab, 1, 1)
+  tab.reload()
+  expect figures(tab)[1].to_int() == gaps.to_int().map(count => count - 1)
 }
 
 fn ranks_of(now: Game) -> List<Text> {
