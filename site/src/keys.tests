@@ -1,5 +1,5 @@
 import test_tabs { css, open_tab, wait }
-import ./playing { figures, gap, marks, open_after, says }
+import ./playing { figures, gap, marks, open_after, open_after_careless, says }
 
 with test_tabs
 
@@ -82,4 +82,10 @@ test "no key changes the game any further by being held down, wherever the focus
     tab.key_up(key)
     tab.close()
   }
+}
+
+test "F shows no coming beat once the game is over" {
+  tab = open_after_careless(21)
+  tab.press("f")
+  expect says(tab) == "No gap remains, so the dance is over."
 }
