@@ -84,8 +84,14 @@ test "no key changes the game any further by being held down, wherever the focus
   }
 }
 
-test "F shows no coming beat once the game is over" {
+test "once the game is over, no key but U changes what's shown" {
   tab = open_after_careless(21)
-  tab.press("f")
-  expect says(tab) == "No gap remains, so the dance is over."
+  ending = tab.screen()
+  for command in commands.filter(it => it.id != :undo) {
+    tab.press(command.keys)
+    expect tab.screen() == ending
+  }
+
+  for key in ["u", "f"] { tab.press(key) }
+  expect says(tab) == "In 1 beat: no run."
 }
