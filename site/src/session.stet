@@ -49,6 +49,7 @@ pub fn point_at(place: Place?) {
 
 // Asking for the beat that's already shown goes back to the present.
 pub fn look_ahead(beats: Int) {
+  if @game.is_over() { return }
   play.stop()
   @beats_ahead = if beats == @beats_ahead { 0 } else { beats }
 }
