@@ -2,7 +2,7 @@
 import math
 import test_tabs { css, open_tab }
 import ../playing { gap, open_after, open_recording }
-import ../rules/recordings { longer_rival }
+import ../rules/recordings { longer_rival, tied_rivals }
 
 with test_tabs
 
@@ -56,6 +56,13 @@ test "the whole floor and the hand fit the window" {
   for box in tab.bounding_boxes(css("#floor, .hand, .tally, .tools")) {
     expect box.x >= 0.0 and box.x + box.width <= F64(width) and box.y + box.height <= F64(height)
   }
+}
+
+test "ten runs to the next ring can be read on a small phone" {
+  tab = open_recording(tied_rivals, moves_left: 8)
+  tab.resize(320, 640)
+  box = tab.bounding_box(css("dd", text: "in 10 runs"))
+  expect box.x + box.width <= 320.0
 }
 
 test "random clicks and keys don't break the page" {
