@@ -58,11 +58,24 @@ test "the whole floor and the hand fit the window" {
   }
 }
 
-test "ten runs to the next ring can be read on a small phone" {
-  tab = open_recording(tied_rivals, moves_left: 8)
-  tab.resize(320, 640)
-  box = tab.bounding_box(css("dd", text: "in 10 runs"))
-  expect box.x + box.width <= 320.0
+test "the widest figures fit the window, clear of the cards in hand" {
+  set_time_limit(120s)
+
+  // One has ten runs to go to the next ring, and the other has a score in the thousands.
+  (recording, moves_left) = each((tied_rivals, 8), (longer_rival, 0))
+  tab = open_recording(recording, moves_left)
+  save = tab.stored(:unsent, "widening-circles") else panic("nothing was saved")
+  tab.store(:unsent, "widening-circles", save.replace(`"deal"`, `"best_score":88880,"deal"`))
+  for (width, height) in [(320, 640), (360, 740), (640, 360), (820, 1180), (960, 544)] {
+    tab.resize(width, height)
+    for box in tab.bounding_boxes(css(".tally dd")) {
+      expect box.x >= 0.0 and box.x + box.width <= F64(width) and box.y + box.height <= F64(height)
+      for card in tab.bounding_boxes(css(".hand svg")) {
+        expect card.width >= 18.0
+        expect card.x + card.width <= box.x or card.y + card.height <= box.y
+      }
+    }
+  }
 }
 
 test "random clicks and keys don't break the page" {
