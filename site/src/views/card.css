@@ -1,4 +1,4 @@
-svg { display: block; min-width: 0; width: var(--card-size); height: var(--card-size) }
+svg { display: block; min-width: 0; max-width: 100%; width: var(--card-size); height: var(--card-size) }
 
 .flames { fill: #c2500a }
 .lotuses { fill: #b81f6b }

@@ -26,4 +26,7 @@ ol { display: flex; gap: 0.3rem; margin: 0; padding: 0; list-style: none }
 @media (width < 60rem) and (orientation: portrait), (width < 40rem) {
   .hand { display: flex }
   ol { gap: 0.1rem; margin-top: 1rem }
+
+  /* The coming cards shrink to make room for wide figures beside them. */
+  .hand, .next, li { min-width: 0 }
 }
