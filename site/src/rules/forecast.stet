@@ -110,15 +110,22 @@ pub fn Offer.label(self) -> Text {
 }
 
 pub fn offers(circle: Circle, card: Card) -> List<Offer> {
+  spec without = points_in_reach(forecast(circle))
+  claim every offer in result {
+    circle.is_gap(offer.place) and offer_at(circle, card, offer.place, without) == offer
+  }
+
+  claim every place in circle.gaps() {
+    if offer_at(circle, card, place, without) is some(offer) { result.has(offer) }
+  }
+
   points_without = points_in_reach(forecast(circle))
-  circle.gaps().filter_map(place => {
-    var tried = copy circle
-    tried.put(card, place)
-    beats = forecast(tried, is_card_placed: true)
-    Offer {
-      place,
-      beat: try departure(beats, place),
-      gain: points_in_reach(beats) - points_without,
-    }
-  })
+  circle.gaps().filter_map(place => offer_at(circle, card, place, points_without))
+}
+
+pub fn offer_at(circle: Circle, card: Card, place: Place, points_without: Int) -> Offer? {
+  var tried = copy circle
+  tried.put(card, place)
+  beats = forecast(tried, is_card_placed: true)
+  Offer { place, beat: try departure(beats, place), gain: points_in_reach(beats) - points_without }
 }

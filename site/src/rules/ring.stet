@@ -43,3 +43,9 @@ pub proof fn turning_keeps_the_order(ring: Ring, index: RingIndex, start: Spoke,
   spec landed = (start + pace(index) + spokes) % spokes
   claim turned(ring, pace(index))[(landed + along) % spokes] == ring[(start + along) % spokes]
 }
+
+// Every ring moves on each beat, and no two move together.
+pub proof fn each_ring_has_its_own_pace(ring: RingIndex, other: RingIndex) {
+  claim pace(ring) % spokes != 0
+  claim ring == other or (pace(ring) - pace(other)) % spokes != 0
+}
