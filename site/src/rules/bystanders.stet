@@ -56,6 +56,7 @@ proof fn same_spans_up_to(actual: [Card?], shown: [Card?], limit: Int) {
       runs_to_clear(actual).has(span) == runs_to_clear(shown).has(span)
     }
   } by {
+    // A bystander breaks no run, and is in none that's cleared.
     runs_carry_over(actual, shown, span)
 
     // Only stronger spans decide whether this one is cleared.
@@ -231,8 +232,6 @@ pub proof fn bystanders_ride_along(actual: Circle, shown: Circle, later: [Place]
   claim has_later_cards(stepped(actual), stepped(shown), landed)
   claim gap_count(stepped(actual)) - gap_count(actual)
     == gap_count(stepped(shown)) - gap_count(shown)
-
-  prove every place: Place { holds_card_of(actual, shown, place) }
 
   prove every place: Place {
     if leaves(actual, place) { lands_at(shown, place) is not none }
