@@ -13,7 +13,7 @@ It's a page of HTML and SVG, written in Stet. Stet's pages are experimental, and
 
 Point at a gap to try your card there, and click to place it. With a finger, tap to try and tap again to place. With a keyboard, use the arrows and Enter. A gap glows if your card would make a run there, and choosing one of the seven coming beats turns the rings to it. The ? button explains the rest.
 
-The game and your best score are kept in the browser. A first visit plays deal 1, and New game offers any numbered deal, or today's. Undo has no limit, and doesn't lower the best score.
+The game and your best score are kept in the browser, and outlast its crashing. A first visit plays deal 1, and New game offers any numbered deal, or today's. Undo takes back one move for each press, as far as the deal, and doesn't lower the best score. It can't bring back a game that New game has replaced. All tabs share one game, and a tab that has missed another's save shows that save in place of making its own change.
 
 ## The rules
 
@@ -28,12 +28,13 @@ The game and your best score are kept in the browser. A first visit plays deal 1
 
 These hold for every position, for calls that return. It isn't proved that the code never panics, or that dealing ends. Each proof stops at the values that the rules give the page, so what the page passes them, and what it draws, is only tested.
 
-- **Turning a ring never changes the order of its cards.** On a beat, each card either leaves in a run or lands where its ring's pace takes it, and none appears from nowhere (`turning_keeps_the_order`, `Circle.step`). That the paces are those above is only tested.
+- **Turning a ring never changes the order of its cards.** On a beat, each card either leaves in a run or lands where its ring's pace takes it, and none appears from nowhere (`turning_keeps_the_order`, `Circle.step`). Every ring moves, and no two move together (`each_ring_has_its_own_pace`). That the paces are those above is only tested.
 - **The longest run wins a shared card, and then the one nearest the lamp.** Only runs leave, and no two that leave share a card. A run is passed over only if it loses a card to such a winner, and none is left standing (`runs_to_clear`, `a_run_is_in_rank_order`, `no_run_is_left_standing`).
 - **Each run counts once, for its own cards.** It's listed once, with the cards that lie on its spoke and rings (`runs_on`). A move scores as the rules above say, with the suit and the multiplier (`points_for`, `Game.play`). Rings open at 3, 10 and 20 runs, and the number of runs still needed is right (`Circle`, `Circle.progress`).
 - **The preview comes true.** Take a preview, with a card tried in a gap or not, and play any legal moves, starting with that one. Each of the seven beats has just the runs, the cards, the points and the number of gaps that it gave. The game ends just when that number is 0, and the beats after that, and no others, are the ones that are "too late" (`follow_preview`).
   - This stops at the first beat on which a card that the preview didn't have leaves in a run. That can break up runs that were shown, and so leave fewer gaps than were counted. The first beat of a tried card has no exception (`Game.play`).
   - Unless more cards are placed, no run lies beyond the seven beats (`no_run_lies_beyond_the_horizon`).
+- **The marks agree with the preview.** If no more cards are placed, a card stays on its ring until its countdown ends, and is gone from then on. One with no countdown stays for all seven beats (`a_countdown_comes_true`). A gap glows just if the card would leave in the preview of trying it there, and has that preview's beat and change in points (`a_glow_matches_the_preview`). Adding up a preview's points is only tested.
 - **"This fills the last gap" is the sentence for a move exactly when that move ends the game** (`the_last_gap_is_announced`). The count of gaps is exact, and the game is over exactly when there's none (`Circle.gaps`, `Game.is_over`).
 - **A move is accepted exactly when it names a gap.** It's then added to the game's moves, the deal stays the same, and the cards come in the order that was shown. A refused move changes nothing (`Game.play`).
 - **A game's deal and moves replay to that very game,** and without the last move, to the game as it was before it (`reached`, `undo_takes_back_one_move`). A replay stops at the first illegal move (`Game.after`). That the page saves those moves, and that its Undo drops one, is only tested.
@@ -41,21 +42,21 @@ These hold for every position, for calls that return. It isn't proved that the c
 ## What's only tested
 
 - The paces, by examples and by playing whole games beside a separate, plain model.
-- Which gaps glow and with what points, and the cards' countdowns, beside that model on every beat of four long games. The next card's marks are compared with the next preview.
+- The points on the glowing gaps, beside that model on every beat of four long games. The next card's marks are compared with the next preview.
 - Shuffling, and that each deal gives the first card a run to make.
-- The page itself, on three to six rings: the drawing of the present and of coming beats, the marks, the figures, the words "too late" and the other sentences, the mouse, touch and keys, Undo, saving, the best score, two tabs at once, and small screens.
+- The page itself, on three to six rings: the drawing of the present and of coming beats, the marks, the figures, the words "too late" and the other sentences, the mouse, touch and keys, Undo, saving, the best score, two tabs at once, keys that are held or pressed twice, and small screens. The test of a crash only takes away the storage that one may lose.
 - How the page shows rare beats: rival runs that tie or don't, two runs on one spoke, and a run of six. site/src/rules/recordings.tests has real games that reach them. A change to the shuffle would break those, as it would players' saves.
 
 No test checks how the animations look or how the sounds sound.
 
 ## What's checked at run time
 
-- A save's deal and places have to be in range, or the page starts from deal 1.
+- A save's deal and places have to be in range, or the whole save is set aside, with its best score. The page then starts from an earlier version's save if there is one, and otherwise from deal 1.
 - A card can only be tried or put in a gap, and no index may be out of range or sum overflow. The code panics otherwise.
 
 ## The code
 
-site/src/rules/ has the rules and their proofs, with no vars or views. The promises that span several calls are in foresight.stet, horizon.stet and replay.stet, which the page never runs. session.stet holds the game that's being played, outlook.stet derives the preview from it, and views/ draws them.
+site/src/rules/ has the rules and their proofs, with no vars or views. The promises that span several calls are in foresight.stet, horizon.stet, marks.stet and replay.stet, which the page never runs. session.stet holds the game that's being played, outlook.stet derives the preview from it, and views/ draws them.
 
 The page uses Stet's look, icons, dialog, tooltips and shortcuts. It leaves out three parts that might have fitted:
 
