@@ -9,6 +9,12 @@ It's a page of HTML and SVG, written in Stet. Stet's pages are experimental, and
     stet prove
     stet release        # writes the site to site/dist
 
+## Open questions
+
+- Is it enough that the preview holds until a later card joins a run? Such a run can, rarely, end a game sooner than an earlier preview counted. The help gives the exception, and trying that card shows the new count.
+- Should Undo bring back a game that New game replaced, and should there be a Redo? Both would need more to be saved.
+- Should the best score be rescued from a save that can't be read? It's now set aside with the rest.
+
 ## Playing
 
 Point at a gap to try your card there, and click to place it. With a finger, tap to try and tap again to place. With a keyboard, use the arrows and Enter. A gap glows if your card would make a run there, and choosing one of the seven coming beats turns the rings to it. The ? button explains the rest.
