@@ -9,3 +9,12 @@ test "the help states the rule for a shared card, and its pictures agree" with t
   tab.click("Close")
   expect not tab.is_visible("In a tie, the one nearer the lamp leaves.")
 }
+
+test "the help warns that the end can come sooner than was shown" with test_tabs {
+  tab = open_tab("/")
+  tab.click("How to play")
+  expect tab.has_text(
+    css("dialog"),
+    "A later card's run can break up a run that was shown, and so bring the end sooner.",
+  )
+}
