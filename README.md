@@ -23,6 +23,7 @@ The game and your best score are kept in the browser, and outlast its crashing. 
 - If runs share a card, the longest leaves. **In a tie, the one nearer the lamp leaves.**
 - Runs of three to six cards score 30, 80, 150 and 240, or double in one suit. A beat's points are multiplied by its number of runs.
 - There are three rings at first, and another opens after 3, 10 and 20 runs. The game ends when a beat leaves no gap.
+- Each run since the last ring opened lights one lamp on the rim, out of 3, then 7, then 10. Once the sixth ring is open, every lamp is lit.
 
 ## What's proved
 
@@ -31,6 +32,7 @@ These hold for every position, for calls that return. It isn't proved that the c
 - **Turning a ring never changes the order of its cards.** On a beat, each card either leaves in a run or lands where its ring's pace takes it, and none appears from nowhere (`turning_keeps_the_order`, `Circle.step`). Every ring moves, and no two move together (`each_ring_has_its_own_pace`). That the paces are those above is only tested.
 - **The longest run wins a shared card, and then the one nearest the lamp.** Only runs leave, and no two that leave share a card. A run is passed over only if it loses a card to such a winner, and none is left standing (`runs_to_clear`, `a_run_is_in_rank_order`, `no_run_is_left_standing`).
 - **Each run counts once, for its own cards.** It's listed once, with the cards that lie on its spoke and rings (`runs_on`). A move scores as the rules above say, with the suit and the multiplier (`points_for`, `Game.play`). Rings open at 3, 10 and 20 runs, and the number of runs still needed is right (`Circle`, `Circle.progress`).
+- **Each run since the last ring opened lights one lamp,** out of 3, then 7, then 10 (`Circle.progress`). That every lamp is lit on six rings is only tested.
 - **The preview comes true.** Take a preview, with a card tried in a gap or not, and play any legal moves, starting with that one. Each of the seven beats has just the runs, the cards, the points and the number of gaps that it gave. The game ends just when that number is 0, and the beats after that, and no others, are the ones that are "too late" (`follow_preview`).
   - This stops at the first beat on which a card that the preview didn't have leaves in a run. That can break up runs that were shown, and so leave fewer gaps than were counted. The first beat of a tried card has no exception (`Game.play`).
   - Unless more cards are placed, no run lies beyond the seven beats (`no_run_lies_beyond_the_horizon`).

@@ -93,14 +93,17 @@ test "the tenth run opens the fifth ring" {
   expect says(tab) == "Cleared 3-2-1 for 30 points. A wider ring opens!"
   expect drawn_rings(tab) == ["..12...", "6.77...", ".......", ".....21", "......."]
   expect figures(tab) == ["460", "28", "10", "in 10 runs"]
+  expect (tab.count(css(".lit")), tab.count(css(".little-lamp"))) == (0, 10)
 }
 
 test "the twentieth run opens the last ring, which takes a card at once" {
   tab = open_recording(run_of_six, moves_left: 6)
   expect drawn_rings(tab).size == 5 and figures(tab) == ["640", "12", "18", "in 2 runs"]
+  expect (tab.count(css(".lit")), tab.count(css(".little-lamp"))) == (8, 10)
   place_card(tab, 2, 3)
   expect says(tab) == "Cleared 3-4-5 and 3-2-1 for 120 points. A wider ring opens!"
   expect figures(tab) == ["760", "24", "20", "all open"]
+  expect (tab.count(css(".lit")), tab.count(css(".little-lamp"))) == (14, 14)
   place_card(tab, 6, 2)
   expect says(tab) == "Cleared 6-5-4 for 30 points."
   expect drawn_rings(tab) == ["271.7.7", "1...64.", "..14...", "...71..", "7..1..6", ".....7."]

@@ -45,6 +45,9 @@ pub fn Circle.progress(self) -> Progress? {
     }
   }
 
+  // The rim has 3 lamps, then 7, then 10. With the runs to go, that settles how many are lit.
+  claim if result is some(progress) { progress.needed == [3, 7, 10][@rings.size - first_rings] }
+
   if @rings.size == most_rings { return none }
   start = runs_needed(@rings.size)
   Progress { cleared: @runs_cleared - start, needed: runs_needed(@rings.size + 1) - start }
