@@ -1,4 +1,4 @@
-import test_tabs { css }
+import test_tabs { css, open_tab }
 import ../playing { gap, marks, open_after, open_after_careless, place_card }
 
 with test_tabs
@@ -52,4 +52,14 @@ test "the next card's mark goes if this card would take its gap" {
   tab = open_after(1)
   tab.hover(gap(1, 4))
   expect marks(tab, "follow-up") == []
+}
+
+test "the next card's mark leaves a glow's points in sight" {
+  (width, height) = each((1280, 800), (390, 844))
+  tab = open_tab("/")
+  tab.resize(width, height)
+  place_card(tab, 2, 1)
+  tab.hover(gap(1, 1))
+  expect marks(tab, "offer") == ["1/4: +30"] and marks(tab, "follow-up") == ["1/4: 7"]
+  expect not tab.bounding_box(css(".follow-up")).overlaps(tab.bounding_box(css(".offer text")))
 }
