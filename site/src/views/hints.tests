@@ -1,5 +1,6 @@
 import test_tabs { css, open_tab }
-import ../playing { gap, marks, open_after, open_after_careless, place_card }
+import ../playing { gap, marks, open_after, open_after_careless, open_recording, place_card }
+import ../rules/recordings { longer_rival, run_of_six }
 
 with test_tabs
 
@@ -62,4 +63,34 @@ test "the next card's mark leaves a glow's points in sight" {
   tab.hover(gap(1, 1))
   expect marks(tab, "offer") == ["1/4: +30"] and marks(tab, "follow-up") == ["1/4: 7"]
   expect not tab.bounding_box(css(".follow-up")).overlaps(tab.bounding_box(css(".offer text")))
+}
+
+test "every mark's figure is clear of the other marks and the cards, and large enough to read" {
+  set_time_limit(120s)
+
+  // These have three to six rings, and `shared` gaps with both a glow and the next card's mark.
+  (recording, moves_left, aim, shared) = each(
+    (run_of_six, 76, gap(1, 2), 1),
+    (run_of_six, 62, gap(1, 1), 1),
+    (run_of_six, 8, gap(2, 4), 4),
+    (longer_rival, 4, gap(1, 1), 1),
+  )
+  tab = open_recording(recording, moves_left)
+  tab.tap(aim)
+  glowing = marks(tab, "offer").map(mark => Text(mark.cut(':').0))
+  expect marks(tab, "follow-up").count(mark => glowing.has(mark.cut(':').0)) == shared
+
+  for (width, height) in [(1280, 800), (390, 844)] {
+    tab.resize(width, height)
+    figures = tab.bounding_boxes(css(".hints text, #floor .face text"))
+    for figure in figures {
+      expect figures.count(other => other.overlaps(figure)) == 1 and figure.height >= 7.0
+    }
+
+    // Each of the solid discs lies under its own figure, and over no other mark's.
+    marked = tab.bounding_boxes(css(".hints text"))
+    for disc in tab.bounding_boxes(css(".follow-up circle, .countdown .tag")) {
+      expect marked.count(figure => figure.overlaps(disc)) == 1
+    }
+  }
 }
