@@ -20,6 +20,8 @@ text { font: 700 22px var(--font-sans); text-anchor: middle }
 .follow-up { fill: var(--sky) }
 .follow-up circle { fill: #12313f; stroke: var(--sky); stroke-width: 2.5; stroke-dasharray: 7 5.56 }
 .follow-up text { font: 700 28px var(--font-heading) }
+.follow-up.shared circle { stroke-width: 2; stroke-dasharray: 5.5 3.92 }
+.follow-up.shared text { font-size: 22px }
 
 .countdown { color: var(--gold); fill: var(--night) }
 .countdown.late { color: var(--faint) }

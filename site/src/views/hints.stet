@@ -45,18 +45,19 @@ view Trail(from: Place, to: Spoke) {
 
 // These go over the cards.
 pub view Hints() {
+  live follow_ups: List<Place> = session.aim.map(aim => session.game.follow_ups(aim)) else []
+
   <g class="hints" aria-hidden="true">
     for offer in outlook.offers key (offer.place.ring, offer.place.spoke) {
-      if offer.place != session.aim { <Glow offer={offer}/> }
+      if offer.place != session.aim {
+        <Glow offer={offer} shares_gap={@follow_ups.has(offer.place)}/>
+      }
     }
     if session.aim is some(aim) {
       <circle class="aim" r={card_radius + 3.0} transform={move_to(aim)}/>
-      for place in session.game.follow_ups(aim) key (place.ring, place.spoke) {
-        <g class="follow-up" transform={move_to(place)}>
-          <circle r={card_radius - 5.0}/>
-          <text y="10">"{session.game.card(1).rank}"</text>
-        </g>
-      }
+    }
+    for place in @follow_ups key (place.ring, place.spoke) {
+      <FollowUp place={place} shares_gap={outlook.offers.any(offer => offer.place == place)}/>
     }
     for place in outlook.circle.places() key (place.ring, place.spoke) {
       <Countdown place={place}/>
@@ -64,10 +65,22 @@ pub view Hints() {
   </g>
 }
 
-view Glow(offer: Offer) {
+// In a gap that has both marks, the points move up, and the next card's mark fits below them.
+view Glow(offer: Offer, shares_gap: Bool) {
   <g class="offer" class.poor={offer.gain <= 0} transform={move_to(offer.place)}>
     <circle r={card_radius}/>
-    <text y="8">{offer.label()}</text>
+    <text y={if shares_gap { -4 } else { 8 }}>
+      {offer.label()}
+    </text>
+  </g>
+}
+
+view FollowUp(place: Place, shares_gap: Bool) {
+  (middle, radius, baseline) = if shares_gap { (19, 15.0, 27) } else { (0, card_radius - 5.0, 10) }
+
+  <g class="follow-up" class.shared={shares_gap} transform={move_to(place)}>
+    <circle cy={middle} r={radius}/>
+    <text y={baseline}>"{session.game.card(1).rank}"</text>
   </g>
 }
 
