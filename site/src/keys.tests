@@ -95,3 +95,20 @@ test "once the game is over, no key but U changes what's shown" {
   for key in ["u", "f"] { tab.press(key) }
   expect says(tab) == "In 1 beat: no run."
 }
+
+test "the press that chooses Back to now places nothing, and the next one places the card" {
+  key = each("enter", "space")
+  tab = open_tab("/")
+  for step in ["right", "up", "left", "f", "tab"] { tab.press(step) }
+  expect tab.is_focused("Back to now")
+  tab.key_down(key)
+  for _ in 0..3 {
+    wait(1s)
+    tab.key_repeat(key)
+  }
+
+  tab.key_up(key)
+  expect marks(tab, "aim") == ["2/7: "] and figures(tab)[..2] == ["0", "15"]
+  tab.press(key)
+  expect figures(tab)[..2] == ["30", "17"] and says(tab) == "Cleared 3-2-1 for 30 points."
+}
