@@ -112,3 +112,34 @@ test "the press that chooses Back to now places nothing, and the next one places
   tab.press(key)
   expect figures(tab)[..2] == ["30", "17"] and says(tab) == "Cleared 3-2-1 for 30 points."
 }
+
+test "however Back to now goes away, the game is as it was, and a key places the tried card" {
+  set_time_limit(120s)
+  (aiming, way_back) =
+    (each("keys", "finger"), each("enter", "space", "escape", "b", "click", "tap"))
+  tab = open_tab("/")
+  if aiming == "keys" {
+    for key in ["right", "up", "left", "f"] { tab.press(key) }
+  } else {
+    tab.tap(gap(2, 7))
+    tab.tap(css("#beat-1"))
+  }
+
+  match way_back {
+    "click" => tab.click("Back to now")
+    "tap" => tab.tap("Back to now")
+    else => tab.press_in("Back to now", way_back)
+  }
+
+  expect says(tab) == "Here it makes 3-2-1 on this beat." and figures(tab)[..2] == ["0", "15"]
+  tab.press("enter")
+  expect figures(tab)[..2] == ["30", "17"]
+}
+
+test "Escape leaves the focus on the beat that was chosen, so that Enter looks ahead again" {
+  tab = open_tab("/")
+  tab.press("right")
+  tab.press_in(css("#beat-2"), "enter")
+  for key in ["escape", "enter"] { tab.press(key) }
+  expect says(tab) == "In 2 beats: no run." and figures(tab)[1] == "15"
+}
