@@ -33,7 +33,7 @@ view Page() {
       // A new game gets a new floor, or the rings would spin all the way back to their start.
       <Floor key={session.games_started}/>
       if session.beats_ahead > 0 {
-        <button class="plain veil" on.click={session.look_at_present()}>
+        <button class="plain veil" id="back-to-now" on.click={keys.back_to_now()}>
           <span>"Back to now"</span>
         </button>
       }

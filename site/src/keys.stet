@@ -1,4 +1,5 @@
 // The keyboard's shortcuts.
+import page
 import widgets/shortcuts { Command }
 import ./rules/forecast { horizon }
 import ./rules/run { Place }
@@ -35,6 +36,18 @@ pub fn hear(event: KeyEvent) {
     // There's no Redo, so each move that's taken back needs a press of its own.
     :undo => if not event.repeat { session.undo() }
   }
+
+  if session.beats_ahead == 0 and page.exists("#back-to-now:focus") { focus_tried_card() }
+}
+
+// "Back to now" goes away in the present, so it hands the focus on, or Enter would do nothing.
+pub fn back_to_now() {
+  session.look_at_present()
+  focus_tried_card()
+}
+
+fn focus_tried_card() {
+  if session.aim is some(aim) { Window.focus("place-{aim.ring}-{aim.spoke}") }
 }
 
 // The place that the Tab key lands on, and that the first arrow starts from.
@@ -50,5 +63,5 @@ fn steer(direction: Direction) {
   target = found else session.aim else return
   session.come_to_rest()
   session.point_at(target)
-  Window.focus("place-{target.ring}-{target.spoke}")
+  focus_tried_card()
 }
