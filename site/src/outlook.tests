@@ -1,5 +1,7 @@
 import test_tabs { css, open_tab, wait }
-import ./playing { drawn_rings, figures, gap, open_after, open_after_careless, place_card, says }
+import ./playing {
+  drawn_rings, figures, gap, marks, open_after, open_after_careless, place_card, says,
+}
 
 with test_tabs
 
@@ -72,4 +74,29 @@ test "a card that's being tried turns with the rest, and isn't placed" {
   expect drawn_rings(tab) == ["..1..3.", "..61.2.", "5....1."]
   tab.tap("Back to now")
   expect says(tab) == "Here it makes 3-2-1 on this beat." and figures(tab)[0] == "0"
+}
+
+test "a card that the mouse tried is let go if the mouse left while a coming beat was shown" {
+  tab = open_tab("/")
+  tab.hover(gap(2, 7))
+  tab.press("f")
+  if each("escape", "click") == "escape" {
+    tab.hover(css("h1"))
+    tab.press("escape")
+  } else {
+    tab.click("Back to now")
+    tab.hover(css("h1"))
+  }
+
+  // The style sheet writes "no run" on each beat that's neither of these.
+  expect tab.count(css(".beat:not(.clears, .late)")) == 7
+  expect marks(tab, "aim") == [] and marks(tab, "offer") == ["2/7: +30"]
+}
+
+test "a card that a finger tried is placed by one more tap after Back to now" {
+  tab = open_tab("/")
+  for target in [gap(2, 7), css("#beat-2"), "Back to now"] { tab.tap(target) }
+  expect marks(tab, "aim") == ["2/7: "] and figures(tab)[..2] == ["0", "15"]
+  tab.tap(gap(2, 7))
+  expect figures(tab)[..2] == ["30", "17"]
 }
