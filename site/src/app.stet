@@ -1,6 +1,7 @@
 import widgets/tooltips
 import ./commentary
 import ./keys
+import ./mouse
 import ./outlook
 import ./session
 import ./views/beats { Beats }
@@ -22,7 +23,18 @@ live sentence = match (outlook.viewed_beat, session.aim) {
 }
 
 view Page() {
-  <main class="dark" on.keydown={keys.hear(event)}>
+  <main
+    class="dark"
+    on.keydown={keys.hear(event)}
+    on.pointermove={
+      mouse.move(event)
+      session.let_go_if_mouse_has_left()
+    }
+    on.pointerleave={
+      mouse.leave_page(event)
+      session.let_go_if_mouse_has_left()
+    }
+  >
     <header>
       <h1>"Widening Circles"</h1>
       <p class="subtitle">"Patience · " <span class="deal">"Deal {session.game.deal}"</span></p>

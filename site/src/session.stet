@@ -1,6 +1,7 @@
 // The game that's being played, and what the player can do to it.
 import json { Json }
 import storage
+import ./mouse
 import ./rules/cards { Deal }
 import ./rules/game { Game }
 import ./rules/run { Place }
@@ -32,6 +33,7 @@ pub live best_score = @saved.value.best_score
 
 pub var games_started = 0
 var pointed: Place? = none
+var is_pointed_by_mouse = false
 
 // How many beats ahead the rings are being shown. It's 0 for the present.
 pub var beats_ahead = 0
@@ -43,18 +45,33 @@ pub live aim: Place? = match @pointed {
 }
 
 // The aim is held while a coming beat is shown, so that the tried card turns with the rest.
-pub fn point_at(place: Place?) {
-  if @beats_ahead == 0 { @pointed = place }
+pub fn point_at(place: Place?, is_by_mouse: Bool = false) {
+  if @beats_ahead > 0 { return }
+  @pointed = place
+  @is_pointed_by_mouse = is_by_mouse
+}
+
+// This lets go only of a card that the mouse tried there.
+pub fn take_mouse_off(place: Place) {
+  if @is_pointed_by_mouse and @pointed == place { point_at(none) }
+}
+
+pub fn let_go_if_mouse_has_left() {
+  place = @pointed else return
+  if @is_pointed_by_mouse and not mouse.is_on(place, @game.circle.rings.size) { point_at(none) }
 }
 
 // Asking for the beat that's already shown goes back to the present.
 pub fn look_ahead(beats: Int) {
   if @game.is_over() { return }
   play.stop()
-  @beats_ahead = if beats == @beats_ahead { 0 } else { beats }
+  if beats == 0 or beats == @beats_ahead { look_at_present() } else { @beats_ahead = beats }
 }
 
-pub fn look_at_present() { @beats_ahead = 0 }
+pub fn look_at_present() {
+  @beats_ahead = 0
+  let_go_if_mouse_has_left()
+}
 
 // A press is ignored while the rings move, so that a double click doesn't place two cards.
 pub action play(place: Place) {

@@ -3,7 +3,7 @@ import ../outlook
 import ../rules/ring { spokes }
 import ../rules/run { Run }
 import ../session
-import ./geometry { point, ring_radius, ring_width }
+import ./geometry { floor_radius, point, rim_radius }
 import ./hints { Hints, Trails }
 import ./lamp { Lamp }
 import ./places { Places }
@@ -11,10 +11,8 @@ import ./rim { Rim }
 import ./rings { Band, Dancers }
 import ./runs { Beam, Celebration }
 
-const margin = 30.0
-
 live rings = outlook.viewed_rings
-live edge = ring_radius(@rings.size) - ring_width / 2.0
+live edge = rim_radius(@rings.size)
 live leaving: List<Run> = if session.play.running { session.game.last_runs } else { [] }
 
 pub view Floor() {
@@ -23,7 +21,7 @@ pub view Floor() {
     session.beats_ahead == 0 and not session.play.running and not session.game.is_over()
 
   <svg id="floor" viewBox="-500 -500 1000 1000" role="group" aria-label="The rings">
-    <g class="zoom" style.scale="{500.0 / (@edge + margin)}">
+    <g class="zoom" style.scale="{500.0 / floor_radius(@rings.size)}">
       <Ground/>
       <Lights/>
       for ring, cards in @rings key ring {

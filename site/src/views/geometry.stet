@@ -6,8 +6,13 @@ import ../rules/run { Place }
 pub const card_radius = 35.0
 pub const ring_width = 78.0
 const first_radius = 104.0
+const margin = 30.0
 
 pub fn ring_radius(ring: Int) -> F64 { first_radius + ring_width * F64(ring) }
+pub fn rim_radius(ring_count: Int) -> F64 { ring_radius(ring_count) - ring_width / 2.0 }
+
+// The floor zooms until this just fits.
+pub fn floor_radius(ring_count: Int) -> F64 { rim_radius(ring_count) + margin }
 
 // The angle of a number of spokes, which may be a fraction, or more than once around.
 pub fn degrees(steps: F64) -> F64 { steps * 360.0 / F64(spokes) }
@@ -35,4 +40,11 @@ pub fn sector(place: Place) -> Text {
   outer = inner + ring_width
   (from, to) = (F64(place.spoke) - 0.5, F64(place.spoke) + 0.5)
   "M {point(outer, from)} {arc_to(outer, from, to)} L {point(inner, to)} {arc_to(inner, to, from)} Z"
+}
+
+pub fn is_in_sector(place: Place, x: F64, y: F64) -> Bool {
+  radius = (x * x + y * y).sqrt()
+  steps = (x.atan2(-y) * F64(spokes) / tau).round().to_int() else return false
+  (radius - ring_radius(place.ring)).abs() <= ring_width / 2.0
+    and steps.floor_mod(spokes) == place.spoke
 }

@@ -35,8 +35,8 @@ view PlaceButton(place: Place) {
     tabindex={if place == keys.home { 0 } else { -1 }}
     on.keydown.enter={press_key(event)}
     on.keydown.space.prevent={press_key(event)}
-    on.pointermove={if not event.touch { session.point_at(place) }}
-    on.pointerleave={if not event.touch { session.point_at(none) }}
+    on.pointermove={if not event.touch { session.point_at(place, is_by_mouse: true) }}
+    on.pointerleave={if not event.touch { session.take_mouse_off(place) }}
     on.pointerdown={@is_touched = event.touch}
     on.click={press()}
   />

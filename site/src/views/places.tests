@@ -1,6 +1,6 @@
 // Which card is still tried after looking ahead, wherever the mouse has been meanwhile.
 import test_tabs { BoundingBox, BrowserTab, css, open_tab, wait }
-import ../playing { figures, gap, open_recording }
+import ../playing { figures, gap, open_after, open_recording }
 import ../rules/recordings { longer_rival, tied_rivals }
 
 with test_tabs
@@ -106,4 +106,16 @@ test "a double click on Back to now places nothing, though the tried card's gap 
   point_through_veil(tab, card)
   tab.double_click(css(".veil"))
   expect is_card_tried(tab) and figures(tab)[..2] == ["0", "15"]
+}
+
+test "a card is let go if the mouse leaves before its gap has zoomed back under it" {
+  tab = open_after(7)
+  tab.hover(gap(2, 4))
+  for key in ["f", "f"] { tab.press(key) }
+  wait(2s)
+  expect tab.count(css(".dancers")) == 4
+  tab.press("escape")
+  expect is_card_tried(tab)
+  tab.hover(css("h1"))
+  expect not is_card_tried(tab)
 }
