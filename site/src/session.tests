@@ -1,5 +1,5 @@
 import random
-import test_tabs { css, open_tab, wait }
+import test_tabs { BrowserTab, css, open_tab, wait }
 import ./playing {
   drawn_rings, figures, gap, open_after, open_recording, pictured, place_card, says,
 }
@@ -124,6 +124,51 @@ test "a damaged save is played as far as it makes sense" {
   place_card(tab, 1, 1)
   tab.reload()
   expect figures(tab)[1].to_int() == gaps.to_int().map(count => count - 1)
+}
+
+// `earlier` is what an earlier version of the page left.
+fn open_with_saves(latest: Str?, earlier: Str? = none) -> BrowserTab {
+  tab = open_tab("/")
+  tab.store(:unsent, "widening-circles", latest)
+  tab.store(:local, "widening-circles", earlier)
+  tab.reload()
+  tab
+}
+
+// The deal, the score and the best score.
+fn standing(tab: BrowserTab) -> List<Text> { tab.texts(css(".deal, .score dd, .best dd")) }
+
+fn says_unreadable(tab: BrowserTab) -> Bool { says(tab).contains("saved game couldn't be read") }
+
+test "a save whose game can't be read keeps its best score, and the page says so" {
+  tab = open_with_saves(
+    each(
+      `{"deal":0,"moves":[],"best_score":900}`,
+      `{"deal":5,"moves":[{"ring":9,"spoke":0}],"best_score":900}`,
+    )
+  )
+  expect standing(tab) == ["Deal 1", "0", "900"] and says_unreadable(tab)
+  place_card(tab, 2, 7)
+  tab.reload()
+  expect standing(tab) == ["Deal 1", "30", "900"] and not says_unreadable(tab)
+}
+
+test "a save whose best score is bad keeps its game, and takes its score as the best" {
+  tab = open_with_saves(
+    each(
+      `{"deal":1,"moves":[{"ring":1,"spoke":6}],"best_score":-4}`,
+      `{"deal":1,"moves":[{"ring":1,"spoke":6}],"best_score":"x"}`,
+    )
+  )
+  expect standing(tab) == ["Deal 1", "30", "30"] and not says_unreadable(tab)
+  expect pictured(tab, ".current") == "3 of flames"
+}
+
+test "a save that's cut short is set aside with a word, which a first visit doesn't get" {
+  is_saved = each(true, false)
+  tab = open_with_saves(if is_saved { `{"deal":5,"mov` } else { none })
+  expect standing(tab) == ["Deal 1", "0", "0"] and figures(tab)[1] == "15"
+  expect says_unreadable(tab) == is_saved
 }
 
 fn ranks_of(now: Game) -> List<Text> {
