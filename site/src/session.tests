@@ -171,6 +171,106 @@ test "a save that's cut short is set aside with a word, which a first visit does
   expect says_unreadable(tab) == is_saved
 }
 
+// This scores 30.
+const sound_game = `"deal":1,"moves":[{"ring":1,"spoke":6}]`
+
+const damaged_games: List<Text> = [
+  `"deal":1000000,"moves":[]`,
+  `"deal":"5","moves":[]`,
+  `"deal":5,"moves":7`,
+  `"deal":5,"moves":[{"ring":1}]`,
+]
+
+// Each way to end a save, and the best score that can be read from it.
+const best_scores: List<(Text, Int?)> = [
+  (`,"best_score":900}`, 900),
+  (`,"best_score":9e2}`, 900),
+  (`,"best_score":0}`, 0),
+  (`,"best_score":-1}`, none),
+  (`,"best_score":900.5}`, none),
+  (`,"best_score":"900"}`, none),
+  (`,"best_score":null}`, none),
+  (`,"other":{"best_score":900}}`, none),
+]
+
+test "a save's game and its best score are each kept if they can be read, whatever the other is" {
+  set_time_limit(120s)
+  is_earlier_version = each(false, true)
+  game_text = ([Text(sound_game)] + damaged_games)[each(0..=damaged_games.size)]
+  is_sound = game_text == sound_game
+  score = if is_sound { 30 } else { 0 }
+  for (ending, readable) in best_scores {
+    text = "\{{game_text}{ending}"
+    best = "{readable else score}"
+    tab = if is_earlier_version {
+      open_with_saves(none, earlier: text)
+    } else {
+      open_with_saves(text)
+    }
+
+    expect (text, standing(tab), says_unreadable(tab))
+      == (text, ["Deal 1", "{score}", best], not is_sound)
+
+    for button in ["New game", "This deal again", "Deal"] { tab.click(button) }
+    tab.reload()
+    expect (text, standing(tab), says_unreadable(tab)) == (text, ["Deal 1", "0", best], false)
+    tab.close()
+  }
+}
+
+test "nothing is guessed from a save that isn't well-formed" {
+  tab = open_with_saves(
+    each(
+      "",
+      "900",
+      `{"best_score":900,"deal":5,"mov`,
+      `{"best_score":900,"deal":5,"moves":[,]}`,
+      `{"deal":5,"moves":[],"best_score":900`,
+      `{"deal":5,"moves":[],"best_score":x}`,
+      `{"deal":5,"moves":[],"best_score":900}}`,
+    )
+  )
+  expect standing(tab) == ["Deal 1", "0", "0"] and says_unreadable(tab)
+}
+
+test "an earlier version's game stands in for one that's set aside, and the higher best is kept" {
+  (text, shown, is_announced) = each(
+    (`{"deal":0,"best_score":950}`, ["Deal 1", "60", "950"], true),
+    (`{"deal":0,"best_score":70}`, ["Deal 1", "60", "900"], true),
+    (`{"deal":5,"mov`, ["Deal 1", "60", "900"], true),
+    (`{"deal":5,"best_score":"x"}`, ["Deal 5", "0", "900"], false),
+  )
+  tab = open_with_saves(text, earlier: later_save)
+  expect standing(tab) == shown.map(figure => Text(figure)) and says_unreadable(tab) == is_announced
+}
+
+test "a sound save takes nothing from an earlier version's" {
+  tab = open_with_saves(
+    `{"deal":5,"moves":[],"best_score":70}`,
+    earlier: each(later_save, "nonsense"),
+  )
+  expect standing(tab) == ["Deal 5", "0", "70"] and not says_unreadable(tab)
+}
+
+test "a tab that missed a damaged save doesn't write over its best score" {
+  tab = open_tab("/")
+  tab.store(:unsent, "widening-circles", `{"deal":0,"best_score":900}`, is_heard: false)
+  tab.click(gap(2, 7))
+  tab.reload()
+  expect standing(tab)[2] == "900"
+}
+
+test "the text of a game that's set aside is still there after the next save" {
+  text = each(`{"deal":0,"best_score":900}`, `{"deal":5,"mov`)
+  tab = open_with_saves(text)
+  tab.set_storage_full(each(false, true))
+  place_card(tab, 2, 7)
+  expect says(tab) == "Cleared 3-2-1 for 30 points."
+  tab.set_storage_full(false)
+  tab.click("Undo")
+  expect tab.stored(:unsent, "widening-circles.unread") == text
+}
+
 fn ranks_of(now: Game) -> List<Text> {
   now.circle.rings.map(ring => ring.map(held => held.map(card => "{card.rank}") else ".").join(""))
 }
