@@ -17,6 +17,13 @@ Looking ahead and coming back never places a card or changes the game. After "Ba
 
 The game and your best score are kept in the browser, and outlast its crashing. A first visit plays deal 1, and New game offers any numbered deal, or today's. Undo takes back one move for each press, as far as the deal, and doesn't lower the best score. There's no Redo, and Undo doesn't bring back a game that New game has replaced. All tabs share one game, and a tab that has missed another's save shows that save in place of making its own change.
 
+A best score that can be read is never lowered or lost, even from a damaged save:
+
+- If a save's game can't be read, it's set aside, and the page says so under the rings until the next save. Play starts from an earlier version's save if there is one, and otherwise from deal 1.
+- Its best score is kept if the save is well-formed JSON, and the score is a whole number from 0 up that fits in 64 bits. Nothing is taken from a save that isn't well-formed.
+- If only the best score is bad or missing, the game is kept, and its score becomes the best.
+- With either kind of damage, a higher best score in an earlier version's save is taken instead. A sound save takes nothing from that one.
+
 ## The rules
 
 - There are seven spokes. From the lamp outward, the rings step 1, −1, 2, −2, 3 and −3 spokes clockwise on each beat.
@@ -42,25 +49,26 @@ These hold for every position, for calls that return. It isn't proved that the c
 - **"This fills the last gap" is the sentence for a move exactly when that move ends the game** (`the_last_gap_is_announced`). The count of gaps is exact, and the game is over exactly when there's none (`Circle.gaps`, `Game.is_over`).
 - **A move is accepted exactly when it names a gap.** It's then added to the game's moves, the deal stays the same, and the cards come in the order that was shown. A refused move changes nothing (`Game.play`).
 - **A game's deal and moves replay to that very game,** and without the last move, to the game as it was before it (`reached`, `undo_takes_back_one_move`). A replay stops at the first illegal move (`Game.after`). That the page saves those moves, and that its Undo drops one, is only tested.
+- **Falling back on an earlier version's save never lowers the best score,** replaces a game that could be read, or changes a sound save (`Saved.backed_by`). Reading a save, and writing the next one, are only tested.
 
 ## What's only tested
 
 - The paces, by examples and by playing whole games beside a separate, plain model.
 - The points on the glowing gaps, beside that model on every beat of four long games. The next card's marks are compared with the next preview.
 - Shuffling, and that each deal gives the first card a run to make.
-- The page itself, on three to six rings: the drawing of the present and of coming beats, the marks, the figures, the words "too late" and the other sentences, the mouse, touch and keys, Undo, saving, the best score, two tabs at once, keys that are held or pressed twice, and small screens. The test of a crash only takes away the storage that one may lose.
+- The page itself, on three to six rings: the drawing of the present and of coming beats, the marks and that they don't cover each other, the figures, the words "too late" and the other sentences, the mouse, touch and keys, coming back to now, Undo, saving, damaged saves, the best score, two tabs at once, keys that are held or pressed twice, and small screens. The test of a crash only takes away the storage that one may lose.
 - How the page shows rare beats: rival runs that tie or don't, two runs on one spoke, and a run of six. site/src/rules/recordings.tests has real games that reach them. A change to the shuffle would break those, as it would players' saves.
 
 No test checks how the animations look or how the sounds sound.
 
 ## What's checked at run time
 
-- A save's deal and places have to be in range, or the whole save is set aside, with its best score. The page then starts from an earlier version's save if there is one, and otherwise from deal 1.
+- A save's deal and places have to be in range, or its game is set aside. The next save keeps a copy of that text under the key "widening-circles.unread".
 - A card can only be tried or put in a gap, and no index may be out of range or sum overflow. The code panics otherwise.
 
 ## The code
 
-site/src/rules/ has the rules and their proofs, with no vars or views. The promises that span several calls are in foresight.stet, horizon.stet, marks.stet and replay.stet, which the page never runs. session.stet holds the game that's being played, outlook.stet derives the preview from it, and views/ draws them.
+site/src/rules/ has the rules and their proofs, with no vars or views. The promises that span several calls are in foresight.stet, horizon.stet, marks.stet and replay.stet, which the page never runs. session.stet holds the game that's being played, outlook.stet derives the preview from it, and views/ draws them. saves.stet reads a save, and mouse.stet knows where the mouse is.
 
 The page uses Stet's look, icons, dialog, tooltips and shortcuts. It leaves out three parts that might have fitted:
 

@@ -19,6 +19,7 @@ var is_reading_help = false
 live sentence = match (outlook.viewed_beat, session.aim) {
   (some(beat), _) => commentary.on_coming_beat(beat)
   (_, some(aim)) => commentary.on_aim(aim, outlook.beats)
+  _ if session.is_save_set_aside => commentary.on_unread_save(session.game)
   else => commentary.on_last_beat(session.game)
 }
 

@@ -14,6 +14,11 @@ pub fn on_last_beat(game: Game) -> Text {
   "Cleared {names(game.last_runs)} for {points_for(game.last_runs)} points.{widening}"
 }
 
+pub fn on_unread_save(game: Game) -> Text {
+  prompt = if game.is_over() { "" } else { " Place the {game.card().name()} in a gap." }
+  "The saved game couldn't be read, so it was set aside.{prompt}"
+}
+
 // A newcomer gets a word of help until their first new ring.
 fn advice(game: Game) -> Text {
   if game.moves.is_empty() {

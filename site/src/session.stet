@@ -1,35 +1,36 @@
 // The game that's being played, and what the player can do to it.
-import json { Json }
 import storage
 import ./mouse
 import ./rules/cards { Deal }
 import ./rules/game { Game }
 import ./rules/run { Place }
+import ./saves { Saved, read_save }
 import ./sound
 
 // These match the animations in the style sheets.
 const time_to_turn = 550ms
 const time_to_turn_and_clear = 1500ms
 
-// The game is replayed from its moves, so no save can hold a position that the rules can't reach.
-data Saved { deal: Deal = 1, moves: List<Place> = [], best_score: Int = 0 }
-Saved is Json
+const save_key = "widening-circles"
 
 // Only `:unsent` outlasts a crash. Until there's a save there, the one that an earlier version of
 // the page left in `:local` stands in.
-live old_save = storage.slot("widening-circles", Saved {})
+live old_save = storage.slot(save_key, Saved {}, from_text: read_save)
 
-live saved = storage.slot(
-  "widening-circles",
+live latest_save = storage.slot(
+  save_key,
   @old_save.value,
+  from_text: read_save,
   area: :unsent,
   on.outside_change: come_to_rest(),
 )
 
-live deal = @saved.value.deal
+live saved = @latest_save.value.backed_by(@old_save.value)
+live deal = @saved.deal
 live first_position = Game(@deal)
-pub live game = @first_position.after(@saved.value.moves)
-pub live best_score = @saved.value.best_score
+pub live game = @first_position.after(@saved.moves)
+pub live best_score = @saved.best_score
+pub live is_save_set_aside = @saved.damage == :unread_game
 
 pub var games_started = 0
 var pointed: Place? = none
@@ -99,17 +100,20 @@ pub fn start(new_deal: Deal) {
 
 // Returns false if another tab has saved something that this one hadn't seen. That's kept instead.
 fn save(next: Game) -> Bool {
-  seen = copy @saved.value
-  @saved.change(newest => {
+  keep_unread_game()
+  seen = copy @latest_save.value
+  best = max(@best_score, next.score)
+  @latest_save.change(newest => {
     if newest != seen { return false }
-    newest = Saved {
-      deal: next.deal,
-      moves: next.moves,
-      best_score: max(seen.best_score, next.score),
-    }
-
+    newest = Saved { deal: next.deal, moves: next.moves, best_score: best }
     true
   })
+}
+
+// A slot only keeps such a copy of text that it gets nothing from, and `read_save` always answers.
+fn keep_unread_game() {
+  text = Storage.get(:unsent, save_key) else return
+  if read_save(text)?.damage == :unread_game { _ = Storage.set(:unsent, "{save_key}.unread", text) }
 }
 
 pub fn come_to_rest() {

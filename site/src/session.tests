@@ -260,6 +260,16 @@ test "a tab that missed a damaged save doesn't write over its best score" {
   expect standing(tab)[2] == "900"
 }
 
+test "once one tab has replaced a save that was set aside, another plays on without the message" {
+  first = open_with_saves(`{"deal":0,"best_score":900}`)
+  second = open_tab("/")
+  expect says_unreadable(second)
+  for button in ["New game", "This deal again", "Deal"] { first.click(button) }
+  expect not says_unreadable(first) and not says_unreadable(second)
+  place_card(second, 2, 7)
+  expect standing(first) == ["Deal 1", "30", "900"]
+}
+
 test "the text of a game that's set aside is still there after the next save" {
   text = each(`{"deal":0,"best_score":900}`, `{"deal":5,"mov`)
   tab = open_with_saves(text)
@@ -280,11 +290,14 @@ test "moves, Undo, reloads and new games in two tabs match a stack of positions"
   set_time_limit(120s)
   var rng = random.new(each(1..=3))
   moves = run_of_six.moves()
-  var now = Game(run_of_six.deal), earlier = List<Game>(), best = 0
+  var now = Game(run_of_six.deal), earlier = List<Game>()
   for place in moves[..moves.size - 5] {
     earlier.push(now)
     expect now.play(place)
   }
+
+  // The recording's save has no best score, so its own score is the best.
+  var best = now.score
 
   // The last of those moves opened the sixth ring, and the first step takes it back.
   tabs = [open_recording(run_of_six, moves_left: 5), open_tab("/")]
