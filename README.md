@@ -1,6 +1,6 @@
 # Widening Circles Patience
 
-A patience game on rings that turn around a lamp, each at its own pace. Put the card that you've drawn in a gap, and every ring takes a step. Cards that line up in rank order along a spoke leave and score, and enough runs open a wider ring.
+A patience game on rings that turn around a lamp, each at its own pace. Put the card that you've drawn in a gap, and every ring takes a step. Cards that line up in rank order along a spoke leave and score, and enough runs open a wider ring. There are two games: Until dawn, which can be won, and Endless.
 
 It's a page of HTML and SVG, written in Stet. Stet's pages are experimental, and this one has only been tried in Chromium.
 
@@ -15,14 +15,15 @@ Point at a gap to try your card there, and click to place it. With a finger, tap
 
 Looking ahead and coming back never places a card or changes the game. After "Back to now", the next press of Enter or Space places the card that's being tried. Back in the present, a card that the mouse tried stays tried only while the mouse is on its gap, and one that was tried with the keys or a finger stays.
 
-The game and your best score are kept in the browser, and outlast its crashing. A first visit plays deal 1, and New game offers any numbered deal, or today's. Undo takes back one move for each press, as far as the deal, and doesn't lower the best score. There's no Redo, and Undo doesn't bring back a game that New game has replaced. All tabs share one game, and a tab that has missed another's save shows that save in place of making its own change.
+The game, your records and your one best score for both games are kept in the browser, and outlast its crashing. A first visit plays deal 1 Until dawn, and a save from before there were two games is Endless. New game offers either game, with the current one chosen, and any numbered deal, or today's. Undo takes back one move for each press, as far as the deal, and doesn't lower the best score. There's no Redo, and Undo doesn't bring back a game that New game has replaced. All tabs share one game, and a tab that has missed another's save shows that save in place of making its own change.
 
 A best score that can be read is never lowered or lost, even from a damaged save:
 
-- If a save's game can't be read, it's set aside, and the page says so under the rings until the next save. Play starts from an earlier version's save if there is one, and otherwise from deal 1.
+- If a save's game can't be read, it's set aside, and the page says so under the rings until the next save. Play starts from an earlier version's save if there is one, and otherwise from deal 1 Until dawn.
 - Its best score is kept if the save is well-formed JSON, and the score is a whole number from 0 up that fits in 64 bits. Nothing is taken from a save that isn't well-formed.
-- If only the best score is bad or missing, the game is kept, and its score becomes the best.
+- If only the best score is bad or missing, the game is kept, and its score becomes the best, or a record's score if that's higher.
 - With either kind of damage, a higher best score in an earlier version's save is taken instead. A sound save takes nothing from that one.
+- In a well-formed save, each record that can be read is kept, and a bad one costs nothing else. A record needs a deal, 0 to 41 cards and a score from 0 up. If the saved game has a result, that still counts for its deal.
 
 ## The rules
 
@@ -33,6 +34,19 @@ A best score that can be read is never lowered or lost, even from a damaged save
 - Runs of three to six cards score 30, 80, 150 and 240, or double in one suit. A beat's points are multiplied by its number of runs.
 - There are three rings at first, and another opens after 3, 10 and 20 runs. The game ends when a beat leaves no gap.
 - Each run since the last ring opened lights one lamp on the rim, out of 3, then 7, then 10. Once the sixth ring is open, every lamp is lit.
+- In both games, the ending can be put aside to see the rings, and brought back.
+
+### Until dawn
+
+Endless has only the rules above. Until dawn adds these:
+
+- **The stock** is the deal's first three packs, after its usual opening: 84 cards to place, and 90 in all. No later card is shown or gets a mark.
+- **Six closing beats** follow the last card's beat, one at a time. Runs leave, score and open rings as usual. Nothing can be tried or placed, and no coming beat can be chosen. A button skips to the ending, and so does reloading. Another tab goes straight to the ending.
+- **The game comes out if 10 cards or fewer are then left,** and with more it's lost. A beat that leaves no gap, even the last card's, loses it at once, with no closing beats.
+- **The coming beats** count no card as placed once the stock has run out, and "too late" and the glows follow those counts. Closing beats are marked, unless the gaps would run out before them. Trying the last card also says how many cards would be left and whether the game would come out, unless it fills the last gap.
+- **Undo** takes back the last card and all of its closing beats with one press.
+- **Each deal's record** is its best result, won or lost: fewest cards left, and then highest score. An equal result isn't a new record, and a full circle sets none. A result counts, for the record and the best score, from the moment the last card is placed, so New game no longer warns of replacing the game then. The ending says that a record is new, even after a reload.
+- **A record never gets worse.** It outlasts Undo, new games, reloads and play in another tab. It's shown while its deal is played Until dawn, and in New game, which also counts the deals that have come out.
 
 ## What's proved
 
