@@ -6,8 +6,8 @@ import ./rules/run { Place, Run, points_for }
 
 pub fn on_last_beat(game: Game) -> Text {
   if game.is_over() { return "No gap remains, so the dance is over." }
-  if game.last_runs.is_empty() {
-    return "Place the {game.card().name()} in a gap.{advice(game)}"
+  if game.last_runs.is_empty() and game.card() is some(card) {
+    return "Place the {card.name()} in a gap.{advice(game)}"
   }
 
   widening = if game.has_just_widened { " A wider ring opens!" } else { "" }
@@ -15,7 +15,11 @@ pub fn on_last_beat(game: Game) -> Text {
 }
 
 pub fn on_unread_save(game: Game) -> Text {
-  prompt = if game.is_over() { "" } else { " Place the {game.card().name()} in a gap." }
+  prompt = match game.card() {
+    some(card) if not game.is_over() => " Place the {card.name()} in a gap."
+    else => ""
+  }
+
   "The saved game couldn't be read, so it was set aside.{prompt}"
 }
 

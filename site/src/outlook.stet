@@ -3,7 +3,7 @@ import ./rules/forecast { Beat }
 import ./session
 
 pub live beats = session.game.preview(session.aim)
-pub live offers = forecast.offers(session.game.circle, session.game.card())
+pub live offers = session.game.glows()
 
 // The circle with the card in hand tried in that gap.
 pub live circle = session.game.circle_with_card(session.aim)

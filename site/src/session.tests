@@ -340,7 +340,7 @@ test "moves, Undo, reloads and new games in two tabs match a stack of positions"
     for shown in tabs {
       expect figures(shown)[..2] == [now.score.with_commas(), "{now.circle.gaps().size}"]
       expect shown.texts(css(".deal, .best dd")) == ["Deal {now.deal}", best.with_commas()]
-      expect pictured(shown, ".current") == now.card().name()
+      expect pictured(shown, ".current") == now.card()?.name()
     }
   }
 }

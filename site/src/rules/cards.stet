@@ -2,7 +2,7 @@
 import random
 
 pub const highest_rank = 7
-const pack_size = highest_rank * Suit.all.size
+pub const pack_size = highest_rank * Suit.all.size
 
 pub type Rank = Int where 1 <= it <= highest_rank
 pub type Suit = flames | lotuses | leaves | moons
@@ -24,7 +24,7 @@ pub fn shuffled_pack(edit rng: random.Rng) -> List<Card> {
   pack
 }
 
-// The stock never runs out: when one pack is used up, a freshly shuffled one follows it.
+// When one pack is used up, a freshly shuffled one follows it.
 pub fn stock_card(deal: Deal, position: Size) -> Card {
   var rng = random.stream(deal, position / pack_size)
   shuffled_pack(edit rng)[position % pack_size]

@@ -93,6 +93,8 @@ pub fn Circle.gaps(self) -> List<Place> {
   places.filter(place => @is_gap(place))
 }
 
+pub fn Circle.card_count(self) -> Int { @rings.size * spokes - @gaps().size }
+
 pub fn Circle.put(edit self, card: Card, place: Place) {
   require @is_gap(place)
   claim @card_at(place) == card and @runs_cleared == old @runs_cleared

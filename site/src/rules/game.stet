@@ -1,46 +1,85 @@
 // A whole game: the circle, the stock and the score.
 import ./cards { Card, Deal, stock_card }
 import ./circle { Circle, full_means_no_gaps, gap_count }
-import ./forecast { Beat, carried, forecast, offers, stepped }
+import ./dawn { Mode, Result, closing_beats, stock_size }
+import ./forecast { Beat, Offer, carried, forecast, offers, stepped }
 import ./opening { opening }
 import ./run { Place, Run, points_for, worth }
 
 pub type Game {
   pub readonly deal: Deal,
+  pub readonly mode: Mode,
   pub readonly circle: Circle,
   pub readonly moves: List<Place> = [],
+  pub readonly closing_beats_danced: Int = 0,
   pub readonly score: Int = 0,
+  // How many cards have left in runs.
+  pub readonly cards_cleared: Int = 0,
   // What happened on the latest beat.
   pub readonly last_runs: List<Run> = [],
   pub readonly has_just_widened: Bool = false,
 }
 
-pub fn Game.new(deal: Deal) -> Game {
+pub fn Game.new(deal: Deal, mode: Mode = :endless) -> Game {
   claim result.deal == deal and result.moves.is_empty() and result.score == 0
+  claim result.mode == mode
 
-  Game { deal, circle: opening(deal) }
+  Game { deal, mode, circle: opening(deal) }
+}
+
+// How many beats have been danced.
+pub fn Game.beats(self) -> Int { @moves.size + @closing_beats_danced }
+
+// This counts the card in hand. It's none if the stock never runs out.
+pub fn Game.cards_to_place(self) -> Int? {
+  if @mode == :endless { none } else { stock_size - @moves.size }
 }
 
 // The card in hand is 0 ahead.
-pub fn Game.card(self, ahead: Size = 0) -> Card { stock_card(@deal, @moves.size + ahead) }
+pub fn Game.card(self, ahead: Size = 0) -> Card? {
+  claim (result is none) == (@mode == :until_dawn and @moves.size + ahead >= 84)
+
+  if @cards_to_place() is some(count) and ahead >= count { return none }
+  stock_card(@deal, @moves.size + ahead)
+}
 
 pub fn Game.is_over(self) -> Bool {
-  claim result == every place: Place { not @circle.is_gap(place) }
+  claim result == (@closing_beats_danced == 6 or every place: Place { not @circle.is_gap(place) })
 
-  @circle.is_full()
+  @closing_beats_danced == closing_beats or @circle.is_full()
+}
+
+// Whether the next beat is a closing one.
+pub fn Game.is_closing(self) -> Bool { @cards_to_place() == 0 and not @is_over() }
+
+pub fn Game.awaits_card(self) -> Bool { @cards_to_place() != 0 and not @is_over() }
+
+pub fn Game.accepts(self, place: Place) -> Bool {
+  claim result == (@circle.is_gap(place) and (@mode == :endless or @moves.size < 84))
+
+  @cards_to_place() != 0 and @circle.is_gap(place)
+}
+
+// This is none until the last closing beat has been danced.
+pub fn Game.result_at_dawn(self) -> Result? {
+  if @closing_beats_danced < closing_beats { return none }
+  Result { cards_left: @circle.card_count(), score: @score }
 }
 
 // The circle with the card in hand put in a gap, before the rings have turned.
 pub fn Game.circle_with_card(self, aim: Place?) -> Circle {
   claim every place: Place {
-    result.card_at(place) == if place == aim { some(@card()) } else { @circle.card_at(place) }
+    result.card_at(place) == if place == aim { @card() } else { @circle.card_at(place) }
   }
 
   claim result.runs_cleared == @circle.runs_cleared
   claim gap_count(result) == gap_count(@circle) - Int(aim is not none)
 
   var circle = copy @circle
-  if aim is some(place) { circle.put(@card(), place) }
+  if aim is some(place) {
+    circle.put(@card() else panic("no card is left to try"), place)
+  }
+
   circle
 }
 
@@ -49,19 +88,23 @@ pub fn Game.preview(self, aim: Place?) -> List<Beat> {
   forecast(@circle_with_card(aim), is_card_placed: aim is not none)
 }
 
+// The gaps in which the card in hand would join a run.
+pub fn Game.glows(self) -> List<Offer> { offers(@circle, @card() else return []) }
+
 // The gaps in which the next card could join a run in time, if the card in hand went at `aim`.
 // They're given where they are now, so those that this beat will open are left out.
 pub fn Game.follow_ups(self, aim: Place) -> List<Place> {
+  next_card = @card(1) else return []
   circle = @circle_with_card(aim)
-  offers(stepped(circle), @card(1))
+  offers(stepped(circle), next_card)
     .filter(offer => offer.beat.is_in_reach)
     .map(offer => carried(offer.place, -1))
     .filter(place => circle.is_gap(place))
 }
 
-// Places the card in hand and plays one beat. Returns false if there's no gap there.
+// Places the card in hand and plays one beat. Returns false if there's no card, or no gap there.
 pub fn Game.play(edit self, place: Place) -> Bool {
-  claim result == (old @circle).is_gap(place)
+  claim result == (old self).accepts(place)
   claim result or identical(self, old self)
   claim if result { @circle == stepped((old self).circle_with_card(place)) }
   claim if result { @score == old @score + worth(@last_runs) }
@@ -69,8 +112,10 @@ pub fn Game.play(edit self, place: Place) -> Bool {
     @has_just_widened == (@circle.rings.size > (old @circle).rings.size)
   }
 
-  // The move is recorded after the earlier ones, in the same deal. A save holds only these two.
-  claim if result { @moves == old @moves + [place] and @deal == old @deal }
+  // The move is recorded after the earlier ones, in the same game. A save needs only these three.
+  claim if result {
+    @moves == old @moves + [place] and @deal == old @deal and @mode == old @mode
+  }
 
   // The cards come in the order that the hand showed.
   claim if result {
@@ -91,15 +136,37 @@ pub fn Game.play(edit self, place: Place) -> Bool {
     }
   }
 
-  if not @circle.is_gap(place) { return false }
-  var circle = @circle_with_card(place)
+  if not @accepts(place) { return false }
+  @play_beat(place)
+  proof full_means_no_gaps(@circle)
+  true
+}
+
+// Plays one closing beat.
+pub fn Game.dance(edit self) {
+  require @is_closing()
+
+  @play_beat(none)
+}
+
+fn Game.play_beat(edit self, move: Place?) {
+  var circle = @circle_with_card(move)
   @last_runs = circle.step()
   @has_just_widened = circle.rings.size > @circle.rings.size
   @circle = circle
   @score += points_for(@last_runs)
-  @moves.push(place)
-  proof full_means_no_gaps(@circle)
-  true
+  @cards_cleared += @last_runs.sum(run => run.cards.size)
+  if move is some(place) { @moves.push(place) } else { @closing_beats_danced += 1 }
+}
+
+// The game after this many closing beats, or as many of them as are due.
+pub fn Game.after_closing(self, beats: Size = closing_beats) -> Game {
+  var game = copy self
+  for _ in 0..beats {
+    if game.is_closing() { game.dance() }
+  }
+
+  game
 }
 
 fn played(game: Game, place: Place) -> Game {
@@ -115,7 +182,7 @@ pub spec fn played_out(game: Game, moves: [Place]) -> Game {
 }
 
 pub spec fn are_legal(game: Game, moves: [Place]) -> Bool {
-  every i, place in moves { played_out(game, moves[..i]).circle.is_gap(place) }
+  every i, place in moves { played_out(game, moves[..i]).accepts(place) }
 }
 
 // Plays the moves in order, as far as they're legal.
@@ -123,7 +190,7 @@ pub fn Game.after(self, moves: [Place]) -> Game {
   spec count = result.moves.size - @moves.size
   claim 0 <= count <= moves.size and result.moves == @moves + moves[..count]
   claim result == played_out(self, moves[..count]) and result.deal == @deal
-  claim count == moves.size or not result.circle.is_gap(moves[count])
+  claim count == moves.size or not result.accepts(moves[count])
 
   var game = copy self
   for done, place in moves {

@@ -1,10 +1,10 @@
-import ./forecast { carried, circle_after, departure, offers }
+import ./forecast { carried, circle_after, departure }
 import ./recordings { four_at_once, longer_rival, run_of_six, tied_rivals }
 import ./run { is_in_a_run }
 
 // Takes an offered gap when there is one, so that games go on long enough to widen.
 fn choose_gap(game: Game, choice: Int) -> Place {
-  best = offers(game.circle, game.card()).max_by(offer => offer.gain)
+  best = game.glows().max_by(offer => offer.gain)
   gaps = game.circle.gaps()
   best?.place else gaps[choice % gaps.size]
 }
@@ -94,8 +94,8 @@ fn Model.clear(edit self, spoke: Int, from: Int, length: Int) -> Int? {
   [30, 80, 150, 240][length - 3] * (if suits == 1 { 2 } else { 1 })
 }
 
-fn Model.play(edit self, card: Card, place: Place) {
-  @seats[@seat(place.ring, place.spoke)] = card
+fn Model.play(edit self, card: Card?, place: Place) {
+  @seats[@seat(place.ring, place.spoke)] = card else panic("there's no card to place")
   @step()
 }
 
@@ -191,8 +191,7 @@ test "the glowing gaps and the countdowns match the model, through rare beats an
       glowing.push((place, beat, tried.is_in_time, tried.points - untouched.points))
     }
 
-    expect offers(game.circle, game.card())
-        .map(it => (it.place, it.beat.number, it.beat.is_in_reach, it.gain))
+    expect game.glows().map(it => (it.place, it.beat.number, it.beat.is_in_reach, it.gain))
       == glowing
 
     move = moves.get(game.moves.size) else first_gap

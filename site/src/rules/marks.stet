@@ -2,7 +2,7 @@
 import ./bystanders { lands_from, lands_or_leaves, next_runs }
 import ./circle { Circle }
 import ./forecast {
-  Beat, Offer, carried, departure, forecast, horizon, left_alone, offer_at, offers, points_in_reach,
+  Beat, Offer, carried, departure, forecast, horizon, left_alone, offer_at, points_in_reach,
   stepped,
 }
 import ./game { Game }
@@ -56,8 +56,9 @@ pub proof fn a_countdown_comes_true(
 }
 
 fn previewed_glow(game: Game, place: Place) -> Offer? {
-  require game.circle.is_gap(place)
-  claim result == offer_at(game.circle, game.card(), place, points_in_reach(forecast(game.circle)))
+  require game.accepts(place)
+  claim game.card() is some(card)
+    and result == offer_at(game.circle, card, place, points_in_reach(forecast(game.circle)))
 
   prove game.circle_with_card(none) == game.circle
   points_without = points_in_reach(game.preview(none))
@@ -70,6 +71,5 @@ fn previewed_glow(game: Game, place: Place) -> Offer? {
 pub fn a_glow_matches_the_preview(game: Game, glow: Offer) -> Bool {
   claim result
 
-  offers(game.circle, game.card()).has(glow)
-    == (game.circle.is_gap(glow.place) and previewed_glow(game, glow.place) == glow)
+  game.glows().has(glow) == (game.accepts(glow.place) and previewed_glow(game, glow.place) == glow)
 }

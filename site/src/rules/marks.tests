@@ -1,6 +1,6 @@
 // The proofs are about calls that return, and this checks that they do.
 test "deal 1's glowing gap is previewed with its points, and no others" {
-  [glow] = offers(Game(1).circle, Game(1).card()) else panic("expected one glow")
+  [glow] = Game(1).glows() else panic("expected one glow")
   expect previewed_glow(Game(1), Place { ring: 1, spoke: 6 }) == glow and glow.gain == 30
   expect a_glow_matches_the_preview(Game(1), Offer { ..glow, gain: each(30, 60) })
 }

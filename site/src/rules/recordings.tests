@@ -5,8 +5,10 @@ import ./run { Place }
 // Each move is two digits: its ring and its spoke, counted from 1 as the page counts them.
 pub data Recording { deal: Deal, places: Text }
 
-pub fn Recording.moves(self) -> List<Place> {
-  @places.words().list().map(word => Place { ring: word[0] - '1', spoke: word[1] - '1' })
+pub fn Recording.moves(self) -> List<Place> { moves_of(@places) }
+
+pub fn moves_of(places: Str) -> List<Place> {
+  places.words().list().map(word => Place { ring: word[0] - '1', spoke: word[1] - '1' })
 }
 
 // Two runs of three share a card, on five rings.
@@ -45,5 +47,25 @@ pub const run_of_six = Recording {
     12 37 37 26 16 23 21 16 33 37 21 45 46 35 43 12 26 47 26 22 35 22 15 41 34 32 15 26 42 34
     12 36 37 45 13 46 53 22 11 34 36 26 24 27 43 51 41 56 41 37 56 23 21 56 54 17 42 33 25 34
     37 25 15 37 36 57 41 15 34 23 12 34 45 23 62 22 44 61 61
+    """,
+}
+
+// This has one card of Until dawn left to place, which can win it or lose it.
+pub const game_a = Recording {
+  deal: 1,
+  places: """
+    22 34 15 36 37 15 36 23 23 25 16 13 35 11 22 31 47 11 31 23 24 33 43 16 42 23 16 27 36 16
+    25 17 45 33 36 43 22 36 42 12 45 57 32 25 32 25 14 47 47 44 25 34 34 35 25 54 52 44 31 37
+    15 55 56 27 35 17 44 27 34 43 25 36 11 42 41 54 25 26 34 62 46 36 25
+    """,
+}
+
+// This has two cards left to place, and is about to run out of gaps.
+pub const game_b = Recording {
+  deal: 1,
+  places: """
+    27 33 11 36 34 15 24 24 32 26 15 27 21 43 22 16 14 41 13 34 32 35 32 26 44 33 43 33 47 13
+    33 45 35 21 44 35 31 27 23 11 27 15 46 26 21 53 47 23 15 13 24 54 44 52 21 44 31 31 41 24
+    51 51 24 32 21 41 36 36 42 34 43 21 31 27 34 14 33 17 12 17 26 47
     """,
 }

@@ -8,12 +8,16 @@ pub view Hand() {
   <section class="hand" class.spent={session.game.is_over()} aria-label="Your cards">
     <div class="current">
       <h2>"To place"</h2>
-      <div class="drawn" key={session.game.moves.size}><Picture card={session.game.card()}/></div>
+      if session.game.card() is some(card) {
+        <div class="drawn" key={session.game.moves.size}><Picture card={card}/></div>
+      }
     </div>
     <div class="next">
       <h2>"Then"</h2>
       <ol>
-        for ahead in 1..=cards_shown_ahead { <li><Picture card={session.game.card(ahead)}/></li> }
+        for ahead in 1..=cards_shown_ahead {
+          if session.game.card(ahead) is some(card) { <li><Picture card={card}/></li> }
+        }
       </ol>
     </div>
   </section>

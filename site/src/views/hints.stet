@@ -76,11 +76,12 @@ view Glow(offer: Offer, shares_gap: Bool) {
 }
 
 view FollowUp(place: Place, shares_gap: Bool) {
+  card = session.game.card(1) else return
   (middle, radius, baseline) = if shares_gap { (19, 15.0, 27) } else { (0, card_radius - 5.0, 10) }
 
   <g class="follow-up" class.shared={shares_gap} transform={move_to(place)}>
     <circle cy={middle} r={radius}/>
-    <text y={baseline}>"{session.game.card(1).rank}"</text>
+    <text y={baseline}>"{card.rank}"</text>
   </g>
 }
 
