@@ -48,3 +48,19 @@ test "only the gap that completes a run is offered" {
 test "an offer counts the points of the run that it would break up" {
   expect offers_for(4, ["2m . . . 2m", ". . . . . . 3m", ". . . . 4m"]) == ["2/3: −30 in 1"]
 }
+
+test "a run that the gaps wouldn't last for is in reach if the stock runs out first" {
+  crowded = circle_of(["2m 7m 7m 7m 7m 7m 7m", "7m 7m 7m 7m 7m 7m 3m", "7m 7m 7m 7m 4m"])
+  one_card = forecast(crowded, to_dawn: 7)
+  expect one_card.map(beat => beat.gaps_left) == [1, 1, 4, 4, 4, 4, 4]
+  expect one_card.count(beat => beat.is_closing) == 6 and points_in_reach(one_card) == 60
+
+  two_cards = forecast(crowded, to_dawn: 8)
+  expect two_cards.count(beat => beat.is_closing) == 0 and points_in_reach(two_cards) == 0
+}
+
+test "no beat comes after the last closing one" {
+  beats = forecast(circle_of(meeting_in_three), to_dawn: 4)
+  expect beats.filter(beat => beat.is_in_reach).map(beat => beat.gaps_left) == [18, 18, 21, 21]
+  expect beats.all(beat => beat.is_closing == beat.is_in_reach)
+}

@@ -1,7 +1,7 @@
 // The preview's promise, in terms of the two calls that the page makes: `preview` and `play`.
 import ./bystanders { bystanders_ride_along, has_later_cards }
 import ./circle { full_means_no_gaps, gap_count }
-import ./forecast { carried, left_alone }
+import ./forecast { cards_placed_in, carried, left_alone }
 import ./game { Game }
 import ./run { Place, is_in_a_run }
 
@@ -10,13 +10,13 @@ pub type Outcome = all_came_true | ended_as_shown | no_legal_move_given | later_
 
 // Takes a preview, aimed at the first move or not, and then plays the moves beside it. Whatever
 // they are, each beat has the runs, the cards, the points and the gaps that were shown, and the
-// game ends just before the first beat that was "too late". Only a later card's joining a run can
-// change that.
+// game ends just before the first beat that was "too late". The closing beats are those that were
+// marked. Only a later card's joining a run can change that.
 pub fn follow_preview(start: Game, moves: [Place], is_aimed: Bool) -> Outcome {
   claim result != :differed
 
   first = moves.first() else return :no_legal_move_given
-  if not start.circle.is_gap(first) { return :no_legal_move_given }
+  if not start.accepts(first) { return :no_legal_move_given }
   aim = if is_aimed { some(first) } else { none }
   shown = start.preview(aim)
   spec seen = start.circle_with_card(aim)
@@ -29,7 +29,10 @@ pub fn follow_preview(start: Game, moves: [Place], is_aimed: Bool) -> Outcome {
     invariant i == 0 or gap_count(game.circle) == shown[i - 1].gaps_left
 
     // Each later card has cost one gap.
-    invariant i == 0 or gap_count(game.circle) == gap_count(left_alone(seen, i)) - i + Int(is_aimed)
+    invariant i == 0
+      or gap_count(game.circle)
+        == gap_count(left_alone(seen, i)) - cards_placed_in(i, start.to_dawn()) + Int(is_aimed)
+    invariant game.mode == start.mode and game.beats() == start.beats() + i
 
     proof full_means_no_gaps(game.circle)
     if game.is_over() {
@@ -37,17 +40,24 @@ pub fn follow_preview(start: Game, moves: [Place], is_aimed: Bool) -> Outcome {
       return if shown[i..].any(later => later.is_in_reach) { :differed } else { :ended_as_shown }
     }
 
-    if not beat.is_in_reach { return :differed }
+    if not beat.is_in_reach or beat.is_closing != game.is_closing() { return :differed }
 
-    place = moves.get(i) else return :no_legal_move_given
     before = copy game
-    if not game.play(place) { return :no_legal_move_given }
-    if i > 0 or not is_aimed { later_cards.push(place) }
+    var move: Place? = none
+    if game.is_closing() {
+      game.dance()
+    } else {
+      place = moves.get(i) else return :no_legal_move_given
+      if not game.play(place) { return :no_legal_move_given }
+      if i > 0 or not is_aimed { later_cards.push(place) }
+      move = place
+    }
+
     landed = later_cards.map(card => carried(card, 1))
     if landed.any(card => is_in_a_run(card, game.last_runs)) { return :later_card_left }
 
     proof bystanders_ride_along(
-      before.circle_with_card(place),
+      before.circle_with_card(move),
       left_alone(seen, i),
       later_cards,
       landed,

@@ -1,4 +1,5 @@
 // The proof rules out `differed`. These check that it isn't only because a game is given up early.
+import ./recordings { game_a, game_b, moves_of }
 
 // Always filling the first gap ends deal 1 after 21 beats.
 fn careless_moves() -> List<Place> {
@@ -18,4 +19,11 @@ test "the card in hand is a later card only if the preview wasn't aimed" {
   makes_a_run = Place { ring: 1, spoke: 6 }
   expect follow_preview(Game(1), [makes_a_run], is_aimed: false) == :later_card_left
   expect follow_preview(Game(1), [makes_a_run], is_aimed: true) == :no_legal_move_given
+}
+
+test "a preview is followed through the closing beats, unless the last card fills the circle" {
+  (recording, last, outcome) =
+    each((game_a, "54", Outcome.all_came_true), (game_b, "53 53", Outcome.ended_as_shown))
+  start = Game(1, mode: :until_dawn).after(recording.moves())
+  expect follow_preview(start, moves_of(last), is_aimed: true) == outcome
 }

@@ -35,6 +35,11 @@ pub fn Game.cards_to_place(self) -> Int? {
   if @mode == :endless { none } else { stock_size - @moves.size }
 }
 
+// How many beats are left, if the gaps last. It's none if the game is Endless.
+pub fn Game.to_dawn(self) -> Int? {
+  (try @cards_to_place()) + closing_beats - @closing_beats_danced
+}
+
 // The card in hand is 0 ahead.
 pub fn Game.card(self, ahead: Size = 0) -> Card? {
   claim (result is none) == (@mode == :until_dawn and @moves.size + ahead >= 84)
@@ -85,18 +90,21 @@ pub fn Game.circle_with_card(self, aim: Place?) -> Circle {
 
 // The coming beats, with the card in hand at `aim` if there is one.
 pub fn Game.preview(self, aim: Place?) -> List<Beat> {
-  forecast(@circle_with_card(aim), is_card_placed: aim is not none)
+  forecast(@circle_with_card(aim), is_card_placed: aim is not none, to_dawn: @to_dawn())
 }
 
 // The gaps in which the card in hand would join a run.
-pub fn Game.glows(self) -> List<Offer> { offers(@circle, @card() else return []) }
+pub fn Game.glows(self) -> List<Offer> {
+  card = @card() else return []
+  offers(@circle, card, to_dawn: @to_dawn())
+}
 
 // The gaps in which the next card could join a run in time, if the card in hand went at `aim`.
 // They're given where they are now, so those that this beat will open are left out.
 pub fn Game.follow_ups(self, aim: Place) -> List<Place> {
   next_card = @card(1) else return []
   circle = @circle_with_card(aim)
-  offers(stepped(circle), next_card)
+  offers(stepped(circle), next_card, to_dawn: @to_dawn().map(beats => beats - 1))
     .filter(offer => offer.beat.is_in_reach)
     .map(offer => carried(offer.place, -1))
     .filter(place => circle.is_gap(place))

@@ -1,5 +1,7 @@
 import ./forecast { carried, circle_after, departure }
-import ./recordings { four_at_once, longer_rival, run_of_six, tied_rivals }
+import ./recordings {
+  four_at_once, game_a, game_b, longer_rival, moves_of, run_of_six, tied_rivals,
+}
 import ./run { is_in_a_run }
 
 // Takes an offered gap when there is one, so that games go on long enough to widen.
@@ -156,7 +158,8 @@ test "the next card's gaps are just those where it would go on to make a run in 
 // The points that come before the gaps run out, and when the card at `watched` leaves, if it does.
 data Prospect { points: Int = 0, leaves_on: Int? = none, is_in_time: Bool = false }
 
-fn Model.prospect(self, watched: Place, card: Card?) -> Prospect {
+// `stock` is how many of the seven beats have a card to place.
+fn Model.prospect(self, watched: Place, card: Card?, stock: Int = 7) -> Prospect {
   var ahead = copy self, prospect = Prospect {}, is_alive = true
   seat = @seat(watched.ring, watched.spoke)
   if card is some(placed) { ahead.seats[seat] = placed }
@@ -168,7 +171,7 @@ fn Model.prospect(self, watched: Place, card: Card?) -> Prospect {
       prospect = Prospect { ..prospect, leaves_on: beat, is_in_time: is_alive }
     }
 
-    is_alive = is_alive and ahead.gaps() > beat - Int(card is not none)
+    is_alive = is_alive and ahead.gaps() > min(beat, stock) - Int(card is not none)
   }
 
   prospect
@@ -198,4 +201,59 @@ test "the glowing gaps and the countdowns match the model, through rare beats an
     model.play(game.card(), move)
     expect game.play(move) and game.score == model.score and game.circle.gaps().size == model.gaps()
   }
+}
+
+test "as the stock runs out, the glows and the next card's marks match the model" {
+  set_time_limit(120s)
+  (recording, last) = each((game_a, "54"), (game_b, "53 53"), (game_b, "57 43"))
+  var game = Game(1, mode: :until_dawn), model = Model.of(game)
+  for placed, move in recording.moves() + moves_of(last) {
+    (before, stock) = (copy game, 84 - placed)
+    gaps = game.circle.gaps()
+    if stock <= 9 {
+      expect game.glows().map(it => (it.place, it.beat.number, it.beat.is_in_reach, it.gain))
+        == gaps.filter_map(place => {
+          tried = model.prospect(place, game.card(), stock: stock)
+          gain = tried.points - model.prospect(place, none, stock: stock).points
+          some((place, try tried.leaves_on, tried.is_in_time, gain))
+        })
+    }
+
+    model.play(game.card(), move)
+    expect game.play(move)
+    if stock <= 9 {
+      expect before.follow_ups(move).sorted_by(place => (place.ring, place.spoke))
+        == gaps.filter(place => {
+          if stock == 1 or place == move { return false }
+          model.prospect(carried(place, 1), game.card(), stock: stock - 1).is_in_time
+        })
+    }
+  }
+}
+
+test "whole games of Until dawn end as the model does" {
+  set_time_limit(120s)
+  var results = 0
+  for deal in 1..=10 {
+    var game = Game(deal, mode: :until_dawn), model = Model.of(game)
+    while model.beat < 90 and model.gaps() > 0 {
+      expect not game.is_over()
+      if model.beat < 84 {
+        move = choose_gap(game, game.score + game.moves.size)
+        model.play(game.card(), move)
+        expect game.play(move)
+      } else {
+        model.step()
+        game.dance()
+      }
+
+      expect (game.score, game.circle.card_count()) == (model.score, model.seats.size)
+      expect game.cards_to_place() == 90 - model.seats.size - game.cards_cleared
+    }
+
+    expect game.is_over() and (game.result_at_dawn() is none) == (model.gaps() == 0)
+    results += Int(game.result_at_dawn() is not none)
+  }
+
+  expect results >= 3
 }

@@ -36,13 +36,14 @@ proof fn ends_at_the_first_run(shown: [Beat], place: Place, beats: Size) {
 pub proof fn a_countdown_comes_true(
   circle: Circle,
   is_card_placed: Bool,
+  to_dawn: Int?,
   place: Place,
   beats: Size,
 ) {
   require beats <= horizon
-  require forecast(circle, is_card_placed: is_card_placed) returns _
+  require forecast(circle, is_card_placed: is_card_placed, to_dawn: to_dawn) returns _
 
-  spec shown = forecast(circle, is_card_placed: is_card_placed)
+  spec shown = forecast(circle, is_card_placed: is_card_placed, to_dawn: to_dawn)
 
   require departure(shown, place) returns _
 
@@ -57,8 +58,10 @@ pub proof fn a_countdown_comes_true(
 
 fn previewed_glow(game: Game, place: Place) -> Offer? {
   require game.accepts(place)
+
+  spec without = points_in_reach(forecast(game.circle, to_dawn: game.to_dawn()))
   claim game.card() is some(card)
-    and result == offer_at(game.circle, card, place, points_in_reach(forecast(game.circle)))
+    and result == offer_at(game.circle, card, place, without, game.to_dawn())
 
   prove game.circle_with_card(none) == game.circle
   points_without = points_in_reach(game.preview(none))
