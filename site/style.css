@@ -11,6 +11,7 @@
   --faint: #b9abc9;
   --sky: #8fe0e6;
   --rose: #ff9a94;
+  --dawn: #ffb98a;
   --font-heading: "Iowan Old Style", "Palatino Linotype", Palatino, "DejaVu Serif", serif;
 
   /* session.stet waits this long for the rings. */
@@ -35,7 +36,7 @@ main.dark {
 
 h3 { color: var(--gold); font: 1.4rem var(--font-heading) }
 
-h2, .tally dt {
+h2, .player dt {
   color: var(--faint);
   font: 600 0.7rem/1.5 var(--font-sans);
   letter-spacing: 0.14em;
@@ -43,7 +44,7 @@ h2, .tally dt {
 }
 
 @media (width < 60rem) {
-  h2, .tally dt { font-size: 0.6rem; letter-spacing: 0.06em; white-space: nowrap }
+  h2, .player dt { font-size: 0.6rem; letter-spacing: 0.06em; white-space: nowrap }
 }
 
 /* A ring that's new spreads out from the lamp. */

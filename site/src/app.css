@@ -28,6 +28,7 @@ h1 { color: var(--gold); font-size: 1.6rem; font-weight: 400; line-height: 1.15 
 .middle { grid-area: floor; position: relative; min-height: 0 }
 .ahead { grid-area: beats; display: flex; flex-direction: column; justify-content: center }
 .player { grid-area: player; display: grid; gap: 4vh; align-content: center }
+.player:has(.stock) { row-gap: 2vh }
 
 .commentary {
   grid-area: words;
@@ -73,8 +74,9 @@ h1 { color: var(--gold); font-size: 1.6rem; font-weight: 400; line-height: 1.15 
   }
 
   h1 { font-size: 1.1rem }
-  .subtitle { margin-top: 0.1rem; font-size: 0.6rem }
+  .subtitle { margin-top: 0.1rem; font-size: 0.6rem; letter-spacing: 0.05em }
   .player { grid-template-columns: auto auto; justify-content: space-between; gap: 0.5rem; margin: 0.4rem 0 }
+  .player:has(.stock) { row-gap: 0.2rem; margin-bottom: 0 }
   .middle { margin: 0 -0.75rem }
   .commentary { font-size: 0.85rem }
 }
@@ -91,5 +93,6 @@ h1 { color: var(--gold); font-size: 1.6rem; font-weight: 400; line-height: 1.15 
   h1 { font-size: 1.1rem }
   .subtitle { font-size: 0.6rem; letter-spacing: 0.05em }
   .player { gap: 0.5rem }
+  .player:has(.stock) { row-gap: 0.2rem }
   .commentary { font-size: 0.75rem }
 }

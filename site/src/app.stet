@@ -10,6 +10,7 @@ import ./views/floor { Floor }
 import ./views/hand { Hand }
 import ./views/help { Help }
 import ./views/new_game { NewGame }
+import ./views/stock { Stock }
 import ./views/tally { Tally }
 import ./views/tools { Tools }
 
@@ -38,10 +39,14 @@ view Page() {
   >
     <header>
       <h1>"Widening Circles"</h1>
-      <p class="subtitle">"Patience · " <span class="deal">"Deal {session.game.deal}"</span></p>
+      <p class="subtitle">
+        <span class="mode">{session.game.mode.title}</span>
+        " · "
+        <span class="deal">"Deal {session.game.deal}"</span>
+      </p>
     </header>
     <Tools on.help={@is_reading_help = true} on.new_game={@is_choosing_deal = true}/>
-    <div class="player"><Hand/><Tally/></div>
+    <div class="player"><Hand/><Tally/><Stock/></div>
     <div class="middle">
       // A new game gets a new floor, or the rings would spin all the way back to their start.
       <Floor key={session.games_started}/>

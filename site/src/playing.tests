@@ -41,6 +41,9 @@ pub fn figures(tab: BrowserTab) -> List<Text> {
   ["score", "gaps", "runs", "widening"].flat_map(figure => tab.texts(css(".{figure} dd")))
 }
 
+// The cards that are still to place, and those on the rings.
+pub fn stock_figures(tab: BrowserTab) -> List<Text> { tab.texts(css(".to-place dd, .on-rings dd")) }
+
 // These moves in deal 1 clear runs on beats 1, 4, 8, 15 and 17.
 const good_moves = [
   (2, 7), (3, 3), (1, 5), (1, 7), (3, 1), (2, 4), (2, 4), (2, 4), (4, 5), (3, 3), (2, 1), (1, 4),
@@ -61,6 +64,18 @@ pub fn open_after_careless(beats: Int) -> BrowserTab {
 pub fn open_saved(deal: Int, moves: List<Place>) -> BrowserTab {
   tab = open_tab("/")
   tab.store(:unsent, "widening-circles", "\{\"deal\":{deal},\"moves\":{json.encode(moves)}}")
+  wait(2s)
+  tab
+}
+
+// Opens deal 1 Until dawn, after these moves.
+pub fn open_dawn(moves: List<Place>) -> BrowserTab {
+  tab = open_tab("/")
+  tab.store(
+    :unsent,
+    "widening-circles",
+    json.fill(`{"deal":1,"mode":"until_dawn","moves":?}`, moves),
+  )
   wait(2s)
   tab
 }

@@ -1,6 +1,7 @@
 // What's saved, and what can still be read from a save that's damaged.
 import json { Json }
 import ./rules/cards { Deal }
+import ./rules/dawn { Mode }
 import ./rules/game { Game }
 import ./rules/run { Place }
 
@@ -9,6 +10,8 @@ pub type Damage = bad_best_score | unread_game
 // The game is replayed from its moves, so no save can hold a position that the rules can't reach.
 pub data Saved {
   deal: Deal = 1,
+  // A save that doesn't say is from before there were two games.
+  mode: Mode = :endless,
   moves: List<Place> = [],
   best_score: Int = 0,
   // What was wrong when the save was read. The page always saves none, which JSON leaves out. It
@@ -18,6 +21,8 @@ pub data Saved {
 
 pub Saved is Json
 
+fn Saved.replayed(self) -> Game { Game(@deal, mode: @mode).after(@moves).after_closing() }
+
 // The game and the best score are read separately, so that damage to one doesn't cost the other.
 pub fn read_save(text: Str) -> Saved? {
   // Well-formed means what it does to a browser, which takes the last of a repeated name.
@@ -26,7 +31,7 @@ pub fn read_save(text: Str) -> Saved? {
   best = best_score_in(save)
   game = game_in(save) else return Saved { best_score: best else 0, damage: :unread_game }
   if best is some(best_score) { return Saved { ..game, best_score } }
-  Saved { ..game, best_score: Game(game.deal).after(game.moves).score, damage: :bad_best_score }
+  Saved { ..game, best_score: game.replayed().score, damage: :bad_best_score }
 }
 
 fn game_in(save: json.Doc) -> Saved? {
@@ -44,7 +49,9 @@ fn best_score_in(save: json.Doc) -> Int? {
 pub fn Saved.backed_by(self, earlier: Saved) -> Saved {
   claim result.best_score >= @best_score
   claim if @damage is none { result == self } else { result.best_score >= earlier.best_score }
-  claim if @damage != :unread_game { result.deal == @deal and result.moves == @moves }
+  claim if @damage != :unread_game {
+    result.deal == @deal and result.mode == @mode and result.moves == @moves
+  }
 
   best_score = max(@best_score, earlier.best_score)
   match @damage else return self {

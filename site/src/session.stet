@@ -27,7 +27,8 @@ live latest_save = storage.slot(
 
 live saved = @latest_save.value.backed_by(@old_save.value)
 live deal = @saved.deal
-live first_position = Game(@deal)
+live mode = @saved.mode
+live first_position = Game(@deal, mode: @mode)
 pub live game = @first_position.after(@saved.moves)
 pub live best_score = @saved.best_score
 pub live is_save_set_aside = @saved.damage == :unread_game
@@ -105,7 +106,7 @@ fn save(next: Game) -> Bool {
   best = max(@best_score, next.score)
   @latest_save.change(newest => {
     if newest != seen { return false }
-    newest = Saved { deal: next.deal, moves: next.moves, best_score: best }
+    newest = Saved { deal: next.deal, mode: next.mode, moves: next.moves, best_score: best }
     true
   })
 }

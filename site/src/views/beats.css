@@ -39,11 +39,13 @@ li + li { border-top: 1px solid var(--line) }
 .outcome { display: grid; line-height: 1.25; text-align: right; white-space: nowrap }
 strong { color: var(--gold) }
 small { color: var(--faint); font-size: 0.75rem }
+.closing { color: var(--dawn); font-size: 0.65rem; line-height: 1.1 }
 .last { color: var(--rose); font-weight: 700 }
 
 @media (height < 32rem) {
   .beats { --card-size: 1.6rem }
   .beat { min-height: 2.5rem; padding-block: 0 }
+  .outcome:has(.closing) { line-height: 1 }
   p { display: none }
 }
 

@@ -41,6 +41,7 @@ view BeatRow(beat: Beat) {
       if beat.is_in_reach {
         <small class.last={beat.gaps_left == 0}>{beat.gaps_left.with_noun("gap", "gaps")}</small>
       }
+      if beat.is_closing { <span class="closing">"closing"</span> }
     </span>
   </button>
 }

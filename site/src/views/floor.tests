@@ -1,8 +1,8 @@
 // These tests need a real layout, so they run in Chromium.
 import math
 import test_tabs { css, open_tab }
-import ../playing { gap, open_after, open_recording }
-import ../rules/recordings { longer_rival, tied_rivals }
+import ../playing { gap, open_after, open_dawn, open_recording }
+import ../rules/recordings { game_a, longer_rival, tied_rivals }
 
 with test_tabs
 
@@ -74,6 +74,27 @@ test "the widest figures fit the window, clear of the cards in hand" {
         expect card.width >= 18.0
         expect card.x + card.width <= box.x or card.y + card.height <= box.y
       }
+    }
+  }
+}
+
+test "Until dawn's figures fit the window, cover nothing, and leave the rings their size" {
+  set_time_limit(120s)
+  tab = open_dawn(game_a.moves()[..80])
+
+  // The last figure is how wide the rings were before there were two games.
+  for (width, height, rings) in [
+    (320, 640, 320), (390, 844, 390), (640, 360, 232), (844, 390, 334), (960, 544, 368),
+    (1280, 736, 656), (1280, 800, 688),
+  ] {
+    tab.resize(width, height)
+    floor = tab.bounding_box(css("#floor"))
+    expect min(floor.width, floor.height) == F64(rings)
+    boxes =
+      tab.bounding_boxes(css("#floor, .subtitle, .hand h2, .hand svg, .player dt, .player dd"))
+    for box in boxes {
+      expect box.x >= 0.0 and box.x + box.width <= F64(width) and box.y + box.height <= F64(height)
+      expect (width, boxes.filter(other => other.overlaps(box))) == (width, [box])
     }
   }
 }
