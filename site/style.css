@@ -47,6 +47,9 @@ h2, .player dt {
   h2, .player dt { font-size: 0.6rem; letter-spacing: 0.06em; white-space: nowrap }
 }
 
+/* No spoke points at the floor's top corners, so a button there covers no card. */
+.corner { position: absolute; top: 0; right: 0.4rem; border: 1px solid #f6c15b66; border-radius: 1rem; color: var(--gold) }
+
 /* A ring that's new spreads out from the lamp. */
 @keyframes unfold {
   from { opacity: 0; scale: 0.85 }

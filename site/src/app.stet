@@ -19,7 +19,8 @@ var is_reading_help = false
 
 live sentence = match (outlook.viewed_beat, session.aim) {
   (some(beat), _) => commentary.on_coming_beat(beat)
-  (_, some(aim)) => commentary.on_aim(aim, outlook.beats)
+  (_, some(aim)) => commentary.on_aim(aim, outlook.beats, session.game.result_after(aim))
+  _ if session.is_closing => commentary.on_closing_beat(session.game)
   _ if session.is_save_set_aside => commentary.on_unread_save(session.game)
   else => commentary.on_last_beat(session.game)
 }
@@ -54,6 +55,9 @@ view Page() {
         <button class="plain veil" id="back-to-now" on.click={keys.back_to_now()}>
           <span>"Back to now"</span>
         </button>
+      }
+      if session.is_closing {
+        <button class="small corner" on.click={session.come_to_rest()}>"Skip to the ending"</button>
       }
       if session.game.is_over() and not session.play.running {
         <Ending on.new_game={@is_choosing_deal = true}/>

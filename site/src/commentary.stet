@@ -1,15 +1,34 @@
 // The sentence under the rings, which says what has happened and what to do next.
 import ./rules/circle { first_rings }
+import ./rules/dawn { Result, closing_beats }
 import ./rules/forecast { Beat, carried, departure }
 import ./rules/game { Game }
 import ./rules/run { Place, Run, points_for }
 
 pub fn on_last_beat(game: Game) -> Text {
+  if game.result_at_dawn() is some(reached) {
+    verdict = if reached.comes_out() { "comes out!" } else { "is lost." }
+    return "Dawn finds {reached.cards()} on the rings, so the game {verdict}"
+  }
+
   if game.is_over() { return "No gap remains, so the dance is over." }
   if game.last_runs.is_empty() and game.card() is some(card) {
     return "Place the {card.name()} in a gap.{advice(game)}"
   }
 
+  on_cleared_runs(game)
+}
+
+pub fn on_closing_beat(game: Game) -> Text {
+  beat = match game.closing_beats_danced {
+    0 => "The last card is placed."
+    else => "Closing beat {game.closing_beats_danced} of {closing_beats}."
+  }
+
+  if game.last_runs.is_empty() { beat } else { "{beat} {on_cleared_runs(game)}" }
+}
+
+fn on_cleared_runs(game: Game) -> Text {
   widening = if game.has_just_widened { " A wider ring opens!" } else { "" }
   "Cleared {names(game.last_runs)} for {points_for(game.last_runs)} points.{widening}"
 }
@@ -34,10 +53,17 @@ fn advice(game: Game) -> Text {
   }
 }
 
-pub fn on_aim(aim: Place, beats: [Beat]) -> Text {
+// Only the last card has a `foreseen` result.
+pub fn on_aim(aim: Place, beats: [Beat], foreseen: Result?) -> Text {
   claim result.starts_with("This fills the last gap") == (beats[0].gaps_left == 0)
 
   if beats[0].gaps_left == 0 { return "This fills the last gap, and ends the game." }
+  reached = foreseen else return on_joining(aim, beats)
+  verdict = if reached.comes_out() { "come out" } else { "be lost" }
+  "{on_joining(aim, beats)} {reached.cards()} would be left, and the game would {verdict}."
+}
+
+fn on_joining(aim: Place, beats: [Beat]) -> Text {
   beat = departure(beats, aim) else return "Here it joins no run yet."
 
   landed = carried(aim, beat.number)
@@ -52,7 +78,8 @@ pub fn the_last_gap_is_announced(before: Game, aim: Place) -> Bool {
 
   var game = copy before
   if not game.play(aim) { return true }
-  on_aim(aim, before.preview(aim)).starts_with("This fills the last gap") == game.is_over()
+  sentence = on_aim(aim, before.preview(aim), before.result_after(aim))
+  sentence.starts_with("This fills the last gap") == game.is_over()
 }
 
 pub fn on_coming_beat(beat: Beat) -> Text {

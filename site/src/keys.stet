@@ -54,6 +54,7 @@ fn focus_tried_card() {
 pub live home: Place = session.aim else session.game.moves.last() else Place { ring: 0, spoke: 0 }
 
 fn steer(direction: Direction) {
+  if not session.game.awaits_card() { return }
   gaps = session.game.circle.gaps()
   found = match session.aim {
     some(aim) => steering.next_gap(gaps, aim, direction)

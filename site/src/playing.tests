@@ -68,9 +68,10 @@ pub fn open_saved(deal: Int, moves: List<Place>) -> BrowserTab {
   tab
 }
 
-// Opens deal 1 Until dawn, after these moves.
+// Opens deal 1 Until dawn, after these moves. With the sound off, a test seldom needs Chromium.
 pub fn open_dawn(moves: List<Place>) -> BrowserTab {
   tab = open_tab("/")
+  tab.store(:local, "widening-circles-sound", "false")
   tab.store(
     :unsent,
     "widening-circles",

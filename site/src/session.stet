@@ -2,6 +2,7 @@
 import storage
 import ./mouse
 import ./rules/cards { Deal }
+import ./rules/dawn { closing_beats }
 import ./rules/game { Game }
 import ./rules/run { Place }
 import ./saves { Saved, read_save }
@@ -10,6 +11,9 @@ import ./sound
 // These match the animations in the style sheets.
 const time_to_turn = 550ms
 const time_to_turn_and_clear = 1500ms
+
+// Without a rest between them, the closing beats would look like one long turn.
+const time_to_turn_and_rest = 900ms
 
 const save_key = "widening-circles"
 
@@ -29,7 +33,13 @@ live saved = @latest_save.value.backed_by(@old_save.value)
 live deal = @saved.deal
 live mode = @saved.mode
 live first_position = Game(@deal, mode: @mode)
-pub live game = @first_position.after(@saved.moves)
+live after_last_move = @first_position.after(@saved.moves)
+
+// The closing beats follow from the last card, so they aren't saved. Only `play` holds them back.
+var closing_beats_shown: Size = closing_beats
+
+pub live game = @after_last_move.after_closing(beats: @closing_beats_shown)
+pub live is_closing = play.running and @after_last_move.is_closing()
 pub live best_score = @saved.best_score
 pub live is_save_set_aside = @saved.damage == :unread_game
 
@@ -42,7 +52,7 @@ pub var beats_ahead = 0
 
 // The gap in which the player is trying the card in hand.
 pub live aim: Place? = match @pointed {
-  some(place) if @game.circle.is_gap(place) and not play.running => place
+  some(place) if @game.accepts(place) and not play.running => place
   else => none
 }
 
@@ -65,7 +75,7 @@ pub fn let_go_if_mouse_has_left() {
 
 // Asking for the beat that's already shown goes back to the present.
 pub fn look_ahead(beats: Int) {
-  if @game.is_over() { return }
+  if not @game.awaits_card() { return }
   play.stop()
   if beats == 0 or beats == @beats_ahead { look_at_present() } else { @beats_ahead = beats }
 }
@@ -83,8 +93,16 @@ pub action play(place: Place) {
   @pointed = none
   var next = copy @game
   if not next.play(place) or not save(next) { return }
-  sound.play_beat(next.last_runs, time_to_turn)
-  await sleep(if next.last_runs.is_empty() { time_to_turn } else { time_to_turn_and_clear })
+  if not next.is_closing() { return await show_beat(time_to_turn) }
+  for shown in 0..=closing_beats {
+    @closing_beats_shown = shown
+    await show_beat(time_to_turn_and_rest)
+  }
+}
+
+fn show_beat(time_without_runs: Duration) {
+  sound.play_beat(@game.last_runs, time_to_turn)
+  await sleep(if @game.last_runs.is_empty() { time_without_runs } else { time_to_turn_and_clear })
 }
 
 pub fn undo() {
@@ -103,7 +121,7 @@ pub fn start(new_deal: Deal) {
 fn save(next: Game) -> Bool {
   keep_unread_game()
   seen = copy @latest_save.value
-  best = max(@best_score, next.score)
+  best = max(@best_score, next.after_closing().score)
   @latest_save.change(newest => {
     if newest != seen { return false }
     newest = Saved { deal: next.deal, mode: next.mode, moves: next.moves, best_score: best }
@@ -119,6 +137,7 @@ fn keep_unread_game() {
 
 pub fn come_to_rest() {
   play.stop()
+  @closing_beats_shown = closing_beats
   @pointed = none
   look_at_present()
 }

@@ -23,3 +23,5 @@ pub fn Result.comes_out(self) -> Bool {
 
   @cards_left <= goal
 }
+
+pub fn Result.cards(self) -> Text { @cards_left.with_noun("card", "cards") }

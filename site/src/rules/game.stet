@@ -177,6 +177,12 @@ pub fn Game.after_closing(self, beats: Size = closing_beats) -> Game {
   game
 }
 
+// The result that the card in hand would lead to at `aim`, if it's the last.
+pub fn Game.result_after(self, aim: Place) -> Result? {
+  if @cards_to_place() != 1 { return none }
+  played(self, aim).after_closing().result_at_dawn()
+}
+
 fn played(game: Game, place: Place) -> Game {
   var next = copy game
   _ = next.play(place)

@@ -10,7 +10,7 @@ pub view Beats() {
     <ol>
       for beat in outlook.beats key beat.number { <li><BeatRow beat={beat}/></li> }
     </ol>
-    if not session.game.is_over() { <p>"Choose a beat to see the rings turn to it."</p> }
+    if session.game.awaits_card() { <p>"Choose a beat to see the rings turn to it."</p> }
   </section>
 }
 
@@ -21,7 +21,7 @@ view BeatRow(beat: Beat) {
     class.late={not beat.is_in_reach}
     id="beat-{beat.number}"
     aria-pressed={session.beats_ahead == beat.number}
-    disabled={session.game.is_over()}
+    disabled={not session.game.awaits_card()}
     on.click={session.look_ahead(beat.number)}
   >
     <span class="count">"{beat.number}"</span>

@@ -16,9 +16,9 @@ live edge = rim_radius(@rings.size)
 live leaving: List<Run> = if session.play.running { session.game.last_runs } else { [] }
 
 pub view Floor() {
-  live beats = session.game.moves.size + session.beats_ahead
+  live beats = session.game.beats() + session.beats_ahead
   live is_awaiting_card =
-    session.beats_ahead == 0 and not session.play.running and not session.game.is_over()
+    session.beats_ahead == 0 and not session.play.running and session.game.awaits_card()
 
   <svg id="floor" viewBox="-500 -500 1000 1000" role="group" aria-label="The rings">
     <g class="zoom" style.scale="{500.0 / floor_radius(@rings.size)}">
@@ -27,7 +27,8 @@ pub view Floor() {
       for ring, cards in @rings key ring {
         <Dancers ring={ring} cards={cards} beats={@beats} leaving={@leaving}/>
       }
-      if not @leaving.is_empty() { <Celebration runs={@leaving}/> }
+      // One closing beat's runs can follow straight on another's, and the key lights them afresh.
+      if not @leaving.is_empty() { <Celebration key={@beats} runs={@leaving}/> }
       if @is_awaiting_card { <Hints/> }
       <Places/>
     </g>
@@ -51,5 +52,5 @@ view Lights() {
   } else if session.aim is some(aim) {
     <Trails aim={aim}/>
   }
-  for i, run in @leaving key i { <g class="flash"><Beam run={run}/></g> }
+  for i, run in @leaving key (session.game.beats(), i) { <g class="flash"><Beam run={run}/></g> }
 }

@@ -27,7 +27,7 @@ view PlaceButton(place: Place) {
 
   <path
     class="place"
-    class.gap={@card is none}
+    class.gap={session.game.accepts(place)}
     d={sector(place)}
     role="button"
     aria-label="Ring {place.ring + 1}, spoke {place.spoke + 1}: {@card?.name() else "gap"}"
