@@ -48,7 +48,7 @@ h2, .player dt {
 }
 
 /* No spoke points at the floor's top corners, so a button there covers no card. */
-.corner { position: absolute; top: 0; right: 0.4rem; border: 1px solid #f6c15b66; border-radius: 1rem; color: var(--gold) }
+.corner { position: absolute; top: 0; right: 0.4rem; border: 1px solid #f6c15b66; border-radius: 1rem; color: var(--gold); font-size: 0.8rem }
 
 /* A ring that's new spreads out from the lamp. */
 @keyframes unfold {

@@ -15,6 +15,17 @@ main {
   background: radial-gradient(circle at 50% 48%, #3a1a35, var(--night) 68%);
 }
 
+/* The sky stays dark enough for the figures to be read. */
+main.sunrise {
+  background: radial-gradient(circle at 50% 48%, #e8892b, #8f3048 38%, transparent 75%), #3d2358;
+  animation: daybreak calc(var(--turn) * 4);
+}
+
+@keyframes daybreak {
+  from { box-shadow: inset 0 0 0 100vmax var(--night) }
+  to { box-shadow: inset 0 0 0 100vmax transparent }
+}
+
 h1 { color: var(--gold); font-size: 1.6rem; font-weight: 400; line-height: 1.15 }
 
 .subtitle {
@@ -32,7 +43,10 @@ h1 { color: var(--gold); font-size: 1.6rem; font-weight: 400; line-height: 1.15 
 
 .commentary {
   grid-area: words;
-  align-self: center;
+  /* A sentence that's too long for its row grows upward, and so stays in the window. */
+  align-self: end;
+  align-content: center;
+  min-height: 100%;
   margin: 0;
   font: 1rem/1.35 var(--font-heading);
   text-align: center;
@@ -78,7 +92,7 @@ h1 { color: var(--gold); font-size: 1.6rem; font-weight: 400; line-height: 1.15 
   .player { grid-template-columns: auto auto; justify-content: space-between; gap: 0.5rem; margin: 0.4rem 0 }
   .player:has(.stock) { row-gap: 0.2rem; margin-bottom: 0 }
   .middle { margin: 0 -0.75rem }
-  .commentary { font-size: 0.85rem }
+  .commentary { align-self: center; font-size: 0.85rem }
 }
 
 /* A phone on its side keeps the three columns, and makes them slim. */

@@ -25,9 +25,16 @@ live sentence = match (outlook.viewed_beat, session.aim) {
   else => commentary.on_last_beat(session.game)
 }
 
+// The button goes away, so it hands the focus on, to where a second press does nothing.
+fn skip_to_ending() {
+  session.skip_closing_beats()
+  Window.focus("ending")
+}
+
 view Page() {
   <main
     class="dark"
+    class.sunrise={session.has_come_out}
     on.keydown={keys.hear(event)}
     on.pointermove={
       mouse.move(event)
@@ -57,7 +64,7 @@ view Page() {
         </button>
       }
       if session.is_closing {
-        <button class="small corner" on.click={session.come_to_rest()}>"Skip to the ending"</button>
+        <button class="small corner" on.click={skip_to_ending()}>"Skip to the ending"</button>
       }
       if session.game.is_over() and not session.play.running {
         <Ending on.new_game={@is_choosing_deal = true}/>

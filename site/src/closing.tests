@@ -1,5 +1,5 @@
 // Until dawn's last card, and the closing beats that follow it.
-import test_tabs { BrowserTab, css, open_tab, wait }
+import test_tabs { BrowserTab, css, open_blank_tab, open_tab, wait }
 import ./playing { figures, gap, marks, open_dawn, pictured, says, stock_figures }
 import ./rules/recordings { game_a, game_b, moves_of }
 
@@ -130,4 +130,18 @@ test "a closing beat opens a ring, as the preview showed" {
   wait(10s)
   expect says(tab) == "Dawn finds 29 cards on the rings, so the game is lost."
   expect figures(tab)[0] == "830"
+}
+
+test "the last card's sentence stays in the window, on a phone that's upright or on its side" {
+  set_time_limit(120s)
+  open_dawn(game_a.moves()).close()
+  tab = open_blank_tab()
+  tab.add_touch_screen()
+  tab.visit("/")
+  tab.tap(gap(5, 4))
+  for (width, height) in [(320, 640), (390, 844), (640, 360), (844, 390)] {
+    tab.resize(width, height)
+    box = tab.bounding_box(css(".commentary.aiming"))
+    expect box.y + box.height <= F64(height) and not tab.overflows_horizontally(css("html"))
+  }
 }

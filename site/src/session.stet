@@ -40,6 +40,7 @@ var closing_beats_shown: Size = closing_beats
 
 pub live game = @after_last_move.after_closing(beats: @closing_beats_shown)
 pub live is_closing = play.running and @after_last_move.is_closing()
+pub live has_come_out = not play.running and @game.result_at_dawn()?.comes_out() == true
 pub live best_score = @saved.best_score
 pub live is_save_set_aside = @saved.damage == :unread_game
 
@@ -98,6 +99,17 @@ pub action play(place: Place) {
     @closing_beats_shown = shown
     await show_beat(time_to_turn_and_rest)
   }
+
+  greet_dawn()
+}
+
+pub fn skip_closing_beats() {
+  come_to_rest()
+  greet_dawn()
+}
+
+fn greet_dawn() {
+  if @game.result_at_dawn()?.comes_out() == true { sound.play_peal() }
 }
 
 fn show_beat(time_without_runs: Duration) {

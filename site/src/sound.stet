@@ -1,4 +1,4 @@
-// A drum for each beat, and a bell for each card that leaves.
+// A drum for each beat, a bell for each card that leaves, and a peal for a game that comes out.
 import browser
 import storage
 import ./rules/run { Run }
@@ -15,11 +15,15 @@ var audio: AudioContext? = none
 
 pub fn toggle() { @setting.set(not @is_on) }
 
+fn context_if_on() -> AudioContext? {
+  if not @is_on { return none }
+  if @audio is none and window.supports("AudioContext") { @audio = AudioContext() }
+  @audio
+}
+
 // The bells wait until the rings have turned.
 pub fn play_beat(runs: [Run], time_to_turn: Duration) {
-  if not @is_on { return }
-  if @audio is none and window.supports("AudioContext") { @audio = AudioContext() }
-  context = @audio else return
+  context = context_if_on() else return
   drum(context)
 
   var start = context.current_time + F64(time_to_turn.ms()) / 1000.0
@@ -28,6 +32,15 @@ pub fn play_beat(runs: [Run], time_to_turn: Duration) {
       bell(context, notes[card.rank - 1], start)
       start += seconds_between_bells
     }
+  }
+}
+
+// The scale's own chord, climbing through two octaves.
+pub fn play_peal() {
+  context = context_if_on() else return
+  for i, step in [0, 2, 4, 7, 9, 11, 14] {
+    frequency = notes[step % notes.size] * F64(1 << (step / notes.size))
+    bell(context, frequency, context.current_time + F64(i) * seconds_between_bells)
   }
 }
 

@@ -32,6 +32,9 @@ li + li { border-top: 1px solid var(--line) }
 .clears .count { background: var(--gold); color: var(--night) }
 .late { opacity: 0.5 }
 
+/* These can't be chosen while the closing beats play, but they're still worth reading. */
+.beat:has(.closing) { opacity: 1 }
+
 .lines { display: grid; gap: 0.15rem }
 .beat:not(.clears, .late) .lines::before { content: "no run"; color: var(--faint); font-size: 0.8rem; font-style: italic }
 .line { display: flex; min-width: 0 }

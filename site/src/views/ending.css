@@ -11,6 +11,7 @@
   aspect-ratio: 1;
   border: 4px double var(--gold);
   border-radius: 50%;
+  outline: none;
   background: #1b1230f5;
   box-shadow: 0 0 5rem 2rem #150f26cc;
   animation: appear calc(var(--turn) * 2) var(--sway);
@@ -18,6 +19,30 @@
 
 p { margin: 0 }
 .total { color: var(--gold); font: 2.1rem var(--font-heading) }
+
+.won {
+  width: min(19rem, 76vw, 66dvh);
+  gap: min(0.5rem, 1.2vmin);
+  font-size: min(1em, 3.7vmin);
+  border-color: #a5431c;
+  background: radial-gradient(circle, #fff6d2 30%, var(--gold));
+  box-shadow: 0 0 5rem 2rem #ffb02eaa;
+  color: var(--dusk);
+}
+
+.won h2 { color: #8f1d4f; font: 700 1.7em/1.2 var(--font-heading); letter-spacing: 0; text-transform: none }
+.won .total { color: #7a2f10; font-size: 2.2em }
+.won .primary { background: var(--dusk); color: var(--gold) }
+.won .ghost:not(:hover) { color: inherit }
+.won button:focus-visible { outline: 2px solid var(--dusk) }
+
+.petals { position: absolute; inset: -15%; width: 130%; max-width: none; height: 130%; fill: #ffc94d; pointer-events: none }
+.petals path:nth-child(even) { fill: #ff7fa8 }
+.petals { animation: bloom calc(var(--turn) * 5) ease-out }
+
+@keyframes bloom {
+  from { opacity: 0; rotate: -90deg }
+}
 
 @keyframes appear {
   from { opacity: 0; scale: 0.7 }
