@@ -21,15 +21,18 @@ pub data Saved {
 
 pub Saved is Json
 
+pub const first_visit = Saved { mode: :until_dawn }
+const set_aside = Saved { ..first_visit, damage: :unread_game }
+
 fn Saved.replayed(self) -> Game { Game(@deal, mode: @mode).after(@moves).after_closing() }
 
 // The game and the best score are read separately, so that damage to one doesn't cost the other.
 pub fn read_save(text: Str) -> Saved? {
   // Well-formed means what it does to a browser, which takes the last of a repeated name.
   options = json.Options { allow_duplicates: true, keep_deeper_raw: true }
-  save = json.parse_with(text, options) catch _ { return Saved { damage: :unread_game } }
+  save = json.parse_with(text, options) catch _ { return set_aside }
   best = best_score_in(save)
-  game = game_in(save) else return Saved { best_score: best else 0, damage: :unread_game }
+  game = game_in(save) else return Saved { ..set_aside, best_score: best else 0 }
   if best is some(best_score) { return Saved { ..game, best_score } }
   Saved { ..game, best_score: game.replayed().score, damage: :bad_best_score }
 }

@@ -2,10 +2,10 @@
 import storage
 import ./mouse
 import ./rules/cards { Deal }
-import ./rules/dawn { closing_beats }
+import ./rules/dawn { Mode, closing_beats }
 import ./rules/game { Game }
 import ./rules/run { Place }
-import ./saves { Saved, read_save }
+import ./saves { Saved, first_visit, read_save }
 import ./sound
 
 // These match the animations in the style sheets.
@@ -19,7 +19,7 @@ const save_key = "widening-circles"
 
 // Only `:unsent` outlasts a crash. Until there's a save there, the one that an earlier version of
 // the page left in `:local` stands in.
-live old_save = storage.slot(save_key, Saved {}, from_text: read_save)
+live old_save = storage.slot(save_key, first_visit, from_text: read_save)
 
 live latest_save = storage.slot(
   save_key,
@@ -123,10 +123,10 @@ pub fn undo() {
   _ = save(@first_position.after(@game.moves[..@game.moves.size - 1]))
 }
 
-pub fn start(new_deal: Deal) {
+pub fn start(new_deal: Deal, new_mode: Mode) {
   come_to_rest()
   @games_started += 1
-  _ = save(Game(new_deal))
+  _ = save(Game(new_deal, mode: new_mode))
 }
 
 // Returns false if another tab has saved something that this one hadn't seen. That's kept instead.

@@ -244,6 +244,19 @@ test "an earlier version's game stands in for one that's set aside, and the high
   expect standing(tab) == shown.map(figure => Text(figure)) and says_unreadable(tab) == is_announced
 }
 
+test "a game that's set aside gives way to Until dawn, unless an earlier version's stands in" {
+  text = each(`{"deal":0}`, `{"deal":5,"mode":"dusk"}`, `{"deal":5,"mov`)
+  for (earlier, mode) in [
+    (none, "Until dawn"),
+    (some("nonsense"), "Until dawn"),
+    (some(later_save), "Endless"),
+  ] {
+    tab = open_with_saves(text, earlier: earlier)
+    expect tab.texts(css(".mode, .deal")) == [mode, "Deal 1"] and says_unreadable(tab)
+    tab.close()
+  }
+}
+
 test "a sound save takes nothing from an earlier version's" {
   tab = open_with_saves(
     `{"deal":5,"moves":[],"best_score":70}`,
@@ -330,7 +343,7 @@ test "moves, Undo, reloads and new games in two tabs match a stack of positions"
       else => {
         (now, earlier) = (Game(42), [])
         tab.click("New game")
-        tab.type(css("dialog input"), "42")
+        tab.type(css("dialog input[inputmode]"), "42")
         tab.click("Deal")
       }
     }

@@ -1,22 +1,41 @@
-// Choosing a deal for a new game.
+// Choosing a game and a deal.
 import locale
 import time
 import widgets/dialog
 import ../rules/cards { Deal, last_deal }
+import ../rules/dawn { Mode, goal, stock_size }
 import ../session
 
 pub view NewGame(on.close) {
   var deal: Deal? = 1 + Random.below(last_deal)
-  live is_under_way = not session.game.moves.is_empty() and not session.game.is_over()
+  var mode = session.game.mode
+  live is_under_way = not session.game.moves.is_empty() and session.game.awaits_card()
 
   fn start() {
-    session.start(@deal else return)
+    session.start(@deal else return, @mode)
     on.close()
   }
 
   <dialog.Dialog aria-label="Choose a deal" on.close={on.close()}>
     <form on.submit={start()}>
       <h3>"Choose a deal"</h3>
+      <fieldset>
+        <legend>"Game"</legend>
+        <div class="row">
+          for choice in Mode.all {
+            <label>
+              <input type="radio" name="mode" checked={@mode == choice} on.change={@mode = choice}/>
+              {choice.title}
+            </label>
+          }
+        </div>
+        <small>
+          match @mode {
+            :until_dawn => "Place {stock_size} cards, and win by leaving {goal} or fewer."
+            :endless => "Play for points, until no gap remains."
+          }
+        </small>
+      </fieldset>
       <label>
         "Deal number"
         <input inputmode="numeric" value={edit @deal}/>

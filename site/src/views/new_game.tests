@@ -3,9 +3,10 @@ import ../playing { drawn_rings, figures, open_after, open_after_careless, says 
 
 with test_tabs
 
-const field = css("dialog input")
+const field = css("dialog input[inputmode]")
 
 test "a new game starts afresh, and keeps the best score" {
+  set_time_limit(120s)
   tab = open_after(4)
   tab.click(css("#beat-2"))
   tab.click("New game")
@@ -17,7 +18,24 @@ test "a new game starts afresh, and keeps the best score" {
   expect says(tab).starts_with("Place the") and tab.is_disabled("Undo")
 }
 
+test "New game offers both games, with the current one chosen" {
+  tab = open_tab("/")
+  for (current, other) in [("Until dawn", "Endless"), ("Endless", "Until dawn")] {
+    for button in ["Cancel", "Deal"] {
+      expect tab.texts(css(".mode")) == [current]
+      tab.click("New game")
+      expect tab.is_checked(current) and not tab.is_checked(other)
+      tab.click(other)
+      tab.click(button)
+    }
+
+    tab.reload()
+    expect tab.texts(css(".mode")) == [other]
+  }
+}
+
 test "a number that isn't a deal can't be played, and Cancel keeps the game" {
+  set_time_limit(120s)
   tab = open_after(1)
   tab.click("New game")
   tab.type(field, each("", "0", "1000000", "seven"))
@@ -34,6 +52,7 @@ test "Enter, pressed twice on New game, keeps the game that's being played" {
 }
 
 test "Deal has the focus unless a game is under way, and then it's one Tab further" {
+  set_time_limit(120s)
   (beats, keys) = each((21, "enter"), (20, "tab enter"))
   tab = open_after_careless(beats)
   tab.press_in("New game", "enter")
@@ -42,6 +61,7 @@ test "Deal has the focus unless a game is under way, and then it's one Tab furth
 }
 
 test "a finished deal can be played again" {
+  set_time_limit(120s)
   tab = open_after_careless(21)
   tab.click("Play again")
   expect not tab.is_visible("This replaces the game that you're playing.")

@@ -1,5 +1,5 @@
 // Until dawn, as its stock runs out.
-import test_tabs { css, wait }
+import test_tabs { css, open_tab, wait }
 import ../playing {
   figures, gap, marks, open_dawn, open_saved, pictured, place_card, stock_figures,
 }
@@ -7,8 +7,8 @@ import ../rules/recordings { game_a, moves_of }
 
 with test_tabs
 
-test "the cards still to place and on the rings are counted, and a reload is still Until dawn" {
-  tab = open_dawn([])
+test "a first visit counts the cards to place and on the rings, and a reload is still Until dawn" {
+  tab = open_tab("/")
   expect stock_figures(tab) == ["84", "6"] and tab.texts(css(".goal dd")) == ["10 or fewer"]
   place_card(tab, 2, 7)
   expect figures(tab)[0] == "30" and stock_figures(tab) == ["83", "4"]
