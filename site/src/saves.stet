@@ -1,8 +1,10 @@
 // What's saved, and what can still be read from a save that's damaged.
 import json { Json }
 import ./rules/cards { Deal }
-import ./rules/dawn { Mode }
+import ./rules/dawn { Mode, Result, stock_size }
 import ./rules/game { Game }
+import ./rules/records { Records, enter, is_no_worse, none_is_worse }
+import ./rules/ring { most_rings, spokes }
 import ./rules/run { Place }
 
 pub type Damage = bad_best_score | unread_game
@@ -14,6 +16,9 @@ pub data Saved {
   mode: Mode = :endless,
   moves: List<Place> = [],
   best_score: Int = 0,
+  records: Records = Map(),
+  // Whether this game's result set its deal's record, and didn't just equal it.
+  is_new_record: Bool = false,
   // What was wrong when the save was read. The page always saves none, which JSON leaves out. It
   // can't be a skipped field, since a slot tells values apart by their JSON.
   damage: Damage? = none,
@@ -24,23 +29,71 @@ pub Saved is Json
 pub const first_visit = Saved { mode: :until_dawn }
 const set_aside = Saved { ..first_visit, damage: :unread_game }
 
-fn Saved.replayed(self) -> Game { Game(@deal, mode: @mode).after(@moves).after_closing() }
+// The save that follows this one. A result counts before its closing beats have been shown.
+pub fn Saved.with_game(self, game: Game) -> Saved {
+  claim result.deal == game.deal and result.mode == game.mode and result.moves == game.moves
+  claim result.best_score == max(@best_score, game.after_closing().score)
+  claim none_is_worse(result.records, @records)
+  claim match game.after_closing().result_at_dawn() {
+    some(reached)
+        if not (@records.get(game.deal) is some(record) and is_no_worse(record, reached)) => {
+      result.is_new_record and result.records.get(game.deal) == reached
+    }
+    else => not result.is_new_record and identical(result.records, @records)
+  }
 
-// The game and the best score are read separately, so that damage to one doesn't cost the other.
+  end = game.after_closing()
+  var records = copy @records
+  is_new_record = end.result_at_dawn() is some(reached) and enter(edit records, game.deal, reached)
+  best_score = max(@best_score, end.score)
+  Saved { deal: game.deal, mode: game.mode, moves: game.moves, best_score, records, is_new_record }
+}
+
+// The game, the best score and each record are read separately, so that damage to one costs no
+// other.
 pub fn read_save(text: Str) -> Saved? {
   // Well-formed means what it does to a browser, which takes the last of a repeated name.
   options = json.Options { allow_duplicates: true, keep_deeper_raw: true }
   save = json.parse_with(text, options) catch _ { return set_aside }
-  best = best_score_in(save)
-  game = game_in(save) else return Saved { ..set_aside, best_score: best else 0 }
-  if best is some(best_score) { return Saved { ..game, best_score } }
-  Saved { ..game, best_score: game.replayed().score, damage: :bad_best_score }
+  var saved = game_in(save) else set_aside
+  saved.records = records_in(save)
+  saved.is_new_record = save.at("is_new_record").as_bool() == true
+
+  // The game's own result makes up for its record, if that was lost.
+  may_have_result = saved.mode == :until_dawn and saved.moves.size >= stock_size
+  if may_have_result and saved.replayed().result_at_dawn() is some(reached) {
+    _ = enter(edit saved.records, saved.deal, reached)
+  }
+
+  if best_score_in(save) is some(best_score) { return Saved { ..saved, best_score } }
+  saved.best_score = saved.replayed().score
+  for _, record in saved.records { saved.best_score = max(saved.best_score, record.score) }
+  Saved { ..saved, damage: saved.damage else :bad_best_score }
 }
 
+fn Saved.replayed(self) -> Game { Game(@deal, mode: @mode).after(@moves).after_closing() }
+
 fn game_in(save: json.Doc) -> Saved? {
-  var rest = save.tree() catch _ { return none }
-  for name in ["best_score", "damage"] { _ = rest.remove(name) }
-  json.try_decode<Saved>(rest.json())
+  if save.root().as_object() is none { return none }
+  var game = try json.Tree.read_json("\{}")
+  for name in ["deal", "mode", "moves"] {
+    field = save.root().get(name) else continue
+    _ = game.put(name, field.tree() catch _ { return none })
+  }
+
+  json.try_decode<Saved>(game.json())
+}
+
+fn records_in(save: json.Doc) -> Records {
+  var records = Records()
+  for entry in save.at("records").as_list() else return records {
+    (deal, record) = entry.decode<(Deal, Result)>() catch _ { continue }
+    if 0 <= record.cards_left < most_rings * spokes and record.score >= 0 {
+      _ = enter(edit records, deal, record)
+    }
+  }
+
+  records
 }
 
 // Any whole number from 0 up will do, however it's spelled.
@@ -51,6 +104,7 @@ fn best_score_in(save: json.Doc) -> Int? {
 // An earlier version's save makes up for what couldn't be read from this one.
 pub fn Saved.backed_by(self, earlier: Saved) -> Saved {
   claim result.best_score >= @best_score
+  claim identical(result.records, @records)
   claim if @damage is none { result == self } else { result.best_score >= earlier.best_score }
   claim if @damage != :unread_game {
     result.deal == @deal and result.mode == @mode and result.moves == @moves
@@ -59,6 +113,6 @@ pub fn Saved.backed_by(self, earlier: Saved) -> Saved {
   best_score = max(@best_score, earlier.best_score)
   match @damage else return self {
     :bad_best_score => Saved { ..self, best_score }
-    :unread_game => Saved { ..earlier, best_score, damage: :unread_game }
+    :unread_game => Saved { ..earlier, best_score, records: @records, damage: :unread_game }
   }
 }

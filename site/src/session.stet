@@ -133,10 +133,10 @@ pub fn start(new_deal: Deal, new_mode: Mode) {
 fn save(next: Game) -> Bool {
   keep_unread_game()
   seen = copy @latest_save.value
-  best = max(@best_score, next.after_closing().score)
+  following = @saved.with_game(next)
   @latest_save.change(newest => {
     if newest != seen { return false }
-    newest = Saved { deal: next.deal, mode: next.mode, moves: next.moves, best_score: best }
+    newest = following
     true
   })
 }

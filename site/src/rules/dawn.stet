@@ -17,6 +17,7 @@ pub const goal = 10
 
 // How a game stands after its closing beats. A full circle has none of those, and so no result.
 pub data Result { cards_left: Int, score: Int }
+Result is Json
 
 pub fn Result.comes_out(self) -> Bool {
   claim result == (@cards_left <= 10)

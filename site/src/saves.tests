@@ -1,0 +1,67 @@
+import ./rules/recordings { game_a, game_b, moves_of }
+
+fn dawn_after(moves: [Place]) -> Game { Game(1, mode: :until_dawn).after(moves) }
+
+fn read_back(text: Str) -> Saved { read_save(text) else panic("a save always has an answer") }
+
+const record = Result { cards_left: 10, score: 1590 }
+
+test "a result counts once the last card is placed, and outlasts Undo and a new game" {
+  won = first_visit.with_game(dawn_after(game_a.moves() + moves_of("53")))
+  expect (won.records.get(1), won.best_score, won.is_new_record) == (record, 1590, true)
+  expect read_back(json.encode(won)) == won
+
+  later = won.with_game(each(dawn_after(game_a.moves()), Game(2)))
+  expect (later.records, later.best_score, later.is_new_record) == (won.records, 1590, false)
+}
+
+test "neither a full circle nor Endless sets a record" {
+  game = each(
+    dawn_after(game_b.moves() + moves_of("53 53")),
+    Game(1).after(game_a.moves() + moves_of("54")),
+  )
+  saved = first_visit.with_game(game)
+  expect saved.records.is_empty() and not saved.is_new_record and saved.best_score == game.score
+  expect read_back(json.encode(saved)) == saved
+}
+
+test "a bad record costs nothing else, wherever it's listed" {
+  good = `[1,{"cards_left":10,"score":1590}]`
+  bad: Text = each(
+    `[3,{"cards_left":-1,"score":900}]`,
+    `[3,{"cards_left":42,"score":900}]`,
+    `[3,{"cards_left":1.5,"score":900}]`,
+    `[3,{"cards_left":5,"score":-1}]`,
+    `[3,{"cards_left":5,"score":1e999}]`,
+    `[3,{"cards_left":5,"score":"\ud800"}]`,
+    `[3,{"cards_left":5}]`,
+    `[0,{"cards_left":5,"score":900}]`,
+    `[1,{"cards_left":-1,"score":900}]`,
+    `[1,{"cards_left":12,"score":900}]`,
+    "[3]",
+    "null",
+    "[".repeat(200) + "]".repeat(200),
+  )
+  for listed in ["{good},{bad}", "{bad},{good}"] {
+    expect read_back(`{"deal":2,"best_score":1590,"records":[` + listed + "]}")
+      == Saved { deal: 2, best_score: 1590, records: Map.of([1], deal => (deal, record)) }
+  }
+}
+
+test "records that aren't a list, or a bad note of a new one, cost nothing else" {
+  damage = each(`"records":7`, `"records":{"1":5}`, `"records":null`, `"is_new_record":"x"`)
+  expect read_back(`{"deal":2,"best_score":70,` + damage + "}") == Saved { deal: 2, best_score: 70 }
+}
+
+test "records outlast a bad game or a bad best score, with or without an earlier version's save" {
+  start = each(`{"deal":0,"best_score":1590`, `{"deal":2,"best_score":"x"`, `{"moves":7`)
+  earlier = each(first_visit, Saved { deal: 5 })
+  saved = read_back(start + `,"records":[[1,{"cards_left":10,"score":1590}]]}`).backed_by(earlier)
+  expect saved.records.get(1) == record and saved.best_score == 1590
+}
+
+test "a saved game's result still counts if its record and the best score are lost" {
+  moves = game_a.moves() + moves_of("53")
+  saved = read_back(json.fill(`{"mode":"until_dawn","moves":?,"records":7}`, moves))
+  expect saved.records.get(1) == record and saved.best_score == 1590
+}
