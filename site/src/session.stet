@@ -42,6 +42,8 @@ pub live game = @after_last_move.after_closing(beats: @closing_beats_shown)
 pub live is_closing = play.running and @after_last_move.is_closing()
 pub live has_come_out = not play.running and @game.result_at_dawn()?.comes_out() == true
 pub live best_score = @saved.best_score
+pub live records = @saved.records
+pub live is_new_record = @saved.is_new_record
 pub live is_save_set_aside = @saved.damage == :unread_game
 
 pub var games_started = 0

@@ -19,6 +19,8 @@
 
 p { margin: 0 }
 .total { color: var(--gold); font: 2.1rem var(--font-heading) }
+.honors { display: flex; gap: 0.4rem }
+.honors:not(:has(p)) { display: none }
 
 .won {
   width: min(19rem, 76vw, 66dvh);

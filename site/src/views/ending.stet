@@ -49,9 +49,15 @@ view Figures() {
   live game = session.game
 
   <p class="total">"{@game.score.with_commas()} points"</p>
-  if @game.score > 0 and @game.score == session.best_score {
-    <p class="badge primary">"Your best yet"</p>
-  }
+  <div class="honors">
+    if session.is_new_record { <p class="badge primary">"New record"</p> }
+    if @game.score > 0 and @game.score == session.best_score {
+      // At dawn, "best" alone would seem to be about the result, which goes by the cards left.
+      <p class="badge primary">
+        if @game.result_at_dawn() is none { "Your best yet" } else { "Best score" }
+      </p>
+    }
+  </div>
   <p class="summary">
     "{@game.circle.runs_cleared.with_noun("run", "runs")} in {@game.beats()} beats, "
     "on {@game.circle.rings.size} rings"

@@ -4,6 +4,7 @@ import time
 import widgets/dialog
 import ../rules/cards { Deal, last_deal }
 import ../rules/dawn { Mode, goal, stock_size }
+import ../rules/records { deals_come_out }
 import ../session
 
 pub view NewGame(on.close) {
@@ -49,6 +50,7 @@ pub view NewGame(on.close) {
           "This deal again"
         </button>
       </div>
+      <Records deal={@deal}/>
       if @is_under_way {
         <p class="warning">"This replaces the game that you're playing."</p>
       }
@@ -61,6 +63,24 @@ pub view NewGame(on.close) {
       </footer>
     </form>
   </dialog.Dialog>
+}
+
+view Records(deal: Deal?) {
+  live come_out = deals_come_out(session.records)
+
+  <p class="records" role="status">
+    if deal is some(number) {
+      <span>
+        match session.records.get(number) {
+          some(record) => {
+            "Deal {number}'s record: {record.cards()} left, {record.score.with_commas()} points."
+          }
+          none => "Deal {number} has no record yet."
+        }
+      </span>
+    }
+    <span class="muted">"{@come_out.with_noun("deal has", "deals have")} come out."</span>
+  </p>
 }
 
 fn todays_deal() -> Deal? { deal_for(try locale.local_date(Clock.now())) }

@@ -9,5 +9,14 @@ pub view Stock() {
     <div class="to-place"><dt>"Still to place"</dt><dd>"{to_place}"</dd></div>
     <div class="on-rings"><dt>"On the rings"</dt><dd>"{session.game.circle.card_count()}"</dd></div>
     <div class="goal"><dt>"Goal"</dt><dd>"{goal} or fewer"</dd></div>
+    <div class="record">
+      <dt>"Record"</dt>
+      <dd>
+        match session.records.get(session.game.deal) {
+          some(record) => "{record.cards_left} left, {record.score.with_commas()}"
+          none => "none yet"
+        }
+      </dd>
+    </div>
   </dl>
 }
