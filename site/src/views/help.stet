@@ -5,6 +5,7 @@ import widgets/shortcuts
 import ../keys
 import ../rules/cards { Card, Rank, Suit }
 import ../rules/circle { runs_needed }
+import ../rules/dawn { closing_beats, goal, stock_size }
 import ../rules/run { points_for_length }
 import ../rules/spoke { runs_to_clear }
 import ./card { Picture }
@@ -19,7 +20,7 @@ pub view Help(on.close) {
     </header>
     <div class="pages">
       <div><Rules/></div>
-      <div><Planning/></div>
+      <div><Games/><Planning/></div>
     </div>
   </dialog.Dialog>
 }
@@ -46,6 +47,21 @@ view Rules() {
   <p>
     "Each run lights a lamp on the rim. A new ring opens after {runs_needed(4)}, "
     "{runs_needed(5)} and {runs_needed(6)} runs in all."
+  </p>
+}
+
+view Games() {
+  <h4>"Until dawn, or Endless"</h4>
+  <p>
+    "Until dawn has {stock_size} cards to place. After the last, the rings dance {closing_beats} "
+    "closing beats by themselves, and the game comes out if {goal} cards or fewer are left. With "
+    "more, or a full circle, it's lost. Try the last card to see the result first. Undo takes it "
+    "back with its closing beats."
+  </p>
+  <p>
+    "Each deal keeps a record, won or lost: fewest cards left, and then highest score. A full "
+    "circle sets none. Endless has no last card and no records, and shares your best score. "
+    "Choose either in New game."
   </p>
 }
 

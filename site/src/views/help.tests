@@ -18,3 +18,17 @@ test "the help warns that the end can come sooner than was shown" with test_tabs
     "A later card's run can break up a run that was shown, and so bring the end sooner.",
   )
 }
+
+test "the help explains both games, the goal and the records" with test_tabs {
+  tab = open_tab("/")
+  tab.click("How to play")
+  for words in [
+    "84 cards to place",
+    "6 closing beats",
+    "comes out if 10 cards or fewer are left",
+    "fewest cards left, and then highest score",
+    "Endless has no last card",
+  ] {
+    expect tab.has_text(css("dialog"), words)
+  }
+}
