@@ -56,20 +56,24 @@ fn advice(game: Game) -> Text {
 // Only the last card has a `foreseen` result.
 pub fn on_aim(aim: Place, beats: [Beat], foreseen: Result?) -> Text {
   claim result.starts_with("This fills the last gap") == (beats[0].gaps_left == 0)
+  claim if beats[0].gaps_left != 0 and foreseen is some(reached) {
+    result.ends_with("come out.") == (reached.cards_left <= 10)
+  }
 
   if beats[0].gaps_left == 0 { return "This fills the last gap, and ends the game." }
-  reached = foreseen else return on_joining(aim, beats)
+  prospect = "Here it {joining(aim, beats)}."
+  reached = foreseen else return prospect
   verdict = if reached.comes_out() { "come out" } else { "be lost" }
-  "{on_joining(aim, beats)} {reached.cards()} would be left, and the game would {verdict}."
+  "{prospect} {reached.cards()} would be left, and the game would {verdict}."
 }
 
-fn on_joining(aim: Place, beats: [Beat]) -> Text {
-  beat = departure(beats, aim) else return "Here it joins no run yet."
+fn joining(aim: Place, beats: [Beat]) -> Text {
+  beat = departure(beats, aim) else return "joins no run yet"
 
   landed = carried(aim, beat.number)
   run = names(beat.runs.filter(it => it.covers(landed)))
   when = if beat.number == 1 { "on this beat" } else { "in {beat.number} beats" }
-  "Here it makes {run} {when}{warning(beat)}."
+  "makes {run} {when}{warning(beat)}"
 }
 
 // No move ends the game without that warning, and no move that gets it lets the game go on.

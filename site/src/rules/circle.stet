@@ -1,7 +1,7 @@
 // All the rings together, and what one beat does to them.
 import ./cards { Card }
 import ./ring { Ring, RingIndex, empty_ring, gaps_on, most_rings, pace, spokes, turned }
-import ./run { Place, Run, is_in_a_run, runs_on }
+import ./run { Place, Run, are_apart, cards_in, is_in_a_run, runs_on }
 
 part proofs/circle
 
@@ -93,7 +93,13 @@ pub fn Circle.gaps(self) -> List<Place> {
   places.filter(place => @is_gap(place))
 }
 
-pub fn Circle.card_count(self) -> Int { @rings.size * spokes - @gaps().size }
+pub spec fn cards_on(circle: Circle) -> Int { circle.rings.size * 7 - gap_count(circle) }
+
+pub fn Circle.card_count(self) -> Int {
+  claim result == cards_on(self)
+
+  @rings.size * spokes - @gaps().size
+}
 
 pub fn Circle.put(edit self, card: Card, place: Place) {
   require @is_gap(place)
@@ -114,9 +120,12 @@ pub fn Circle.turned_rings(self) -> List<Ring> {
   List.filled_by(@rings.size, ring => turned(@rings[ring], pace(ring)))
 }
 
+spec fn is_freed(ring: Int, spoke: Int, runs: [Run]) -> Bool {
+  any run in runs { run.spoke == spoke and run.span.has(ring) }
+}
+
 spec fn freed_on(ring: Int, runs: [Run]) -> Int {
-  range_list(0, spokes)
-    .count(spoke => any run in runs { run.spoke == spoke and run.span.has(ring) })
+  range_list(0, spokes).count(spoke => is_freed(ring, spoke, runs))
 }
 
 pub spec fn places_freed(runs: [Run], ring_count: Int) -> Int {
@@ -164,10 +173,14 @@ pub fn Circle.step(edit self) -> List<Run> {
       + places_freed(result, old @rings.size)
       + spokes * (@rings.size - old @rings.size)
 
+  // The rings lose as many cards as those runs hold.
+  claim cards_on(self) == cards_on(old self) - cards_in(result)
+
   rings = @turned_rings()
   runs = runs_on(rings)
   @rings = List.filled_by(rings.size, ring => without_runs(rings[ring], ring, runs))
   proof gaps_after_leaving(old @rings, @rings, runs, rings.size)
+  proof each_card_frees_a_place(runs, rings.size)
   @runs_cleared += runs.size
   @rings.grow_by(rings_earned(@runs_cleared) - @rings.size, empty_ring)
   runs

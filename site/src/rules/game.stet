@@ -1,10 +1,10 @@
 // A whole game: the circle, the stock and the score.
 import ./cards { Card, Deal, stock_card }
-import ./circle { Circle, full_means_no_gaps, gap_count }
+import ./circle { Circle, cards_on, full_means_no_gaps, gap_count }
 import ./dawn { Mode, Result, closing_beats, stock_size }
 import ./forecast { Beat, Offer, carried, forecast, offers, stepped }
 import ./opening { opening }
-import ./run { Place, Run, points_for, worth }
+import ./run { Place, Run, cards_in, points_for, runs_on, worth }
 
 pub type Game {
   pub readonly deal: Deal,
@@ -19,6 +19,14 @@ pub type Game {
   pub readonly last_runs: List<Run> = [],
   pub readonly has_just_widened: Bool = false,
 }
+  // The opening's six cards, and each that's been placed, are on the rings or have left in a run.
+  claim 6 + @moves.size == cards_on(@circle) + @cards_cleared
+  claim @mode == :endless or @moves.size <= 84
+  // Closing beats come only after Until dawn's last card, and never on a full circle.
+  claim 0 <= @closing_beats_danced <= 6
+  claim if @closing_beats_danced > 0 {
+    @mode == :until_dawn and @moves.size == 84 and gap_count(@circle) > 0
+  }
 
 pub fn Game.new(deal: Deal, mode: Mode = :endless) -> Game {
   claim result.deal == deal and result.moves.is_empty() and result.score == 0
@@ -32,6 +40,12 @@ pub fn Game.beats(self) -> Int { @moves.size + @closing_beats_danced }
 
 // This counts the card in hand. It's none if the stock never runs out.
 pub fn Game.cards_to_place(self) -> Int? {
+  claim match result {
+    some(count) =>
+      @mode == :until_dawn and count >= 0 and count + cards_on(@circle) + @cards_cleared == 90
+    none => @mode == :endless
+  }
+
   if @mode == :endless { none } else { stock_size - @moves.size }
 }
 
@@ -67,6 +81,13 @@ pub fn Game.accepts(self, place: Place) -> Bool {
 
 // This is none until the last closing beat has been danced.
 pub fn Game.result_at_dawn(self) -> Result? {
+  claim match result {
+    some(reached) => @closing_beats_danced == 6
+      and reached.cards_left == cards_on(@circle)
+      and reached.score == @score
+    none => @closing_beats_danced < 6
+  }
+
   if @closing_beats_danced < closing_beats { return none }
   Result { cards_left: @circle.card_count(), score: @score }
 }
@@ -152,12 +173,23 @@ pub fn Game.play(edit self, place: Place) -> Bool {
 
 // Plays one closing beat.
 pub fn Game.dance(edit self) {
-  require @is_closing()
+  proved require @is_closing()
 
   @play_beat(none)
 }
 
 fn Game.play_beat(edit self, move: Place?) {
+  proved require if move is some(place) { @accepts(place) } else { @is_closing() }
+  spec before = (old self).circle_with_card(move)
+  claim @circle == stepped(before) and @last_runs == runs_on(before.turned_rings())
+  claim @has_just_widened == (@circle.rings.size > (old @circle).rings.size)
+  claim @score == old @score + points_for(@last_runs)
+  claim @cards_cleared == old @cards_cleared + cards_in(@last_runs)
+  claim @deal == old @deal and @mode == old @mode
+  claim @closing_beats_danced == old @closing_beats_danced + Int(move is none)
+  claim if move is some(place) { @moves == old @moves + [place] } else { @moves == old @moves }
+
+  proof full_means_no_gaps(@circle)
   var circle = @circle_with_card(move)
   @last_runs = circle.step()
   @has_just_widened = circle.rings.size > @circle.rings.size
@@ -167,10 +199,39 @@ fn Game.play_beat(edit self, move: Place?) {
   if move is some(place) { @moves.push(place) } else { @closing_beats_danced += 1 }
 }
 
+fn danced(game: Game) -> Game {
+  var next = copy game
+  if next.is_closing() { next.dance() }
+  next
+}
+
+pub spec fn danced_out(game: Game, beats: Int) -> Game {
+  if beats <= 0 { game } else { danced(danced_out(game, beats - 1)) }
+}
+
 // The game after this many closing beats, or as many of them as are due.
 pub fn Game.after_closing(self, beats: Size = closing_beats) -> Game {
+  claim result == danced_out(self, beats)
+  claim if @is_closing() {
+    result.closing_beats_danced == min(@closing_beats_danced + beats, 6)
+  } else {
+    result == self
+  }
+
+  // Closing beats aren't moves, so they're neither saved nor undone by themselves.
+  claim result.moves == @moves and result.deal == @deal and result.mode == @mode
+
   var game = copy self
-  for _ in 0..beats {
+  for done in 0..beats {
+    invariant game == danced_out(self, done)
+    invariant game.moves == @moves and game.deal == @deal and game.mode == @mode
+    invariant if @is_closing() {
+      game.closing_beats_danced == min(@closing_beats_danced + done, 6)
+    } else {
+      game == self
+    }
+
+    proof full_means_no_gaps(game.circle)
     if game.is_closing() { game.dance() }
   }
 

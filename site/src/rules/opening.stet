@@ -1,14 +1,17 @@
 // The cards that are on the rings when a game begins.
 import random
 import ./cards { Deal, shuffled_pack, stock_card }
-import ./circle { Circle, first_rings }
+import ./circle { Circle, cards_on, first_rings }
 import ./forecast { forecast, offers }
+import ./run { Place }
 
 const cards_per_ring = 2
 const latest_first_run = 3
 
 // Lays cards out until the first run is the player's to make, with their very first card.
 pub fn opening(deal: Deal) -> Circle {
+  claim cards_on(result) == 6
+
   var rng = random.new(-deal)
   loop {
     circle = scattered(edit rng)
@@ -21,11 +24,25 @@ pub fn opening(deal: Deal) -> Circle {
 }
 
 fn scattered(edit rng: random.Rng) -> Circle {
+  claim cards_on(result) == 6
+
   pack = shuffled_pack(edit rng)
   var circle = Circle()
   for ring in 0..first_rings {
+    invariant cards_on(circle) == ring * cards_per_ring
+    invariant every place: Place {
+      if ring <= place.ring < first_rings { circle.is_gap(place) }
+    }
+
     gaps = circle.gaps().filter(place => place.ring == ring)
+    prove gaps.has(Place { ring, spoke: 0 }) and gaps.has(Place { ring, spoke: 1 })
+    prove gaps.size >= cards_per_ring
     for i, place in rng.sample(gaps, cards_per_ring) {
+      invariant cards_on(circle) == ring * cards_per_ring + i
+      invariant every outer: Place {
+        if ring < outer.ring < first_rings { circle.is_gap(outer) }
+      }
+
       circle.put(pack[ring * cards_per_ring + i], place)
     }
   }

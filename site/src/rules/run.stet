@@ -19,6 +19,8 @@ pub fn card_in_a_run(place: Place, runs: [Run]) -> Card? {
   run.cards[place.ring - run.span.from]
 }
 
+pub spec fn cards_in(runs: [Run]) -> Int { runs.sum(run => run.cards.size) }
+
 pub fn Run.is_one_suit(self) -> Bool { @cards.all(card => card.suit == @cards[0].suit) }
 
 pub fn Run.name(self) -> Text { @cards.map(card => "{card.rank}").join("-") }
