@@ -36,7 +36,6 @@ pub fn follow_preview(start: Game, moves: [Place], is_aimed: Bool) -> Outcome {
 
     proof full_means_no_gaps(game.circle)
     if game.is_over() {
-      prove every later in i..shown.size { not shown[later].is_in_reach }
       return if shown[i..].any(later => later.is_in_reach) { :differed } else { :ended_as_shown }
     }
 

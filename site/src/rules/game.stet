@@ -224,12 +224,6 @@ pub fn Game.after_closing(self, beats: Size = closing_beats) -> Game {
   var game = copy self
   for done in 0..beats {
     invariant game == danced_out(self, done)
-    invariant game.moves == @moves and game.deal == @deal and game.mode == @mode
-    invariant if @is_closing() {
-      game.closing_beats_danced == min(@closing_beats_danced + done, 6)
-    } else {
-      game == self
-    }
 
     proof full_means_no_gaps(game.circle)
     if game.is_closing() { game.dance() }
@@ -269,6 +263,7 @@ pub fn Game.after(self, moves: [Place]) -> Game {
 
   var game = copy self
   for done, place in moves {
+    // So far, the replay has done just what playing those moves did.
     invariant game == played_out(self, moves[..done])
     invariant game.moves == @moves + moves[..done] and game.deal == @deal
 

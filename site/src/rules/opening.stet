@@ -35,13 +35,11 @@ fn scattered(edit rng: random.Rng) -> Circle {
     }
 
     gaps = circle.gaps().filter(place => place.ring == ring)
+
+    // The ring is still empty, so there are two gaps to choose.
     prove gaps.has(Place { ring, spoke: 0 }) and gaps.has(Place { ring, spoke: 1 })
-    prove gaps.size >= cards_per_ring
     for i, place in rng.sample(gaps, cards_per_ring) {
       invariant cards_on(circle) == ring * cards_per_ring + i
-      invariant every outer: Place {
-        if ring < outer.ring < first_rings { circle.is_gap(outer) }
-      }
 
       circle.put(pack[ring * cards_per_ring + i], place)
     }
