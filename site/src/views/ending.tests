@@ -54,9 +54,12 @@ test "in both games, the ending can be put aside and brought back, by mouse, fin
   }
 }
 
-test "an ending that was put aside doesn't hide the next one" {
+test "an ending stays aside when the rings are clicked, but doesn't hide the next one" {
   tab = open_dawn(game_a.moves() + moves_of("54"))
-  for target in ["See the rings", "Undo", gap(1, 2)] { tab.click(target) }
+  for target in ["See the rings", css("#place-0-0")] { tab.click(target) }
+  wait(2s)
+  expect tab.is_visible("Show the ending")
+  for target in ["Undo", gap(1, 2)] { tab.click(target) }
   wait(10s)
   expect tab.has_text(css(".ending"), "11 cards left")
 }

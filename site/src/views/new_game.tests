@@ -29,6 +29,7 @@ test "New game offers both games, with the current one chosen" {
       tab.click(button)
     }
 
+    expect tab.is_visible(css(".stock")) == (other == "Until dawn")
     tab.reload()
     expect tab.texts(css(".mode")) == [other]
   }
