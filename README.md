@@ -56,33 +56,38 @@ These hold for every position, for calls that return. It isn't proved that the c
 - **The longest run wins a shared card, and then the one nearest the lamp.** Only runs leave, and no two that leave share a card. A run is passed over only if it loses a card to such a winner, and none is left standing (`runs_to_clear`, `a_run_is_in_rank_order`, `no_run_is_left_standing`).
 - **Each run counts once, for its own cards.** It's listed once, with the cards that lie on its spoke and rings (`runs_on`). A move scores as the rules above say, with the suit and the multiplier (`points_for`, `Game.play`). Rings open at 3, 10 and 20 runs, and the number of runs still needed is right (`Circle`, `Circle.progress`).
 - **Each run since the last ring opened lights one lamp,** out of 3, then 7, then 10 (`Circle.progress`). That every lamp is lit on six rings is only tested.
-- **The preview comes true.** Take a preview, with a card tried in a gap or not, and play any legal moves, starting with that one. Each of the seven beats has just the runs, the cards, the points and the number of gaps that it gave. The game ends just when that number is 0, and the beats after that, and no others, are the ones that are "too late" (`follow_preview`).
+- **The preview comes true.** Take a preview, with a card tried in a gap or not, and play any legal moves, starting with that one. Each of the seven beats has just the runs, the cards, the points and the number of gaps that it gave. The game ends just when that number is 0, or with its last closing beat, and the beats after that, and no others, are the ones that are "too late". The closing beats are just those that were marked (`follow_preview`).
   - This stops at the first beat on which a card that the preview didn't have leaves in a run. That can break up runs that were shown, and so leave fewer gaps than were counted. The first beat of a tried card has no exception (`Game.play`).
   - Unless more cards are placed, no run lies beyond the seven beats (`no_run_lies_beyond_the_horizon`).
 - **The marks agree with the preview.** If no more cards are placed, a card stays on its ring until its countdown ends, and is gone from then on. One with no countdown stays for all seven beats (`a_countdown_comes_true`). A gap glows just if the card would leave in the preview of trying it there, and has that preview's beat and change in points (`a_glow_matches_the_preview`). Adding up a preview's points is only tested.
-- **"This fills the last gap" is the sentence for a move exactly when that move ends the game** (`the_last_gap_is_announced`). The count of gaps is exact, and the game is over exactly when there's none (`Circle.gaps`, `Game.is_over`).
-- **A move is accepted exactly when it names a gap.** It's then added to the game's moves, the deal stays the same, and the cards come in the order that was shown. A refused move changes nothing (`Game.play`).
-- **A game's deal and moves replay to that very game,** and without the last move, to the game as it was before it (`reached`, `undo_takes_back_one_move`). A replay stops at the first illegal move (`Game.after`). That the page saves those moves, and that its Undo drops one, is only tested.
-- **Falling back on an earlier version's save never lowers the best score,** replaces a game that could be read, or changes a sound save (`Saved.backed_by`). Reading a save, and writing the next one, are only tested.
+- **"This fills the last gap" is the sentence for a move exactly when that move's own beat ends the game** (`the_last_gap_is_announced`). The count of gaps is exact, and the game is over exactly when there's none, or its six closing beats have been danced (`Circle.gaps`, `Game.is_over`).
+- **A move is accepted exactly when it names a gap, and there's a card to place.** It's then added to the game's moves, the deal and the kind of game stay the same, and the cards come in the order that was shown. A refused move changes nothing (`Game.play`).
+- **A game's deal, kind and moves replay to that very game,** as far as its last card. Without the last move, they replay to the game as it was before that move and any closing beats (`reached`, `undo_takes_back_one_move`). A replay stops at the first illegal move (`Game.after`). That the page saves those moves, and that its Undo drops one, is only tested.
+- **Until dawn's 90 cards are always accounted for.** Those still to place, those on the rings and those that have left in runs add up to 90 (`Game`, `Game.cards_to_place`, `Game.play_beat`). There's no card after the 84th, while Endless always has another, and never has a closing beat (`Game.card`, `Game`).
+- **The game comes out exactly when its closing beats leave 10 cards or fewer.** Six of them follow a last card that leaves a gap, and none follows a full circle. Only then is there a result, which has the cards on the rings and the score (`Game.after_closing`, `Game.result_at_dawn`, `Result.comes_out`).
+- **What's shown on trying the last card is what happens,** with no exception: each beat's runs, points and gaps, the cards left and the result (`the_last_card_comes_true`). Unless it warns of the last gap, the sentence says "come out" just if 10 or fewer would be left (`on_aim`). The number that it prints is only tested.
+- **No save makes a deal's record worse, or the best score lower, than in the save that it follows.** A result becomes the record, and is called new, exactly when the deal has none as good, and it counts before the closing beats are shown (`Saved.with_game`, `enter`).
+- **Falling back on an earlier version's save never lowers the best score,** changes a record, replaces a game that could be read, or changes a sound save (`Saved.backed_by`). Reading a save, and storing the next one without writing over another tab's, are only tested.
 
 ## What's only tested
 
 - The paces, by examples and by playing whole games beside a separate, plain model.
-- The points on the glowing gaps, beside that model on every beat of four long games. The next card's marks are compared with the next preview.
+- The points on the glowing gaps, beside that model on every beat of four long games. The next card's marks are compared with the next preview. Both are compared with the model as Until dawn's stock runs out.
 - Shuffling, and that each deal gives the first card a run to make.
 - The page itself, on three to six rings: the drawing of the present and of coming beats, the marks and that they don't cover each other, the figures, the words "too late" and the other sentences, the mouse, touch and keys, coming back to now, Undo, saving, damaged saves, the best score, two tabs at once, keys that are held or pressed twice, and small screens. The test of a crash only takes away the storage that one may lose.
+- Until dawn on the page: choosing a game, the pace of the closing beats, skipping them, the ending and putting it aside, showing records, and counting the deals that have come out.
 - How the page shows rare beats: rival runs that tie or don't, two runs on one spoke, and a run of six. site/src/rules/recordings.tests has real games that reach them. A change to the shuffle would break those, as it would players' saves.
 
 No test checks how the animations look or how the sounds sound.
 
 ## What's checked at run time
 
-- A save's deal and places have to be in range, or its game is set aside. The next save keeps a copy of that text under the key "widening-circles.unread".
+- A save's deal and places have to be in range, and its kind of game known, or its game is set aside. The next save keeps a copy of that text under the key "widening-circles.unread".
 - A card can only be tried or put in a gap, and no index may be out of range or sum overflow. The code panics otherwise.
 
 ## The code
 
-site/src/rules/ has the rules and their proofs, with no vars or views. The promises that span several calls are in foresight.stet, horizon.stet, marks.stet and replay.stet, which the page never runs. session.stet holds the game that's being played, outlook.stet derives the preview from it, and views/ draws them. saves.stet reads a save, and mouse.stet knows where the mouse is.
+site/src/rules/ has the rules and their proofs, with no vars or views. The promises that span several calls are in foresight.stet, horizon.stet, last_card.stet, marks.stet and replay.stet, which the page never runs. session.stet holds the game that's being played, outlook.stet derives the preview from it, and views/ draws them. saves.stet reads a save and makes the next, and mouse.stet knows where the mouse is.
 
 The page uses Stet's look, icons, dialog, tooltips and shortcuts. It leaves out three parts that might have fitted:
 
