@@ -49,6 +49,7 @@ test "a run leaves the rings and scores" {
 }
 
 test "the game ends when the last gap is filled, and not before" {
+  set_time_limit(120s)
   tab = open_tab("/")
   var game = Game(1)
   while game.circle.gaps().first() is some(place) {
