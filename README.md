@@ -46,7 +46,7 @@ Endless has only the rules above. Until dawn adds these:
 - **The coming beats** count no card as placed once the stock has run out, and "too late" and the glows follow those counts. Closing beats are marked, unless the gaps would run out before them. Trying the last card also says how many cards would be left and whether the game would come out, unless it fills the last gap.
 - **Undo** takes back the last card and all of its closing beats with one press.
 - **Each deal's record** is its best result, won or lost: fewest cards left, and then highest score. An equal result isn't a new record, and a full circle sets none. A result counts, for the record and the best score, from the moment the last card is placed, so New game no longer warns of replacing the game then. The ending says that a record is new, even after a reload.
-- **A record never gets worse.** It outlasts Undo, new games, reloads and play in another tab. It's shown while its deal is played Until dawn, and in New game, which also counts the deals that have come out.
+- **A record never gets worse.** It outlasts Undo, new games, reloads and play in another tab, unless that tab still runs the page from before Until dawn, whose saves have no records. It's shown while its deal is played Until dawn, and in New game, which also counts the deals that have come out.
 
 ## What's proved
 
