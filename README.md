@@ -25,6 +25,17 @@ A best score that can be read is never lowered or lost, even from a damaged save
 - With either kind of damage, a higher best score in an earlier version's save is taken instead. A sound save takes nothing from that one.
 - In a well-formed save, each record that can be read is kept, and a bad one costs nothing else. A record needs a deal, 0 to 41 cards and a score from 0 up. If the saved game has a result, that still counts for its deal.
 
+### Taking your play to another browser
+
+Choose Backup in New game, and copy the line that it shows. In the other browser, choose Backup, paste the line in the box and press Restore.
+
+- **A backup** holds the game that's being played, the best score and the records, but not the sound setting. Copy says whether it worked. If another tab plays on, the line follows, and no longer says that it was copied.
+- **A restored game is the very game that was backed up,** with the same rings, score and cards to come. If its last card is placed, it opens at its ending. Undo goes back through its moves as far as its deal, and doesn't undo the restore. It's saved like any other game, and shows in other tabs.
+- **Restore replaces the game, but never lowers the best score or makes a record worse.** Where this browser has done better than the backup, or has a record that the backup lacks, that's kept. A restored ending says "New record" only if it did when it was backed up, and this browser had none as good.
+- **Restore warns of replacing a game** just when New game does. A tab that has missed another's save restores nothing, says so, and keeps the text for another press.
+- **Anything but a whole backup is refused,** and stays in the box. That includes one that's cut short, has a move that can't be played, or was changed on the way, which a checksum shows. Spaces and line breaks are ignored before and after it, but not inside it.
+- **Making a backup, pasting one or having text refused changes nothing.** Any closing beats go on meanwhile.
+
 ## The rules
 
 - There are seven spokes. From the lamp outward, the rings step 1, −1, 2, −2, 3 and −3 spokes clockwise on each beat.
@@ -46,7 +57,7 @@ Endless has only the rules above. Until dawn adds these:
 - **The coming beats** count no card as placed once the stock has run out, and "too late" and the glows follow those counts. Closing beats are marked, unless the gaps would run out before them. Trying the last card also says how many cards would be left and whether the game would come out, unless it fills the last gap.
 - **Undo** takes back the last card and all of its closing beats with one press.
 - **Each deal's record** is its best result, won or lost: fewest cards left, and then highest score. An equal result isn't a new record, and a full circle sets none. A result counts, for the record and the best score, from the moment the last card is placed, so New game no longer warns of replacing the game then. The ending says that a record is new, even after a reload.
-- **A record never gets worse.** It outlasts Undo, new games, reloads and play in another tab, unless that tab still runs the page from before Until dawn, whose saves have no records. It's shown while its deal is played Until dawn, and in New game, which also counts the deals that have come out.
+- **A record never gets worse.** It outlasts Undo, new games, restores, reloads and play in another tab, unless that tab still runs the page from before Until dawn, whose saves have no records. It's shown while its deal is played Until dawn, and in New game, which also counts the deals that have come out.
 
 ## What's proved
 
