@@ -3,8 +3,7 @@ import json { Json }
 import ./rules/cards { Deal }
 import ./rules/dawn { Mode, Result, stock_size }
 import ./rules/game { Game }
-import ./rules/records { Records, enter, is_no_worse, none_is_worse }
-import ./rules/ring { most_rings, spokes }
+import ./rules/records { Records, enter, is_no_worse, is_possible, none_is_worse }
 import ./rules/run { Place }
 
 pub type Damage = bad_best_score | unread_game
@@ -88,9 +87,7 @@ fn records_in(save: json.Doc) -> Records {
   var records = Records()
   for entry in save.at("records").as_list() else return records {
     (deal, record) = entry.decode<(Deal, Result)>() catch _ { continue }
-    if 0 <= record.cards_left < most_rings * spokes and record.score >= 0 {
-      _ = enter(edit records, deal, record)
-    }
+    if is_possible(record) { _ = enter(edit records, deal, record) }
   }
 
   records

@@ -1,8 +1,14 @@
 // Each deal's best result in Until dawn.
 import ./cards { Deal }
 import ./dawn { Result }
+import ./ring { most_rings, spokes }
 
 pub type Records = Map<Deal, Result>
+
+// Whether a result from a save or a backup is in range.
+pub fn is_possible(record: Result) -> Bool {
+  0 <= record.cards_left < most_rings * spokes and record.score >= 0
+}
 
 pub spec fn is_no_worse(a: Result, b: Result) -> Bool {
   a.cards_left < b.cards_left or (a.cards_left == b.cards_left and a.score >= b.score)
