@@ -48,6 +48,16 @@ pub fn Saved.with_game(self, game: Game) -> Saved {
   Saved { deal: game.deal, mode: game.mode, moves: game.moves, best_score, records, is_new_record }
 }
 
+// The save that follows this one when a backup is restored. The backup's game replaces this one's,
+// but a better score or record here is kept, as in any other save.
+pub fn Saved.with_backup(self, backup: Saved) -> Saved {
+  var next = @with_game(Game(backup.deal, mode: backup.mode).after(backup.moves))
+  for deal, record in backup.records { _ = enter(edit next.records, deal, record) }
+  next.best_score = max(next.best_score, backup.best_score)
+  next.is_new_record = next.is_new_record and backup.is_new_record
+  next
+}
+
 // The game, the best score and each record are read separately, so that damage to one costs no
 // other.
 pub fn read_save(text: Str) -> Saved? {

@@ -65,3 +65,42 @@ test "a saved game's result still counts if its record and the best score are lo
   saved = read_back(json.fill(`{"mode":"until_dawn","moves":?,"records":7}`, moves))
   expect saved.records.get(1) == record and saved.best_score == 1590
 }
+
+// Each result is a deal, its cards left and its score.
+fn records_of(results: [(Deal, Int, Int)]) -> Records {
+  Map.of(results, ((deal, cards_left, score)) => (deal, Result { cards_left, score }))
+}
+
+test "a restore takes the backup's game, and the better of each record and of the best scores" {
+  (best_here, best_there) = each((2000, 900), (900, 2000))
+  here = Saved {
+    mode: :until_dawn,
+    moves: moves_of("27"),
+    best_score: best_here,
+    records: records_of([(1, 9, 100), (2, 12, 900), (3, 5, 500), (4, 5, 500), (5, 20, 200)]),
+    damage: each(none, some(Damage.unread_game)),
+  }
+
+  backup = Saved {
+    deal: 2,
+    best_score: best_there,
+    records: records_of([(6, 30, 300), (4, 5, 400), (3, 5, 600), (2, 11, 100), (1, 10, 900)]),
+  }
+
+  expect here.with_backup(backup) == Saved {
+    deal: 2,
+    best_score: 2000,
+    records: records_of([
+      (1, 9, 100), (2, 11, 100), (3, 5, 600), (4, 5, 500), (5, 20, 200), (6, 30, 300),
+    ]),
+  }
+}
+
+test "a restored result is a new record only if it was one, and there's none as good here" {
+  won = first_visit.with_game(dawn_after(game_a.moves() + moves_of("53")))
+  expect first_visit.with_backup(won) == won
+  expect not first_visit.with_backup(Saved { ..won, is_new_record: false }).is_new_record
+
+  (score, is_new) = each((1580, true), (1590, false), (1600, false))
+  expect Saved { records: records_of([(1, 10, score)]) }.with_backup(won).is_new_record == is_new
+}
