@@ -1,9 +1,11 @@
 import widgets/tooltips
 import ./commentary
+import ./copying { BrowserCopier, Copier }
 import ./keys
 import ./mouse
 import ./outlook
 import ./session
+import ./views/backup { Backup }
 import ./views/beats { Beats }
 import ./views/ending { Ending }
 import ./views/floor { Floor }
@@ -14,7 +16,10 @@ import ./views/stock { Stock }
 import ./views/tally { Tally }
 import ./views/tools { Tools }
 
+with Copier = BrowserCopier {}
+
 var is_choosing_deal = false
+var is_backing_up = false
 var is_reading_help = false
 
 live sentence = match (outlook.viewed_beat, session.aim) {
@@ -29,6 +34,11 @@ live sentence = match (outlook.viewed_beat, session.aim) {
 fn skip_to_ending() {
   session.skip_closing_beats()
   Window.focus("ending")
+}
+
+fn open_backup() {
+  @is_choosing_deal = false
+  @is_backing_up = true
 }
 
 view Page() {
@@ -78,7 +88,10 @@ view Page() {
       {@sentence}
     </p>
     <div class="ahead"><Beats/></div>
-    if @is_choosing_deal { <NewGame on.close={@is_choosing_deal = false}/> }
+    if @is_choosing_deal {
+      <NewGame on.backup={open_backup()} on.close={@is_choosing_deal = false}/>
+    }
+    if @is_backing_up { <Backup on.close={@is_backing_up = false}/> }
     if @is_reading_help { <Help on.close={@is_reading_help = false}/> }
     <tooltips.Tooltips/>
   </main>

@@ -1,5 +1,6 @@
 // The game that's being played, and what the player can do to it.
 import storage
+import ./backups { write_backup }
 import ./mouse
 import ./rules/cards { Deal }
 import ./rules/dawn { Mode, closing_beats }
@@ -130,6 +131,9 @@ pub fn start(new_deal: Deal, new_mode: Mode) {
   @games_started += 1
   _ = save(Game(new_deal, mode: new_mode))
 }
+
+// This isn't a live value, so that no move has to wait for it.
+pub fn backup() -> Text { write_backup(@saved) }
 
 // Returns false if another tab has saved something that this one hadn't seen. That's kept instead.
 fn save(next: Game) -> Bool {

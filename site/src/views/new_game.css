@@ -1,1 +1,2 @@
 .records { display: grid }
+.backup { margin-inline-end: auto }

@@ -7,7 +7,7 @@ import ../rules/dawn { Mode, goal, stock_size }
 import ../rules/records { deals_come_out }
 import ../session
 
-pub view NewGame(on.close) {
+pub view NewGame(on.backup, on.close) {
   var deal: Deal? = 1 + Random.below(last_deal)
   var mode = session.game.mode
   live is_under_way = not session.game.moves.is_empty() and session.game.awaits_card()
@@ -55,6 +55,7 @@ pub view NewGame(on.close) {
         <p class="warning">"This replaces the game that you're playing."</p>
       }
       <footer>
+        <button type="button" class="backup" on.click={on.backup()}>"Backup"</button>
         // A replaced game can't be brought back, so a second press of Enter mustn't replace it.
         <button type="button" autofocus={@is_under_way} on.click={on.close()}>"Cancel"</button>
         <button class="primary" autofocus={not @is_under_way} disabled={@deal is none}>

@@ -1,0 +1,77 @@
+import test_tabs { BrowserTab, css, open_tab, wait }
+import ../playing { figures, gap, open_dawn, place_card, says }
+import ../rules/recordings { game_a }
+
+with test_tabs
+
+fn open_backup(tab: BrowserTab) {
+  for button in ["New game", "Backup"] { tab.click(button) }
+}
+
+fn copy_note(tab: BrowserTab) -> Text { tab.texts(css("#copy-note")).join("") }
+
+fn stored_save(tab: BrowserTab) -> Text? { tab.stored(:unsent, "widening-circles") }
+
+test "Copy copies just the line that's shown, says so and changes nothing" {
+  tab = open_tab("/")
+  place_card(tab, 2, 7)
+  (save, shown) = (stored_save(tab), tab.screen())
+  open_backup(tab)
+  expect tab.value("Your backup") == "circles1/until_dawn/1/27/30//old/2872713646"
+  expect copy_note(tab) != "Copied."
+  tab.click("Copy")
+  expect tab.copied() == tab.value("Your backup") and copy_note(tab) == "Copied."
+  tab.click("Close")
+  expect figures(tab)[0] == "30" and (stored_save(tab), tab.screen()) == (save, shown)
+}
+
+type RefusingCopier {}
+
+RefusingCopier is Copier {
+  fn write(self, _text: Str) -> Copier.write { :refused }
+}
+
+test "Copy says so when the browser refuses" with Copier = RefusingCopier {} {
+  tab = open_tab("/")
+  open_backup(tab)
+  tab.click("Copy")
+  expect copy_note(tab) == "It wasn't copied. Select it, and copy it yourself."
+}
+
+test "after another tab's move, the line follows and isn't said to be copied" {
+  (first, second) = (open_tab("/"), open_tab("/"))
+  open_backup(first)
+  first.click("Copy")
+  expect copy_note(first) == "Copied." and stored_save(first) is none
+  place_card(second, 2, 7)
+  expect first.value("Your backup").contains("/27/30/") and copy_note(first) != "Copied."
+}
+
+test "the closing beats go on behind a backup, which stays the same" {
+  tab = open_dawn(game_a.moves())
+  tab.click(gap(5, 3))
+  open_backup(tab)
+  tab.click("Copy")
+  wait(1s)
+  expect says(tab).starts_with("Closing beat 1 of 6.")
+  wait(10s)
+  expect tab.copied() == tab.value("Your backup") and copy_note(tab) == "Copied."
+}
+
+test "the line can't be changed" {
+  tab = open_tab("/")
+  open_backup(tab)
+  line = tab.value("Your backup")
+  tab.click("Your backup")
+  for key in ["backspace", "u"] { tab.press(key) }
+  expect tab.value("Your backup") == line
+}
+
+test "keys reach Copy, and Escape gives the focus back to New game" {
+  tab = open_tab("/")
+  tab.press_in("New game", "enter")
+  for key in ["shift+tab", "shift+tab", "enter", "enter"] { tab.press(key) }
+  expect tab.copied() == tab.value("Your backup")
+  tab.press("escape")
+  expect tab.count(css("dialog")) == 0 and tab.is_focused("New game")
+}
