@@ -41,6 +41,12 @@ fn open_backup() {
   @is_backing_up = true
 }
 
+// On New game, where the focus would go back, an Enter that's held could deal over this game.
+fn show_restored_game() {
+  @is_backing_up = false
+  if session.game.is_over() { Window.focus("ending") } else { keys.focus_place(keys.home) }
+}
+
 view Page() {
   <main
     class="dark"
@@ -77,7 +83,11 @@ view Page() {
         <button class="small corner" on.click={skip_to_ending()}>"Skip to the ending"</button>
       }
       if session.game.is_over() and not session.play.running {
-        <Ending on.new_game={@is_choosing_deal = true}/>
+        // A restored game opens at its ending, even if the one before had been put aside.
+        <Ending
+          key={(session.games_started, session.game.deal, session.game.moves)}
+          on.new_game={@is_choosing_deal = true}
+        />
       }
     </div>
     <p
@@ -91,7 +101,9 @@ view Page() {
     if @is_choosing_deal {
       <NewGame on.backup={open_backup()} on.close={@is_choosing_deal = false}/>
     }
-    if @is_backing_up { <Backup on.close={@is_backing_up = false}/> }
+    if @is_backing_up {
+      <Backup on.restore={show_restored_game()} on.close={@is_backing_up = false}/>
+    }
     if @is_reading_help { <Help on.close={@is_reading_help = false}/> }
     <tooltips.Tooltips/>
   </main>

@@ -47,8 +47,10 @@ pub fn back_to_now() {
 }
 
 fn focus_tried_card() {
-  if session.aim is some(aim) { Window.focus("place-{aim.ring}-{aim.spoke}") }
+  if session.aim is some(aim) { focus_place(aim) }
 }
+
+pub fn focus_place(place: Place) { Window.focus("place-{place.ring}-{place.spoke}") }
 
 // The place that the Tab key lands on, and that the first arrow starts from.
 pub live home: Place = session.aim else session.game.moves.last() else Place { ring: 0, spoke: 0 }

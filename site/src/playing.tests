@@ -44,6 +44,24 @@ pub fn figures(tab: BrowserTab) -> List<Text> {
 // The cards that are still to place, and those on the rings.
 pub fn stock_figures(tab: BrowserTab) -> List<Text> { tab.texts(css(".to-place dd, .on-rings dd")) }
 
+// The best score, and the record if one is shown.
+pub fn bests(tab: BrowserTab) -> List<Text> { tab.texts(css(".best dd, .record dd")) }
+
+// What New game says with this number entered.
+pub fn looked_up(tab: BrowserTab, deal: Str) -> Text {
+  tab.click("New game")
+  tab.type(css("dialog input[inputmode]"), deal)
+  words = tab.texts(css(".records span")).join(" ")
+  tab.click("Cancel")
+  words
+}
+
+pub fn open_backup(tab: BrowserTab) {
+  for button in ["New game", "Backup"] { tab.click(button) }
+}
+
+pub fn stored_save(tab: BrowserTab) -> Text? { tab.stored(:unsent, "widening-circles") }
+
 // These moves in deal 1 clear runs on beats 1, 4, 8, 15 and 17.
 const good_moves = [
   (2, 7), (3, 3), (1, 5), (1, 7), (3, 1), (2, 4), (2, 4), (2, 4), (4, 5), (3, 3), (2, 1), (1, 4),

@@ -1,21 +1,9 @@
 // Records, wherever the page shows them.
-import test_tabs { BrowserTab, css, open_tab, wait }
-import ./playing { gap, open_dawn, says }
+import test_tabs { css, open_tab, wait }
+import ./playing { bests, gap, looked_up, open_dawn, says }
 import ./rules/recordings { game_a, game_b, moves_of }
 
 with test_tabs
-
-// The best score, and the record if one is shown.
-fn bests(tab: BrowserTab) -> List<Text> { tab.texts(css(".best dd, .record dd")) }
-
-// What New game says with this number entered.
-fn looked_up(tab: BrowserTab, deal: Str) -> Text {
-  tab.click("New game")
-  tab.type(css("dialog input[inputmode]"), deal)
-  words = tab.texts(css(".records span")).join(" ")
-  tab.click("Cancel")
-  words
-}
 
 const deal_1_won = "Deal 1's record: 10 cards left, 1,590 points. 1 deal has come out."
 

@@ -42,6 +42,7 @@ var closing_beats_shown: Size = closing_beats
 pub live game = @after_last_move.after_closing(beats: @closing_beats_shown)
 pub live is_closing = play.running and @after_last_move.is_closing()
 pub live has_come_out = not play.running and @game.result_at_dawn()?.comes_out() == true
+pub live is_under_way = not @game.moves.is_empty() and @game.awaits_card()
 pub live best_score = @saved.best_score
 pub live records = @saved.records
 pub live is_new_record = @saved.is_new_record
@@ -135,11 +136,20 @@ pub fn start(new_deal: Deal, new_mode: Mode) {
 // This isn't a live value, so that no move has to wait for it.
 pub fn backup() -> Text { write_backup(@saved) }
 
+// Returns false if another tab's save came first, as `store` does.
+pub fn restore(backed_up: Saved) -> Bool {
+  if not store(@saved.with_backup(backed_up)) { return false }
+  come_to_rest()
+  @games_started += 1
+  true
+}
+
+fn save(next: Game) -> Bool { store(@saved.with_game(next)) }
+
 // Returns false if another tab has saved something that this one hadn't seen. That's kept instead.
-fn save(next: Game) -> Bool {
+fn store(following: Saved) -> Bool {
   keep_unread_game()
   seen = copy @latest_save.value
-  following = @saved.with_game(next)
   @latest_save.change(newest => {
     if newest != seen { return false }
     newest = following

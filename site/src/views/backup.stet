@@ -2,10 +2,11 @@
 import browser
 import icons { Icon }
 import widgets/dialog
+import ../backups { read_backup }
 import ../copying { Copier }
 import ../session
 
-pub view Backup(on.close) {
+pub view Backup(on.restore, on.close) {
   <dialog.Dialog aria-label="Backup" on.close={on.close()}>
     <header>
       <h3>"Backup"</h3>
@@ -14,6 +15,7 @@ pub view Backup(on.close) {
       </button>
     </header>
     <Line text={session.backup()}/>
+    <Restore on.restore={on.restore()}/>
   </dialog.Dialog>
 }
 
@@ -51,4 +53,39 @@ view Line(text: Str) {
 fn select_all(event: PointerEvent) {
   target = browser.event_of(event.handle)?.target else return
   if target.as<HTMLInputElement>() is some(field) { field.select() }
+}
+
+view Restore(on.restore) {
+  var text = ""
+  var refusal = ""
+
+  fn restore() {
+    match read_backup(@text) {
+      some(backup) => if session.restore(backup) {
+        on.restore()
+      } else {
+        @refusal = "Another tab has just played, so nothing was restored. Try again."
+      }
+      none => @refusal = "That isn't a whole backup."
+    }
+  }
+
+  <form on.submit={restore()}>
+    <label>
+      "Backup to restore"
+      <textarea
+        placeholder="Paste it here"
+        autocapitalize="off"
+        autocomplete="off"
+        spellcheck="false"
+        value={edit @text}
+        on.input={@refusal = ""}
+      ></textarea>
+    </label>
+    if not @refusal.is_empty() { <p class="danger" role="alert">{@refusal}</p> }
+    if session.is_under_way {
+      <p class="warning">"Restore replaces the game that you're playing."</p>
+    }
+    <footer><button class="primary">"Restore"</button></footer>
+  </form>
 }

@@ -1,16 +1,10 @@
 import test_tabs { BrowserTab, css, open_tab, wait }
-import ../playing { figures, gap, open_dawn, place_card, says }
+import ../playing { figures, gap, open_backup, open_dawn, place_card, says, stored_save }
 import ../rules/recordings { game_a }
 
 with test_tabs
 
-fn open_backup(tab: BrowserTab) {
-  for button in ["New game", "Backup"] { tab.click(button) }
-}
-
 fn copy_note(tab: BrowserTab) -> Text { tab.texts(css("#copy-note")).join("") }
-
-fn stored_save(tab: BrowserTab) -> Text? { tab.stored(:unsent, "widening-circles") }
 
 test "Copy copies just the line that's shown, says so and changes nothing" {
   tab = open_tab("/")

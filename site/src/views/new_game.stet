@@ -10,7 +10,6 @@ import ../session
 pub view NewGame(on.backup, on.close) {
   var deal: Deal? = 1 + Random.below(last_deal)
   var mode = session.game.mode
-  live is_under_way = not session.game.moves.is_empty() and session.game.awaits_card()
 
   fn start() {
     session.start(@deal else return, @mode)
@@ -51,14 +50,14 @@ pub view NewGame(on.backup, on.close) {
         </button>
       </div>
       <Records deal={@deal}/>
-      if @is_under_way {
+      if session.is_under_way {
         <p class="warning">"This replaces the game that you're playing."</p>
       }
       <footer>
         <button type="button" class="backup" on.click={on.backup()}>"Backup"</button>
         // A replaced game can't be brought back, so a second press of Enter mustn't replace it.
-        <button type="button" autofocus={@is_under_way} on.click={on.close()}>"Cancel"</button>
-        <button class="primary" autofocus={not @is_under_way} disabled={@deal is none}>
+        <button type="button" autofocus={session.is_under_way} on.click={on.close()}>"Cancel"</button>
+        <button class="primary" autofocus={not session.is_under_way} disabled={@deal is none}>
           "Deal"
         </button>
       </footer>

@@ -1,0 +1,155 @@
+// Taking a backup from one browser to another.
+import test_tabs { BrowserTab, css, open_blank_tab, open_tab, wait }
+import ./backups { with_checksum }
+import ./playing {
+  bests, drawn_rings, figures, gap, looked_up, open_backup, open_dawn, open_saved, pictured,
+  place_card, says, stock_figures, stored_save,
+}
+import ./rules/recordings { game_a, moves_of }
+
+with test_tabs
+
+const box = "Backup to restore"
+const warning = "Restore replaces the game that you're playing."
+const refusal = "That isn't a whole backup."
+
+// With the sound off, a test seldom needs Chromium.
+fn open_second_browser() -> BrowserTab {
+  tab = open_tab("/", browser: "second")
+  tab.click("Sound")
+  tab
+}
+
+fn copy_backup(tab: BrowserTab) -> Text {
+  open_backup(tab)
+  for button in ["Copy", "Close"] { tab.click(button) }
+  tab.copied() else panic("nothing was copied")
+}
+
+fn paste_backup(tab: BrowserTab, text: Str) {
+  open_backup(tab)
+  tab.paste(box, text)
+}
+
+fn restore(tab: BrowserTab, text: Str) {
+  paste_backup(tab, text)
+  tab.click("Restore")
+  expect tab.count(css("dialog")) == 0
+}
+
+fn title(tab: BrowserTab) -> List<Text> { tab.texts(css(".mode, .deal")) }
+
+// Deal 2 Endless, after deal 1 has come out.
+fn backup_after_a_win() -> Text {
+  tab = open_dawn(game_a.moves())
+  for button in [gap(5, 3), "New game", "Endless"] { tab.click(button) }
+  tab.type(css("dialog input[inputmode]"), "2")
+  tab.click("Deal")
+  copy_backup(tab)
+}
+
+test "a game carries on in a second browser, where Undo goes back as far as its deal" {
+  (first, second) = (open_dawn([]), open_tab("/", browser: "second"))
+  place_card(first, 2, 7)
+  paste_backup(second, copy_backup(first))
+  expect not second.is_visible(warning)
+  second.click("Restore")
+  expect title(second) == ["Until dawn", "Deal 1"] and drawn_rings(second) == drawn_rings(first)
+  expect figures(second)[0] == "30" and bests(second) == ["30", "none yet"]
+  expect stock_figures(second) == ["83", "4"] and pictured(second, ".current") == "3 of flames"
+
+  // The sound is off only in the first browser.
+  expect [first, second].map(tab => tab.attribute("Sound", "aria-pressed")) == ["false", "true"]
+
+  second.click("Undo")
+  expect figures(second)[0] == "0" and stock_figures(second)[0] == "84"
+  expect pictured(second, ".current") == "2 of leaves" and second.is_disabled("Undo")
+}
+
+test "a game is restored on a phone by finger, with spaces around it, and is won there" {
+  set_time_limit(120s)
+  backup = copy_backup(open_dawn(game_a.moves()))
+  phone = open_blank_tab(browser: "phone")
+  phone.add_touch_screen()
+  phone.resize(390, 844)
+  phone.visit("/")
+  for target in ["New game", "Backup", box] { phone.tap(target) }
+  phone.paste(box, "  {backup}\n")
+  phone.tap("Restore")
+  expect figures(phone)[0] == "1,330" and stock_figures(phone) == ["1", "19"]
+  expect bests(phone) == ["1,330", "none yet"] and pictured(phone, ".current") == "5 of lotuses"
+
+  for _ in 0..2 { phone.tap(gap(5, 4)) }
+  expect says(phone) == "The last card is placed."
+  wait(10s)
+  expect phone.texts(css(".ending :is(h2, .left, .total)"))
+    == ["It came out!", "10 cards left at dawn", "1,500 points"]
+  expect phone.is_visible("New record")
+}
+
+test "a backup from the closing beats opens at its ending, and Undo takes back the last card" {
+  (first, second) = (open_dawn(game_a.moves()), open_second_browser())
+  first.click(gap(5, 3))
+  wait(1s)
+  backup = copy_backup(first)
+  expect first.is_visible("Skip to the ending")
+  restore(second, backup)
+  expect second.texts(css(".ending :is(h2, .left, .total)"))
+    == ["It came out!", "10 cards left at dawn", "1,590 points"]
+  expect bests(second) == ["1,590", "10 left, 1,590"] and second.is_visible("New record")
+
+  second.click("Undo")
+  expect figures(second)[0] == "1,330" and pictured(second, ".current") == "5 of lotuses"
+}
+
+test "Restore warns of a game under way, and what it brings shows in other tabs and after a reload" {
+  backup = backup_after_a_win()
+  (tab, other) = (open_second_browser(), open_tab("/", browser: "second"))
+  place_card(tab, 2, 7)
+  save = stored_save(tab)
+  paste_backup(tab, backup)
+  expect tab.is_visible(warning) and figures(tab)[0] == "30" and stored_save(tab) == save
+
+  tab.click("Restore")
+  for _ in 0..2 {
+    for shown in [tab, other] {
+      expect title(shown) == ["Endless", "Deal 2"] and figures(shown)[0] == "0"
+      expect bests(shown) == ["1,590"] and pictured(shown, ".current") == "7 of leaves"
+      expect shown.is_disabled("Undo")
+    }
+
+    tab.reload()
+  }
+
+  expect looked_up(tab, "1") == "Deal 1's record: 10 cards left, 1,590 points. 1 deal has come out."
+}
+
+test "an Endless game of 84 moves is still Endless, with no closing beats and no record" {
+  tab = open_second_browser()
+  restore(tab, copy_backup(open_saved(1, game_a.moves() + moves_of("54"))))
+  expect title(tab) == ["Endless", "Deal 1"] and figures(tab)[..2] == ["1,330", "22"]
+  expect pictured(tab, ".current") == "7 of lotuses"
+  rings = drawn_rings(tab)
+  wait(10s)
+  expect drawn_rings(tab) == rings
+  expect looked_up(tab, "1") == "Deal 1 has no record yet. 0 deals have come out."
+}
+
+test "what isn't a whole backup is refused, stays in the box and changes nothing" {
+  whole = backup_after_a_win()
+  on_a_card = with_checksum("circles1/until_dawn/1/12/900/1-10-900/old")
+  tab = open_second_browser()
+  place_card(tab, 2, 7)
+  save = stored_save(tab)
+  open_backup(tab)
+  for text in ["", "undo", "\{}", whole[..whole.size / 2], whole[..whole.size - 1], on_a_card] {
+    tab.type(box, text)
+    expect not tab.is_visible(refusal)
+    tab.click("Restore")
+    expect tab.is_visible(refusal) and tab.value(box) == text and stored_save(tab) == save
+  }
+
+  tab.reload()
+  expect title(tab) == ["Until dawn", "Deal 1"] and figures(tab)[0] == "30"
+  expect bests(tab) == ["30", "none yet"] and stock_figures(tab)[0] == "83"
+}
