@@ -1,11 +1,13 @@
 // Taking a backup from one browser to another.
-import test_tabs { BrowserTab, css, open_blank_tab, open_tab, wait }
-import ./backups { with_checksum }
+import test_tabs { BrowserTab, css, open_blank_tab, open_tab, role, wait }
+import ./backups { with_checksum, write_backup }
 import ./playing {
-  bests, drawn_rings, figures, gap, looked_up, open_backup, open_dawn, open_saved, pictured,
+  bests, drawn_rings, figures, gap, looked_up, marks, open_backup, open_dawn, open_saved, pictured,
   place_card, says, stock_figures, stored_save,
 }
+import ./rules/game { Game }
 import ./rules/recordings { game_a, moves_of }
+import ./saves { Saved, first_visit }
 
 with test_tabs
 
@@ -152,4 +154,109 @@ test "what isn't a whole backup is refused, stays in the box and changes nothing
   tab.reload()
   expect title(tab) == ["Until dawn", "Deal 1"] and figures(tab)[0] == "30"
   expect bests(tab) == ["30", "none yet"] and stock_figures(tab)[0] == "83"
+}
+
+// Deal 1 Until dawn, after game A and these moves.
+fn backup_of_a(moves: Str) -> Text {
+  write_backup(
+    first_visit.with_game(Game(1, mode: :until_dawn).after(game_a.moves() + moves_of(moves)))
+  )
+}
+
+test "an older backup brings back its game, but lowers no best score or record" {
+  tab = open_dawn(game_a.moves())
+  tab.click(gap(5, 3))
+  paste_backup(tab, backup_of_a("12"))
+  expect tab.is_visible("Skip to the ending") and not tab.is_visible(warning)
+  tab.click("Restore")
+  for _ in 0..2 {
+    expect tab.has_text(css(".ending"), "11 cards left") and not tab.is_visible("New record")
+    expect bests(tab) == ["1,590", "10 left, 1,590"]
+    tab.reload()
+  }
+}
+
+test "a restored game opens at its ending in each tab, though an ending had been put aside" {
+  (tab, other) = (open_dawn(game_a.moves() + moves_of("12")), open_tab("/"))
+  for shown in [tab, other] { shown.click("See the rings") }
+  restore(tab, backup_of_a("53"))
+  for shown in [tab, other] { expect shown.has_text(css(".ending"), "1,590 points") }
+
+  tab.click("See the rings")
+  restore(tab, backup_of_a("53"))
+  expect tab.is_visible(css(".ending"))
+}
+
+test "a refusal leaves a tried card and a coming beat alone, and a restore lets go of them" {
+  tab = open_dawn([])
+  for key in ["right", "f"] { tab.press(key) }
+  shown = tab.screen()
+  paste_backup(tab, "undo")
+  for button in ["Restore", "Close"] { tab.click(button) }
+  expect tab.screen() == shown and tab.is_visible("Back to now")
+  restore(tab, backup_of_a(""))
+  expect not tab.is_visible("Back to now") and marks(tab, "aim") == []
+}
+
+test "a tab that missed another's save says so, and restores at the next press" {
+  tab = open_dawn([])
+  paste_backup(tab, backup_of_a(""))
+  newer = `{"deal":7,"best_score":2000,"records":[[1,{"cards_left":9,"score":900}]]}`
+  tab.store(:unsent, "widening-circles", newer, is_heard: false)
+  tab.click("Restore")
+  expect tab.has_text(role(:alert), "nothing was restored") and title(tab)[1] == "Deal 7"
+  tab.click("Restore")
+  expect figures(tab)[0] == "1,330" and bests(tab) == ["2,000", "9 left, 900"]
+}
+
+test "a restore over a game that was set aside keeps that text, and ends the message" {
+  tab = open_tab("/")
+  tab.store(:unsent, "widening-circles", "nonsense")
+  expect says(tab).contains("set aside")
+  restore(tab, backup_of_a(""))
+  expect not says(tab).contains("set aside")
+  expect tab.stored(:unsent, "widening-circles.unread") == "nonsense"
+}
+
+test "typing in the box doesn't play the game or restore one" {
+  tab = open_dawn(moves_of("27"))
+  (save, shown) = (stored_save(tab), tab.screen())
+  open_backup(tab)
+  tab.focus(box)
+  for key in ["u", "f", "b", "space", "enter", "left", "right", "up", "down"] { tab.press(key) }
+  expect tab.value(box) == "ufb \n" and not tab.is_visible(refusal)
+  tab.click("Close")
+  expect (stored_save(tab), tab.screen()) == (save, shown)
+}
+
+test "keys restore a game and play on, and an Enter that's held or repeated changes nothing" {
+  last_move = each("", "53")
+  tab = open_dawn([])
+  open_backup(tab)
+  for _ in 0..2 { tab.press("tab") }
+  expect tab.is_focused(box)
+  tab.paste(box, backup_of_a(last_move))
+  tab.press("tab")
+  tab.key_down("enter")
+  for _ in 0..3 { tab.key_repeat("enter") }
+  tab.key_up("enter")
+  tab.press("enter")
+  expect tab.count(css("dialog")) == 0 and copy_backup(tab) == backup_of_a(last_move)
+}
+
+test "a double click on Restore places no card in the gap that's behind it" {
+  set_time_limit(120s)
+  tab = open_dawn([])
+  paste_backup(tab, write_backup(Saved { mode: :until_dawn, moves: moves_of("27") }))
+  tab.double_click("Restore")
+  expect stock_figures(tab) == ["83", "4"]
+}
+
+test "a click selects the whole line, to copy by hand" {
+  tab = open_dawn(game_a.moves())
+  open_backup(tab)
+  tab.click("Your backup")
+  tab.press("ctrl+c")
+  tab.press_in(box, "ctrl+v")
+  expect tab.value(box) == tab.value("Your backup")
 }

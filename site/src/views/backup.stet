@@ -34,8 +34,9 @@ view Line(text: Str) {
   <div>
     <label for="backup-line">"Your backup"</label>
     <div class="line">
-      <input id="backup-line" readonly value={text} on.click={select_all(event)}/>
-      <button autofocus on.click={copy_line(text)}>"Copy"</button>
+      // On Copy, a second Enter would write over a backup that's waiting to be pasted.
+      <input id="backup-line" autofocus readonly value={text} on.click={select_all(event)}/>
+      <button on.click={copy_line(text)}>"Copy"</button>
     </div>
     <p class="note" id="copy-note" role="status">
       match @last_copy {

@@ -61,10 +61,12 @@ test "the line can't be changed" {
   expect tab.value("Your backup") == line
 }
 
-test "keys reach Copy, and Escape gives the focus back to New game" {
+test "keys reach Copy, though not by a second Enter, and Escape goes back to New game's button" {
   tab = open_tab("/")
   tab.press_in("New game", "enter")
   for key in ["shift+tab", "shift+tab", "enter", "enter"] { tab.press(key) }
+  expect tab.copied() is none
+  for key in ["tab", "enter"] { tab.press(key) }
   expect tab.copied() == tab.value("Your backup")
   tab.press("escape")
   expect tab.count(css("dialog")) == 0 and tab.is_focused("New game")
