@@ -71,3 +71,20 @@ test "keys reach Copy, though not by a second Enter, and Escape goes back to New
   tab.press("escape")
   expect tab.count(css("dialog")) == 0 and tab.is_focused("New game")
 }
+
+test "a long backup fits an upright phone, with the refusal and the warning" {
+  set_time_limit(120s)
+  tab = open_dawn(game_a.moves())
+  open_backup(tab)
+  tab.paste("Backup to restore", tab.value("Your backup").repeat(20))
+  tab.click("Restore")
+  for (width, height) in [(320, 640), (390, 844)] {
+    tab.resize(width, height)
+    expect not tab.overflows_horizontally(css("dialog"))
+    for target in ["Close", "Copy", css("dialog .danger"), css("dialog .warning"), "Restore"] {
+      box = tab.bounding_box(target)
+      expect box.x >= 0.0 and box.x + box.width <= F64(width)
+      expect box.y >= 0.0 and box.y + box.height <= F64(height)
+    }
+  }
+}

@@ -19,7 +19,7 @@ pub view Help(on.close) {
       </button>
     </header>
     <div class="pages">
-      <div><Rules/></div>
+      <div><Rules/><Backups/></div>
       <div><Games/><Planning/></div>
     </div>
   </dialog.Dialog>
@@ -62,6 +62,15 @@ view Games() {
     "Each deal keeps a record, won or lost: fewest cards left, and then highest score. A full "
     "circle sets none. Endless has no last card and no records, and shares your best score. "
     "Choose either in New game."
+  </p>
+}
+
+view Backups() {
+  <h4>"Take your play to another browser"</h4>
+  <p>
+    "Choose Backup in New game, and copy the line. It has your game, best score and records. In "
+    "the other browser, paste it in Backup's box and press Restore. That replaces the game there, "
+    "and can't be undone, but any better score or record there is kept."
   </p>
 }
 

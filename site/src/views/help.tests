@@ -32,3 +32,11 @@ test "the help explains both games, the goal and the records" with test_tabs {
     expect tab.has_text(css("dialog"), words)
   }
 }
+
+test "the help explains backups, and what Restore replaces and keeps" with test_tabs {
+  tab = open_tab("/")
+  tab.click("How to play")
+  for words in ["Choose Backup in New game", "replaces the game", "better score or record"] {
+    expect tab.has_text(css("dialog"), words)
+  }
+}
