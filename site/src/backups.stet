@@ -7,46 +7,86 @@ import crc
 import unicode
 import ./rules/cards { Deal }
 import ./rules/dawn { Mode, Result }
-import ./rules/game { Game }
-import ./rules/records { Records, is_possible }
+import ./rules/records { Records, is_possible, none_is_worse }
 import ./rules/ring { RingIndex, Spoke }
 import ./rules/run { Place }
 import ./saves { Saved }
 
+part proofs/backups
+
 pub fn write_backup(saved: Saved) -> Text {
   // A damaged save can list moves beyond those that the page played.
-  moves = Game(saved.deal, mode: saved.mode).after(saved.moves).moves
-  game = "{saved.mode.name}/{saved.deal}/{write_moves(moves)}"
-  bests = "{saved.best_score}/{write_records(saved.records)}"
-  fields = "circles1/{game}/{bests}/{if saved.is_new_record { "new" } else { "old" }}"
-  "{fields}/{Int(crc.crc32(0, fields)).zero_pad(10)}"
+  write_fields(Saved { ..saved, moves: saved.replayed().moves })
 }
 
 // It's none unless the text is a whole backup.
 pub fn read_backup(text: Str) -> Saved? {
+  claim if result is some(saved) { write_fields(saved) == unicode.trim(text) }
+  claim if result is some(saved) { saved.replayed().moves == saved.moves and is_in_range(saved) }
+
   line = unicode.trim(text)
+  saved = try read_fields(line)
+
+  // Writing it again checks the form's name and the checksum, and that nothing was skipped.
+  if write_fields(saved) != line or saved.replayed().moves != saved.moves { return none }
+  saved
+}
+
+fn write_fields(saved: Saved) -> Text {
+  fields = [
+    "circles1",
+    saved.mode.name,
+    "{saved.deal}",
+    write_moves(saved.moves),
+    "{saved.best_score}",
+    write_records(saved.records),
+    if saved.is_new_record { "new" } else { "old" },
+  ].join("/")
+  "{fields}/{Int(crc.crc32(0, fields)).zero_pad(10)}"
+}
+
+fn read_fields(line: Str) -> Saved? {
   [_, mode, deal, moves, best_score, records, news, _] = line.split('/').list() else return none
-  saved = Saved {
+  Saved {
     deal: try Deal.of(try deal.to_int()),
     mode: try Mode.from_name(mode),
     moves: try read_moves(moves),
     best_score: try best_score.parse_digits(10),
-    records: try read_records(records),
+    records: read_records(records),
     is_new_record: news == "new",
   }
-
-  // Writing it again checks the form's name and the checksum, and that every move can be played.
-  if write_backup(saved) == line { saved } else { none }
 }
 
 // A move is two digits: its ring and its spoke, counted from 1 as the page counts them.
+spec fn spells(digits: [u8], moves: [Place]) -> Bool {
+  digits.size == 2 * moves.size and every i, place in moves {
+    digits[2 * i] == '1' + place.ring and digits[2 * i + 1] == '1' + place.spoke
+  }
+}
+
 fn write_moves(moves: [Place]) -> Text {
-  moves.map(place => "{place.ring + 1}{place.spoke + 1}").join("")
+  claim spells(result, moves) and not result.has('/')
+
+  var digits = ""
+  for done, place in moves {
+    invariant spells(digits, moves[..done]) and not digits.has('/')
+
+    digits.push(u8('1' + place.ring))
+    digits.push(u8('1' + place.spoke))
+  }
+
+  digits
 }
 
 fn read_moves(digits: [u8]) -> List<Place>? {
+  claim every written: List<Place> {
+    if spells(digits, written) { result == written }
+  }
+
   var moves = List<Place>()
   for i in 0..digits.size / 2 {
+    invariant spells(digits[..2 * i], moves)
+
     ring = try RingIndex.of(Int(digits[2 * i]) - '1')
     spoke = try Spoke.of(Int(digits[2 * i + 1]) - '1')
     moves.push(Place { ring, spoke })
@@ -56,18 +96,54 @@ fn read_moves(digits: [u8]) -> List<Place>? {
 }
 
 fn write_records(records: Records) -> Text {
-  records.map((deal, record) => "{deal}-{record.cards_left}-{record.score}").join(",")
+  records.map((deal, record) => write_record(deal, record)).join(",")
 }
 
-fn read_records(text: Str) -> Records? {
-  var records = Records()
-  if text.is_empty() { return records }
-  for entry in text.split(',') {
-    [deal, cards_left, score] = entry.split('-').list() else return none
-    record = Result { cards_left: try cards_left.to_int(), score: try score.to_int() }
-    if not is_possible(record) { return none }
-    records[try Deal.of(try deal.to_int())] = record
-  }
+fn read_records(text: Str) -> Records {
+  claim every _, record in result { is_possible(record) }
 
-  records
+  Map.of(text.split(',').list().filter_map(read_record), entry => entry)
+}
+
+fn write_record(deal: Deal, record: Result) -> Text { "{deal}-{record.cards_left}-{record.score}" }
+
+fn read_record(text: Str) -> (Deal, Result)? {
+  [deal, cards_left, score] = text.split('-').list() else return none
+  record = Result { cards_left: try cards_left.to_int(), score: try score.to_int() }
+  if not is_possible(record) { return none }
+  (try Deal.of(try deal.to_int()), record)
+}
+
+// The page never runs what follows, which states the promises that span several calls.
+
+// Whatever the other browser had, it then has the very game, and as good a score and records.
+pub fn a_backup_is_restored(here: Saved, there: Saved) -> Saved? {
+  require is_in_range(here)
+  claim result is some(restored)
+    and restored.replayed() == here.replayed()
+    and restored.best_score >= here.best_score
+    and none_is_worse(restored.records, here.records)
+
+  spec played = Saved { ..here, moves: here.replayed().moves }
+  proof fields_read_back(played)
+  proof nothing_is_trimmed(played)
+  there.with_backup(try read_backup(write_backup(here)))
+}
+
+// A backup that's cut short is never taken for a shorter one.
+pub fn a_cut_backup_is_refused(saved: Saved, text: Str) -> Bool {
+  require is_in_range(saved)
+  claim result
+
+  (line, start) = (write_backup(saved), unicode.trim(text))
+  if start == line or not line.starts_with(start) { return true }
+  found = read_backup(text) else return true
+  proof a_line_has_whole_shape(Saved { ..saved, moves: saved.replayed().moves })
+  proof a_line_has_whole_shape(found)
+  proof no_line_starts_another(start, line)
+  false
+}
+
+pub fn is_in_range(saved: Saved) -> Bool {
+  saved.best_score >= 0 and saved.records.all((_, record) => is_possible(record))
 }

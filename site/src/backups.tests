@@ -40,6 +40,10 @@ test "any game, best score and records read back from one line without spaces" (
   saved = Saved { deal, mode, moves, best_score, records, is_new_record }
   line = write_backup(saved)
   expect read_backup(line) == saved and line.bytes.all(byte => '!' <= byte <= '~')
+
+  // The proofs are about calls that return, and this checks that they do.
+  expect a_backup_is_restored(saved, sample_save) is not none
+  expect a_cut_backup_is_refused(saved, line[..line.size - 1])
 }
 
 test "a damaged save's backup has just the game that the page showed" {

@@ -1,6 +1,8 @@
 // A test's browser always lets the page copy, so the clipboard is behind a port that can be faked.
 
-pub port Copier { write(text: Str) within forever -> copied | refused }
+pub port Copier {
+  write(text: Str) within forever -> copied | refused
+}
 
 pub data BrowserCopier {}
 

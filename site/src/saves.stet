@@ -3,7 +3,7 @@ import json { Json }
 import ./rules/cards { Deal }
 import ./rules/dawn { Mode, Result, stock_size }
 import ./rules/game { Game }
-import ./rules/records { Records, enter, is_no_worse, is_possible, none_is_worse }
+import ./rules/records { Records, better_of, enter, is_no_worse, is_possible, none_is_worse }
 import ./rules/run { Place }
 
 pub type Damage = bad_best_score | unread_game
@@ -51,11 +51,30 @@ pub fn Saved.with_game(self, game: Game) -> Saved {
 // The save that follows this one when a backup is restored. The backup's game replaces this one's,
 // but a better score or record here is kept, as in any other save.
 pub fn Saved.with_backup(self, backup: Saved) -> Saved {
-  var next = @with_game(Game(backup.deal, mode: backup.mode).after(backup.moves))
-  for deal, record in backup.records { _ = enter(edit next.records, deal, record) }
-  next.best_score = max(next.best_score, backup.best_score)
-  next.is_new_record = next.is_new_record and backup.is_new_record
-  next
+  spec game = backup.replayed()
+  claim result.deal == backup.deal and result.mode == backup.mode and result.moves == game.moves
+  claim result.best_score == max(@best_score, max(backup.best_score, game.score))
+  claim none_is_worse(result.records, @records) and none_is_worse(result.records, backup.records)
+
+  claim result.is_new_record
+    == (backup.is_new_record
+      and game.result_at_dawn() is some(reached)
+      and not (@records.get(game.deal) is some(record) and is_no_worse(record, reached)))
+
+  // No record is made up.
+  claim every deal, record in result.records {
+    @records.get(deal) == record
+      or backup.records.get(deal) == record
+      or (deal == game.deal and game.result_at_dawn() == record)
+  }
+
+  next = @with_game(Game(backup.deal, mode: backup.mode).after(backup.moves))
+  Saved {
+    ..next,
+    best_score: max(next.best_score, backup.best_score),
+    records: better_of(next.records, backup.records),
+    is_new_record: next.is_new_record and backup.is_new_record,
+  }
 }
 
 // The game, the best score and each record are read separately, so that damage to one costs no
@@ -80,7 +99,7 @@ pub fn read_save(text: Str) -> Saved? {
   Saved { ..saved, damage: saved.damage else :bad_best_score }
 }
 
-fn Saved.replayed(self) -> Game { Game(@deal, mode: @mode).after(@moves).after_closing() }
+pub fn Saved.replayed(self) -> Game { Game(@deal, mode: @mode).after(@moves).after_closing() }
 
 fn game_in(save: json.Doc) -> Saved? {
   if save.root().as_object() is none { return none }

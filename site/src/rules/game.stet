@@ -260,12 +260,14 @@ pub fn Game.after(self, moves: [Place]) -> Game {
   claim 0 <= count <= moves.size and result.moves == @moves + moves[..count]
   claim result == played_out(self, moves[..count]) and result.deal == @deal
   claim count == moves.size or not result.accepts(moves[count])
+  claim result.mode == @mode and are_legal(self, moves[..count])
 
   var game = copy self
   for done, place in moves {
     // So far, the replay has done just what playing those moves did.
     invariant game == played_out(self, moves[..done])
     invariant game.moves == @moves + moves[..done] and game.deal == @deal
+    invariant game.mode == @mode and are_legal(self, moves[..done])
 
     if not game.play(place) { break }
   }

@@ -33,6 +33,16 @@ pub fn enter(edit records: Records, deal: Deal, reached: Result) -> Bool {
   true
 }
 
+// Each deal's better record.
+pub fn better_of(ours: Records, theirs: Records) -> Records {
+  claim none_is_worse(result, ours) and none_is_worse(result, theirs)
+  claim every deal, record in result { ours.get(deal) == record or theirs.get(deal) == record }
+
+  var records = copy ours
+  for deal, record in theirs { _ = enter(edit records, deal, record) }
+  records
+}
+
 // Lower is better.
 fn rank(reached: Result) -> (Int, Int) { (reached.cards_left, -reached.score) }
 

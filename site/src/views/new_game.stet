@@ -56,7 +56,9 @@ pub view NewGame(on.backup, on.close) {
       <footer>
         <button type="button" class="backup" on.click={on.backup()}>"Backup"</button>
         // A replaced game can't be brought back, so a second press of Enter mustn't replace it.
-        <button type="button" autofocus={session.is_under_way} on.click={on.close()}>"Cancel"</button>
+        <button type="button" autofocus={session.is_under_way} on.click={on.close()}>
+          "Cancel"
+        </button>
         <button class="primary" autofocus={not session.is_under_way} disabled={@deal is none}>
           "Deal"
         </button>

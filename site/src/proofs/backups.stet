@@ -1,0 +1,159 @@
+part of backups
+
+proof fn joined_parts_split_again(parts: [[u8]], separator: u8) {
+  require parts.size > 0, every part in parts { not part.has(separator) }
+  claim parts.join([separator]).parts(separator) == parts
+
+  if parts.size == 1 { return }
+  spec earlier = parts[..parts.size - 1]
+  joined_parts_split_again(earlier, separator)
+  parts_join(earlier.join([separator]), separator, parts[parts.size - 1])
+}
+
+proof fn commas_add_no_slash(parts: [[u8]]) {
+  require every part in parts { not part.has('/') }
+  claim not parts.join(",").has('/')
+
+  if parts.size > 1 { commas_add_no_slash(parts[..parts.size - 1]) }
+}
+
+proof fn a_record_reads_back(deal: Deal, record: Result) {
+  require is_possible(record)
+
+  spec text = write_record(deal, record)
+  claim read_record(text) == (deal, record) and not text.has(',') and not text.has('/')
+}
+
+proof fn no_entry_is_skipped(entries: [Str]) {
+  require every entry in entries { read_record(entry) is not none }
+
+  spec kept = entries.filter_map(read_record)
+  claim kept.size == entries.size and every i, entry in entries { read_record(entry) == kept[i] }
+
+  if entries.size > 0 { no_entry_is_skipped(entries[..entries.size - 1]) }
+}
+
+proof fn each_record_is_an_entry(records: Records) {
+  require every _, record in records { is_possible(record) }
+
+  spec text = write_records(records)
+  spec pairs = records.entry_list()
+  claim not text.has('/')
+  claim if pairs.is_empty() { text.is_empty() } else { text.bytes.parts(',').size == pairs.size }
+  claim every i, pair in pairs {
+    text.bytes.parts(',')[i] == write_record(pair.key, pair.value)
+  }
+
+  spec entries = records.map((deal, record) => write_record(deal, record))
+  prove every i, entry in entries { not entry.has(',') and not entry.has('/') } by {
+    a_record_reads_back(pairs[i].key, pairs[i].value)
+  }
+
+  commas_add_no_slash(entries)
+  if entries.size > 0 { joined_parts_split_again(entries, ',') }
+}
+
+proof fn records_read_back(records: Records) {
+  require every _, record in records { is_possible(record) }
+
+  spec text = write_records(records)
+  claim identical(read_records(text).entry_list(), records.entry_list())
+
+  each_record_is_an_entry(records)
+  spec pairs = records.entry_list()
+  if pairs.is_empty() { return }
+  spec entries = text.split(',').list()
+  prove entries.size == pairs.size
+  prove every i, entry in entries { read_record(entry) == (pairs[i].key, pairs[i].value) } by {
+    a_record_reads_back(pairs[i].key, pairs[i].value)
+    prove entry == write_record(pairs[i].key, pairs[i].value)
+  }
+
+  no_entry_is_skipped(entries)
+  spec kept = entries.filter_map(read_record)
+  prove every i, pair in pairs { kept[i] == (pair.key, pair.value) }
+  prove every i in 0..pairs.size {
+    every j in 0..i { pairs[i].key != pairs[j].key }
+  }
+
+  prove kept.all_distinct(entry => entry.0)
+}
+
+proof fn line_has_its_fields(saved: Saved) {
+  require is_in_range(saved)
+
+  spec parts = write_fields(saved).bytes.parts('/')
+  claim parts.size == 8
+    and parts[1] == saved.mode.name
+    and parts[2] == "{saved.deal}"
+    and parts[3] == write_moves(saved.moves)
+    and parts[4] == "{saved.best_score}"
+    and parts[5] == write_records(saved.records)
+    and (parts[6] == "new") == saved.is_new_record
+    and parts[7].size == 10
+
+  each_record_is_an_entry(saved.records)
+}
+
+proof fn fields_read_back(saved: Saved) {
+  require is_in_range(saved)
+  claim read_fields(write_fields(saved)) is some(found)
+    and found.deal == saved.deal
+    and found.mode == saved.mode
+    and found.moves == saved.moves
+    and found.best_score == saved.best_score
+    and identical(found.records.entry_list(), saved.records.entry_list())
+    and found.is_new_record == saved.is_new_record
+
+  records_read_back(saved.records)
+  line_has_its_fields(saved)
+}
+
+proof fn nothing_is_trimmed(saved: Saved) {
+  claim unicode.trim(write_fields(saved)) == write_fields(saved)
+}
+
+proof fn slashes_lie_between_parts(line: [u8]) {
+  claim line.count_of('/') == line.parts('/').size - 1
+
+  at = line.find('/') else {
+    parts_one(line, '/')
+    count_of_positive(line, '/')
+    return
+  }
+
+  spec head = line[..at]
+  spec rest = line[at + 1..]
+  prove line == head + ['/'] + rest
+  parts_join(head, '/', rest)
+  count_of_positive(head, '/')
+  slashes_lie_between_parts(rest)
+}
+
+// A line has seven slashes, and then the ten digits of its checksum.
+spec fn has_whole_shape(line: [u8]) -> Bool {
+  line.count_of('/') == 7
+    and line.size >= 11
+    and line[line.size - 11] == '/'
+    and not line[line.size - 10..].has('/')
+}
+
+proof fn a_line_has_whole_shape(saved: Saved) {
+  require is_in_range(saved)
+  claim has_whole_shape(write_fields(saved))
+
+  each_record_is_an_entry(saved.records)
+  line_has_its_fields(saved)
+  slashes_lie_between_parts(write_fields(saved))
+}
+
+proof fn no_line_starts_another(start: [u8], line: [u8]) {
+  require has_whole_shape(start), has_whole_shape(line), line.starts_with(start)
+  claim line.size == start.size
+
+  spec rest = line[start.size..]
+  prove line == start + rest
+  count_of_concat(start, rest, '/')
+  count_of_positive(rest, '/')
+  prove line.size - 11 < start.size
+}
