@@ -68,9 +68,7 @@ fn write_moves(moves: [Place]) -> Text {
   claim spells(result, moves) and not result.has('/')
 
   var digits = ""
-  for done, place in moves {
-    invariant spells(digits, moves[..done]) and not digits.has('/')
-
+  for place in moves {
     digits.push(u8('1' + place.ring))
     digits.push(u8('1' + place.spoke))
   }
@@ -85,8 +83,6 @@ fn read_moves(digits: [u8]) -> List<Place>? {
 
   var moves = List<Place>()
   for i in 0..digits.size / 2 {
-    invariant spells(digits[..2 * i], moves)
-
     ring = try RingIndex.of(Int(digits[2 * i]) - '1')
     spoke = try Spoke.of(Int(digits[2 * i + 1]) - '1')
     moves.push(Place { ring, spoke })

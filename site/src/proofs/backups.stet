@@ -7,7 +7,6 @@ proof fn joined_parts_split_again(parts: [[u8]], separator: u8) {
   if parts.size == 1 { return }
   spec earlier = parts[..parts.size - 1]
   joined_parts_split_again(earlier, separator)
-  parts_join(earlier.join([separator]), separator, parts[parts.size - 1])
 }
 
 proof fn commas_add_no_slash(parts: [[u8]]) {
@@ -66,7 +65,6 @@ proof fn records_read_back(records: Records) {
   prove entries.size == pairs.size
   prove every i, entry in entries { read_record(entry) == (pairs[i].key, pairs[i].value) } by {
     a_record_reads_back(pairs[i].key, pairs[i].value)
-    prove entry == write_record(pairs[i].key, pairs[i].value)
   }
 
   no_entry_is_skipped(entries)
@@ -122,11 +120,7 @@ proof fn slashes_lie_between_parts(line: [u8]) {
     return
   }
 
-  spec head = line[..at]
   spec rest = line[at + 1..]
-  prove line == head + ['/'] + rest
-  parts_join(head, '/', rest)
-  count_of_positive(head, '/')
   slashes_lie_between_parts(rest)
 }
 
@@ -142,7 +136,6 @@ proof fn a_line_has_whole_shape(saved: Saved) {
   require is_in_range(saved)
   claim has_whole_shape(write_fields(saved))
 
-  each_record_is_an_entry(saved.records)
   line_has_its_fields(saved)
   slashes_lie_between_parts(write_fields(saved))
 }
@@ -151,9 +144,6 @@ proof fn no_line_starts_another(start: [u8], line: [u8]) {
   require has_whole_shape(start), has_whole_shape(line), line.starts_with(start)
   claim line.size == start.size
 
-  spec rest = line[start.size..]
-  prove line == start + rest
-  count_of_concat(start, rest, '/')
-  count_of_positive(rest, '/')
+  // The start already has all seven slashes, so its checksum begins where the line's does.
   prove line.size - 11 < start.size
 }

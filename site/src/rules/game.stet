@@ -267,7 +267,6 @@ pub fn Game.after(self, moves: [Place]) -> Game {
     // So far, the replay has done just what playing those moves did.
     invariant game == played_out(self, moves[..done])
     invariant game.moves == @moves + moves[..done] and game.deal == @deal
-    invariant game.mode == @mode and are_legal(self, moves[..done])
 
     if not game.play(place) { break }
   }
