@@ -79,6 +79,9 @@ These hold for every position, for calls that return. It isn't proved that the c
 - **What's shown on trying the last card is what happens,** with no exception: each beat's runs, points and gaps, the cards left and the result (`the_last_card_comes_true`). Unless it warns of the last gap, the sentence says "come out" just if 10 or fewer would be left (`on_aim`). The number that it prints is only tested.
 - **No save makes a deal's record worse, or the best score lower, than in the save that it follows.** A result becomes the record, and is called new, exactly when the deal has none as good, and it counts before the closing beats are shown (`Saved.with_game`, `enter`).
 - **Falling back on an earlier version's save never lowers the best score,** changes a record, replaces a game that could be read, or changes a sound save (`Saved.backed_by`). Reading a save, and storing the next one without writing over another tab's, are only tested.
+- **A backup restores the very game,** whatever the other browser had: the same deal, kind, moves, rings and score, and so the same cards to come. Its best score and records are at least as good as those that were backed up (`a_backup_is_restored`). One that's cut short is always refused (`a_cut_backup_is_refused`).
+  - Both proofs are for saves with no score below 0 and no record above 41 cards. That the page has no others is only tested.
+- **A restore never lowers the best score or makes a record worse, and makes none up.** The best score is the highest of this browser's, the backup's and the restored game's. Each record is the best of the same three, and is called new just as said above (`Saved.with_backup`).
 
 ## What's only tested
 
@@ -87,6 +90,7 @@ These hold for every position, for calls that return. It isn't proved that the c
 - Shuffling, and that each deal gives the first card a run to make.
 - The page itself, on three to six rings: the drawing of the present and of coming beats, the marks and that they don't cover each other, the figures, the words "too late" and the other sentences, the mouse, touch and keys, coming back to now, Undo, saving, damaged saves, the best score, two tabs at once, keys that are held or pressed twice, and small screens. The test of a crash only takes away the storage that one may lose.
 - Until dawn on the page: choosing a game, the pace of the closing beats, skipping them, the ending and putting it aside, showing records, and counting the deals that have come out.
+- Backups on the page: that making one, pasting one or having one refused changes nothing, Copy, the warning, Undo after a restore, other tabs, the focus and phones. So are ignoring the spaces around a backup, and that the checksum shows a changed character. A browser's refusal to copy is faked.
 - How the page shows rare beats: rival runs that tie or don't, two runs on one spoke, and a run of six. site/src/rules/recordings.tests has real games that reach them. A change to the shuffle would break those, as it would players' saves.
 
 No test checks how the animations look or how the sounds sound.
@@ -94,14 +98,15 @@ No test checks how the animations look or how the sounds sound.
 ## What's checked at run time
 
 - A save's deal and places have to be in range, and its kind of game known, or its game is set aside. The next save keeps a copy of that text under the key "widening-circles.unread".
+- Text is restored only if it's just what the page would write for what was read from it, checksum included, its scores and records are in range, and all its moves can be played (`read_backup`). The checksum shows accidents, and doesn't stop anyone from making up a backup.
 - A card can only be tried or put in a gap, and no index may be out of range or sum overflow. The code panics otherwise.
 
 ## The code
 
-site/src/rules/ has the rules and their proofs, with no vars or views. The promises that span several calls are in foresight.stet, horizon.stet, last_card.stet, marks.stet and replay.stet, which the page never runs. session.stet holds the game that's being played, outlook.stet derives the preview from it, and views/ draws them. saves.stet reads a save and makes the next, and mouse.stet knows where the mouse is.
+site/src/rules/ has the rules and their proofs, with no vars or views. The promises that span several calls are in foresight.stet, horizon.stet, last_card.stet, marks.stet and replay.stet, which the page never runs. session.stet holds the game that's being played, outlook.stet derives the preview from it, and views/ draws them. saves.stet reads a save and makes the next, backups.stet writes one as a line and reads it back, and mouse.stet knows where the mouse is.
 
 The page uses Stet's look, icons, dialog, tooltips and shortcuts. It leaves out three parts that might have fitted:
 
 - extra/undo, since the saved list of moves is already the history, and outlasts a reload.
-- widgets/toasts, since there's news on most beats, and one line under the rings gives it without covering anything.
+- widgets/toasts, since there's news on most beats, and one line under the rings gives it without covering anything. Copy and Restore answer beside their own fields.
 - extra/data_table, since the coming beats are seven buttons in a fixed order, with nothing to sort or filter.
