@@ -61,34 +61,35 @@ Endless has only the rules above. Until dawn adds these:
 
 ## What's proved
 
-These hold for every position, for calls that return. It isn't proved that the code never panics, or that dealing ends. Each proof stops at the values that the rules give the page, so what the page passes them, and what it draws, is only tested.
+These hold for every position. It isn't proved that the code never panics, or that dealing ends. The proofs cover the rules, and not the page around them: what it passes to the rules, what it draws, and how it reads and stores a save are only tested.
 
 - **Turning a ring never changes the order of its cards.** On a beat, each card either leaves in a run or lands where its ring's pace takes it, and none appears from nowhere (`turning_keeps_the_order`, `Circle.step`). Every ring moves, and no two move together (`each_ring_has_its_own_pace`). That the paces are those above is only tested.
 - **The longest run wins a shared card, and then the one nearest the lamp.** Only runs leave, and no two that leave share a card. A run is passed over only if it loses a card to such a winner, and none is left standing (`runs_to_clear`, `a_run_is_in_rank_order`, `no_run_is_left_standing`).
 - **Each run counts once, for its own cards.** It's listed once, with the cards that lie on its spoke and rings (`runs_on`). A move scores as the rules above say, with the suit and the multiplier (`points_for`, `Game.play`). Rings open at 3, 10 and 20 runs, and the number of runs still needed is right (`Circle`, `Circle.progress`).
 - **Each run since the last ring opened lights one lamp,** out of 3, then 7, then 10 (`Circle.progress`). That every lamp is lit on six rings is only tested.
-- **The preview comes true.** Take a preview, with a card tried in a gap or not, and play any legal moves, starting with that one. Each of the seven beats has just the runs, the cards, the points and the number of gaps that it gave. The game ends just when that number is 0, or with its last closing beat, and the beats after that, and no others, are the ones that are "too late". The closing beats are just those that were marked (`follow_preview`).
-  - This stops at the first beat on which a card that the preview didn't have leaves in a run. That can break up runs that were shown, and so leave fewer gaps than were counted. The first beat of a tried card has no exception (`Game.play`).
+- **The preview comes true, until a later card leaves in a run.** Place the card that you tried, if any, and play on as you like. Each of the seven beats has the runs, points and number of gaps that were shown. The closing beats are those that were marked, and a beat is "too late" exactly when the game ends before it (`follow_preview`).
+  - A later card is any that the preview didn't have. Its run can break up runs that were shown, and so leave fewer gaps than were counted. A tried card's own beat always comes true (`Game.play`).
   - Unless more cards are placed, no run lies beyond the seven beats (`no_run_lies_beyond_the_horizon`).
-- **The marks agree with the preview.** If no more cards are placed, a card stays on its ring until its countdown ends, and is gone from then on. One with no countdown stays for all seven beats (`a_countdown_comes_true`). A gap glows just if the card would leave in the preview of trying it there, and has that preview's beat and change in points (`a_glow_matches_the_preview`). Adding up a preview's points is only tested.
+- **Countdowns and glows agree with the preview.** If no more cards are placed, a card stays on its ring until its countdown ends, and is gone from then on. One with no countdown stays for all seven beats (`a_countdown_comes_true`). A gap glows just if the card would leave in the preview of trying it there, and has that preview's beat and change in points (`a_glow_matches_the_preview`). Adding up a preview's points is only tested, as are the next card's dashed marks.
 - **"This fills the last gap" is the sentence for a move exactly when that move's own beat ends the game** (`the_last_gap_is_announced`). The count of gaps is exact, and the game is over exactly when there's none, or its six closing beats have been danced (`Circle.gaps`, `Game.is_over`).
 - **A move is accepted exactly when it names a gap, and there's a card to place.** It's then added to the game's moves, the deal and the kind of game stay the same, and the cards come in the order that was shown. A refused move changes nothing (`Game.play`).
 - **A game's deal, kind and moves replay to that very game,** as far as its last card. Without the last move, they replay to the game as it was before that move and any closing beats (`reached`, `undo_takes_back_one_move`). A replay stops at the first illegal move (`Game.after`). That the page saves those moves, and that its Undo drops one, is only tested.
 - **Until dawn's 90 cards are always accounted for.** Those still to place, those on the rings and those that have left in runs add up to 90 (`Game`, `Game.cards_to_place`, `Game.play_beat`). There's no card after the 84th, while Endless always has another, and never has a closing beat (`Game.card`, `Game`).
-- **The game comes out exactly when its closing beats leave 10 cards or fewer.** Six of them follow a last card that leaves a gap, and none follows a full circle. Only then is there a result, which has the cards on the rings and the score (`Game.after_closing`, `Game.result_at_dawn`, `Result.comes_out`).
+- **The game comes out exactly when its closing beats leave 10 cards or fewer.** Six closing beats follow a last card that leaves a gap. The result is the number of cards on the rings after the sixth, and the score. A full circle has no closing beats and no result (`Game.after_closing`, `Game.result_at_dawn`, `Result.comes_out`).
 - **What's shown on trying the last card is what happens,** with no exception: each beat's runs, points and gaps, the cards left and the result (`the_last_card_comes_true`). Unless it warns of the last gap, the sentence says "come out" just if 10 or fewer would be left (`on_aim`). The number that it prints is only tested.
 - **No save makes a deal's record worse, or the best score lower, than in the save that it follows.** A result becomes the record, and is called new, exactly when the deal has none as good, and it counts before the closing beats are shown (`Saved.with_game`, `enter`).
-- **Falling back on an earlier version's save never lowers the best score,** changes a record, replaces a game that could be read, or changes a sound save (`Saved.backed_by`). Reading a save, and storing the next one without writing over another tab's, are only tested.
-- **A backup restores the very game,** whatever the other browser had: the same deal, kind, moves, rings and score, and so the same cards to come. Its best score and records are at least as good as those that were backed up (`a_backup_is_restored`). One that's cut short is always refused (`a_cut_backup_is_refused`).
+- **Falling back on an earlier version's save never lowers the best score.** Nor does it change a record, replace a game that could be read, or change an undamaged save (`Saved.backed_by`).
+- **A backup restores the very game,** whatever the other browser had: the same deal, kind, moves, rings and score, and so the same cards to come. The restored best score and records are at least as good as those that were backed up (`a_backup_is_restored`). A backup that's cut short is always refused (`a_cut_backup_is_refused`).
   - Both proofs are for saves with no score below 0 and no record above 41 cards. That the page has no others is only tested.
-- **A restore never lowers the best score or makes a record worse, and makes none up.** The best score is the highest of this browser's, the backup's and the restored game's. Each record is the best of the same three, and is called new just as said above (`Saved.with_backup`).
+- **A restore never lowers the best score or makes a record worse, and makes none up.** The best score is the highest of this browser's, the backup's and the restored game's. Each record is at least as good as this browser's and the backup's, and is one of those or the restored game's result. That result is called a new record exactly when the backup calls it one, and this browser has none as good (`Saved.with_backup`).
+  - It isn't proved that the restored game's result becomes a record if the backup lacks it. A backup that the page made already has that record, or a better one.
 
 ## What's only tested
 
 - The paces, by examples and by playing whole games beside a separate, plain model.
 - The points on the glowing gaps, beside that model on every beat of four long games. The next card's marks are compared with the next preview. Both are compared with the model as Until dawn's stock runs out.
 - Shuffling, and that each deal gives the first card a run to make.
-- The page itself, on three to six rings: the drawing of the present and of coming beats, the marks and that they don't cover each other, the figures, the words "too late" and the other sentences, the mouse, touch and keys, coming back to now, Undo, saving, damaged saves, the best score, two tabs at once, keys that are held or pressed twice, and small screens. The test of a crash only takes away the storage that one may lose.
+- The page itself, on three to six rings: the drawing of the present and of coming beats, the marks and that they don't cover each other, the figures, the words "too late" and the other sentences, the mouse, touch and keys, coming back to now, Undo, saving, damaged saves, the best score, two tabs at once and that neither writes over the other's save, keys that are held or pressed twice, and small screens. The test of a crash only takes away the storage that one may lose.
 - Until dawn on the page: choosing a game, the pace of the closing beats, skipping them, the ending and putting it aside, showing records, and counting the deals that have come out.
 - Backups on the page: that making one, pasting one or having one refused changes nothing, Copy, the warning, Undo after a restore, other tabs, the focus and phones. So are ignoring the spaces around a backup, and that the checksum shows a changed character. A browser's refusal to copy is faked.
 - How the page shows rare beats: rival runs that tie or don't, two runs on one spoke, and a run of six. site/src/rules/recordings.tests has real games that reach them. A change to the shuffle would break those, as it would players' saves.
