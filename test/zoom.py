@@ -12,6 +12,8 @@ NEAR_EDGE = (195, 271)
 
 
 def zoom_back(tab, button):
+    tab.call("Input.dispatchKeyEvent", type="keyDown", key="Escape")
+    tab.settle()
     tab.tap(place("35"))
     tab.tap(place("35") if button == UNDO else "#beat-2")
     tab.wait_for(".ring-3")
@@ -19,21 +21,35 @@ def zoom_back(tab, button):
     tab.tap(button)
 
 
-def touch(tab, point, start):
-    """The finger lands this many milliseconds into the zoom, and stays for 150."""
+def touch(tab, point, start, length=150):
+    """The finger lands `start` milliseconds into the zoom."""
     tab.hold_animations_at(start)
     tab.finger_down(*point)
     tab.draw()
-    tab.hold_animations_at(start + 150)
+    tab.hold_animations_at(start + length)
     tab.finger_up()
+
+
+def point_on_edge(tab, ring, moment):
+    """Where this ring's outer edge crosses the top spoke, at that moment of the zoom."""
+    tab.hold_animations_at(moment)
+    return 195, tab.run(f"document.querySelector({place(f'{ring}1')!r}).getBoundingClientRect().y")
 
 
 with Browser() as browser:
     for button in UNDO, BACK_TO_NOW:
         with Tab(browser, MOVES) as tab:
-            zoom_back(tab, button)
-            touch(tab, NEAR_EDGE, 450)
-            expect(tab.standing(), UNPLACED, button)
+            for start in range(0, 1400, 150):
+                zoom_back(tab, button)
+                touch(tab, NEAR_EDGE, start)
+                expect(tab.standing(), UNPLACED, (button, start))
+
+        # Each edge passes under the finger. Beyond the third, it lands on no place at all.
+        for ring in 1, 2, 3:
+            with Tab(browser, MOVES) as tab:
+                zoom_back(tab, button)
+                touch(tab, point_on_edge(tab, ring, 450), 200, length=500)
+                expect(tab.standing(), UNPLACED, (button, f"ring {ring}'s edge"))
 
     with Tab(browser, MOVES) as tab:
         touch(tab, NEAR_EDGE, 0)
