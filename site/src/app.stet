@@ -5,6 +5,7 @@ import ./keys
 import ./mouse
 import ./outlook
 import ./session
+import ./touch
 import ./views/backup { Backup }
 import ./views/beats { Beats }
 import ./views/ending { Ending }
@@ -71,7 +72,7 @@ view Page() {
     </header>
     <Tools on.help={@is_reading_help = true} on.new_game={@is_choosing_deal = true}/>
     <div class="player"><Hand/><Tally/><Stock/></div>
-    <div class="middle">
+    <div class="middle" on.pointerdown={touch.begin_press(event)}>
       // A new game gets a new floor, or the rings would spin all the way back to their start.
       <Floor key={session.games_started}/>
       if session.beats_ahead > 0 {

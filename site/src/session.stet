@@ -52,6 +52,9 @@ pub var games_started = 0
 var pointed: Place? = none
 var is_pointed_by_mouse = false
 
+// Whether the card has been tried in one gap ever since the latest touch began.
+var was_tried_before_touch = false
+
 // How many beats ahead the rings are being shown. It's 0 for the present.
 pub var beats_ahead = 0
 
@@ -64,8 +67,15 @@ pub live aim: Place? = match @pointed {
 // The aim is held while a coming beat is shown, so that the tried card turns with the rest.
 pub fn point_at(place: Place?, is_by_mouse: Bool = false) {
   if @beats_ahead > 0 { return }
+  if place != @pointed { @was_tried_before_touch = false }
   @pointed = place
   @is_pointed_by_mouse = is_by_mouse
+}
+
+pub fn begin_touch() { @was_tried_before_touch = @aim is not none }
+
+pub fn tap(place: Place) {
+  if @was_tried_before_touch and @aim == place { play(place) } else { point_at(place) }
 }
 
 // This lets go only of a card that the mouse tried there.

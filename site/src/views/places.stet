@@ -2,6 +2,7 @@
 import ../keys
 import ../rules/run { Place }
 import ../session
+import ../touch
 import ./geometry { sector }
 
 pub view Places() {
@@ -12,12 +13,6 @@ pub view Places() {
 
 view PlaceButton(place: Place) {
   live card = session.game.circle.card_at(place)
-  var is_touched = false
-
-  // A finger can't hover, so its first tap tries the card, and its second places it.
-  fn press() {
-    if @is_touched and session.aim != place { session.point_at(place) } else { session.play(place) }
-  }
 
   // A key places the card where it's seen, which the mouse may have moved from the focus.
   fn press_key(event: KeyEvent) {
@@ -37,7 +32,9 @@ view PlaceButton(place: Place) {
     on.keydown.space.prevent={press_key(event)}
     on.pointermove={if not event.touch { session.point_at(place, is_by_mouse: true) }}
     on.pointerleave={if not event.touch { session.take_mouse_off(place) }}
-    on.pointerdown={@is_touched = event.touch}
-    on.click={press()}
+    // Having this handler keeps a mouse that slides while it's pressed on the place that it
+    // pressed.
+    on.pointerdown={}
+    on.click={touch.end_press(event, place)}
   />
 }
