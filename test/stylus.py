@@ -1,5 +1,7 @@
 #!/usr/bin/env python3
 """A stylus taps as a finger does, and one that can hover also points as a mouse does."""
+import random
+
 from support.chromium import Browser, Tab, expect, place
 
 
@@ -18,13 +20,26 @@ def take_away(tab):
     pen(tab, "mouseMoved", -1, -1)
 
 
-def tap(tab, move, slide=0):
+def tap(tab, move, slide=0, lingers=False):
     x, y = tab.middle(place(move))
     pen(tab, "mousePressed", x, y, is_down=True)
     if slide:
         pen(tab, "mouseMoved", x + slide, y, is_down=True)
     pen(tab, "mouseReleased", x + slide, y)
+    if lingers:
+        hover(tab, move)
     take_away(tab)
+
+
+def replay(tab, move, events):
+    """Sends events in an order that a touch screen's stylus has, and an emulated one doesn't."""
+    x, y = tab.middle(place(move))
+    for name in events.split():
+        tab.run(f"""document.querySelector({place(move)!r}).dispatchEvent(new PointerEvent({name!r}, {{
+          pointerType: "pen", pointerId: 1, isPrimary: true, clientX: {x}, clientY: {y},
+          buttons: {int(name in ("pointerdown", "pointermove"))}, bubbles: {int(name != "pointerleave")},
+        }}))""")
+    tab.draw()
 
 
 def shown(tab):
@@ -32,7 +47,49 @@ def shown(tab):
     return tab.tried(), *tab.texts(".score dd, .gaps dd")
 
 
+TAPS = {
+    "tap": tap,
+    "slide": lambda tab, move: tap(tab, move, slide=2),
+    "linger": lambda tab, move: tap(tab, move, lingers=True),
+    "leave before the click": lambda tab, move: replay(
+        tab, move, "pointerdown pointermove pointerup pointerleave click"
+    ),
+    "finger": lambda tab, move: tab.tap(place(move)),
+}
+
+
+def play_at_random(tab, steps):
+    """Compares the page with the rules after each step, and takes back each card that's placed."""
+    draw = random.Random(1)
+    tried, is_hovered, history = None, False, []
+    for _ in range(steps):
+        step = draw.choice([*TAPS, "hover", "hover", "take away", "scroll"])
+        move = draw.choice(["11", "27"])
+        history.append((step, move))
+        is_placed = step in TAPS and tried == move
+        if step in TAPS:
+            TAPS[step](tab, move)
+            tried, is_hovered = None if is_placed else move, False
+        elif step == "hover":
+            hover(tab, move)
+            tried, is_hovered = move, is_hovered or tried != move
+        else:
+            take_away(tab)
+            if step == "scroll":
+                replay(tab, move, "pointerdown pointermove pointercancel pointerleave")
+            tried, is_hovered = None if is_hovered else tried, False
+
+        expect(tab.standing()[1], "83" if is_placed else "84", history[-4:])
+        if is_placed:
+            tab.press("u")
+            tab.settle()
+        expect(tab.tried(), tried, history[-4:])
+
+
 with Browser() as browser:
+    with Tab(browser) as tab:
+        play_at_random(tab, steps=120)
+
     for slide in 0, 2:
         with Tab(browser) as tab:
             for move in "11", "27":

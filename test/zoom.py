@@ -12,7 +12,7 @@ NEAR_EDGE = (195, 271)
 
 
 def zoom_back(tab, button):
-    tab.call("Input.dispatchKeyEvent", type="keyDown", key="Escape")
+    tab.press("Escape")
     tab.settle()
     tab.tap(place("35"))
     tab.tap(place("35") if button == UNDO else "#beat-2")

@@ -155,6 +155,10 @@ class Tab:
         gap = self.run("document.elementFromPoint(%f, %f).id" % self.middle(".aim"))
         return "".join(str(int(number) + 1) for number in gap.split("-")[1:])
 
+    def press(self, key):
+        for kind in "keyDown", "keyUp":
+            self.call("Input.dispatchKeyEvent", type=kind, key=key)
+
     def finger_down(self, x, y):
         # This doesn't wait for an answer, so that a slow machine doesn't make it a long press.
         touch = {"type": "touchStart", "touchPoints": [{"x": x, "y": y}]}
