@@ -11,11 +11,11 @@ It's a page of HTML and SVG, written in Stet. Stet's pages are experimental, and
 
 ## Playing
 
-Point at a gap to try your card there, and click to place it. With a finger, tap to try and tap again to place. With a keyboard, use the arrows and Enter. A gap glows if your card would make a run there, and choosing one of the seven coming beats turns the rings to it. Their counts aren't estimates, but a later card's run can break up a run that was shown, and so bring the end sooner. Where the next card's dashed mark falls on a glow, it sits below the points, so that both can be read. The ? button explains the rest.
+Point at a gap to try your card there, and click to place it. With a finger or a stylus, tap to try and tap again to place. With a keyboard, use the arrows and Enter. A gap glows if your card would make a run there, and choosing one of the seven coming beats turns the rings to it. Their counts aren't estimates, but a later card's run can break up a run that was shown, and so bring the end sooner. Where the next card's dashed mark falls on a glow, it sits below the points, so that both can be read. The ? button explains the rest.
 
-A tap places a card only if it was already being tried in that gap when the touch began, and still is. Any other tap at most tries it, whatever is moving.
+A tap places a card only if it was already being tried in that gap when the touch began, and still is. Any other tap at most tries it, whatever is moving. A stylus that can hover also tries a card by pointing, as the mouse does, and then one tap places it.
 
-Looking ahead and coming back never places a card or changes the game. After "Back to now", the next press of Enter or Space places the card that's being tried. Back in the present, a card that the mouse tried stays tried only while the mouse is on its gap, and one that was tried with the keys or a finger stays.
+Looking ahead and coming back never places a card or changes the game. After "Back to now", the next press of Enter or Space places the card that's being tried. Back in the present, a card that the mouse or a hovering stylus tried stays tried only while that is on its gap, and one that was tried with the keys or a tap stays.
 
 The game, your records and your one best score for both games are kept in the browser, and outlast its crashing. A first visit plays deal 1 Until dawn, and a save from before there were two games is Endless. New game offers either game, with the current one chosen, and any numbered deal, or today's. Undo takes back one move for each press, as far as the deal, and doesn't lower the best score. There's no Redo, and Undo doesn't bring back a game that New game has replaced. All tabs share one game, and a tab that has missed another's save shows that save in place of making its own change.
 

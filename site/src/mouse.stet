@@ -1,4 +1,5 @@
 // Where the mouse is. The places can't hear it while "Back to now" covers them, so the page does.
+import browser
 import page
 import ./rules/run { Place }
 import ./views/geometry { floor_radius, is_in_sector }
@@ -6,8 +7,15 @@ import ./views/geometry { floor_radius, is_in_sector }
 // In pixels from the window's top left corner. It's none while the mouse is off the page.
 var position: (F64, F64)? = none
 
+// A stylus counts as the mouse while it hovers, and as a finger while it touches. Its pressure
+// can't tell those apart, since a light touch may have none.
+pub fn is_pointing(event: PointerEvent) -> Bool {
+  if not event.pen { return not event.touch }
+  browser.event_of(event.handle)?.as<MouseEvent>()?.buttons == 0
+}
+
 pub fn move(event: PointerEvent) {
-  if not event.touch { @position = (event.client_x, event.client_y) }
+  if is_pointing(event) { @position = (event.client_x, event.client_y) }
 }
 
 pub fn leave_page(event: PointerEvent) {

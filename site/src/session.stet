@@ -49,7 +49,7 @@ pub live is_new_record = @saved.is_new_record
 pub live is_save_set_aside = @saved.damage == :unread_game
 
 pub var games_started = 0
-var pointed: Place? = none
+pub var pointed: Place? = none
 var is_pointed_by_mouse = false
 
 // Whether the card has been tried in one gap ever since the latest touch began.

@@ -94,7 +94,8 @@ view Planning() {
   <p>
     "The coming beats happen just as they're shown, unless a card that you place later joins a "
     "run. A later card's run can break up a run that was shown, and so bring the end sooner. "
-    "Point at a gap to try your card there. With a finger, tap to try and tap again to place."
+    "Point at a gap to try your card there. With a finger or a stylus, tap to try and tap again "
+    "to place."
   </p>
 
   <details>

@@ -1,5 +1,6 @@
 // The unseen buttons that lie over the rings. They stay still while the cards turn beneath them.
 import ../keys
+import ../mouse
 import ../rules/run { Place }
 import ../session
 import ../touch
@@ -13,6 +14,17 @@ pub view Places() {
 
 view PlaceButton(place: Place) {
   live card = session.game.circle.card_at(place)
+
+  // A card that a stylus's tap tried has to stay, though the stylus hovers there as it's lifted.
+  fn hover(event: PointerEvent) {
+    if event.pen and session.pointed == place { return }
+    if mouse.is_pointing(event) { session.point_at(place, is_by_mouse: true) }
+  }
+
+  // A stylus can leave before its click comes, which mustn't let go of the card that it hovered.
+  fn hold(event: PointerEvent) {
+    if event.pen and session.pointed == place { session.point_at(place) }
+  }
 
   // A key places the card where it's seen, which the mouse may have moved from the focus.
   fn press_key(event: KeyEvent) {
@@ -30,11 +42,9 @@ view PlaceButton(place: Place) {
     tabindex={if place == keys.home { 0 } else { -1 }}
     on.keydown.enter={press_key(event)}
     on.keydown.space.prevent={press_key(event)}
-    on.pointermove={if not event.touch { session.point_at(place, is_by_mouse: true) }}
+    on.pointermove={hover(event)}
     on.pointerleave={if not event.touch { session.take_mouse_off(place) }}
-    // Having this handler keeps a mouse that slides while it's pressed on the place that it
-    // pressed.
-    on.pointerdown={}
+    on.pointerdown={hold(event)}
     on.click={touch.end_press(event, place)}
   />
 }
