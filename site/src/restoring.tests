@@ -156,6 +156,47 @@ test "what isn't a whole backup is refused, stays in the box and changes nothing
   expect bests(tab) == ["30", "none yet"] and stock_figures(tab)[0] == "83"
 }
 
+// A won game's backup, as mail broke it.
+const mailed: List<Text> = [
+  "circles1/until_dawn/1/22341536371536232325161335112231471131232433431642",
+  "231627361625174533364322364212455732253225144747442534343525545244313715",
+  "5556273517442734432536114241542526346246362553/1590/1-10-1590/new/169736",
+  "3988",
+]
+
+test "a backup that mail has wrapped is restored, and is shown as one line again" {
+  (indent, line_end) = each(("", "\n"), ("", "\r\n"), ("\t", "\n"), ("", " "))
+  tab = open_tab("/")
+  restore(tab, mailed.map(line => "{indent}{line}").join(line_end))
+  expect tab.texts(css(".ending :is(h2, .left, .total)"))
+    == ["It came out!", "10 cards left at dawn", "1,590 points"]
+  expect bests(tab) == ["1,590", "10 left, 1,590"]
+  open_backup(tab)
+  expect tab.value("Your backup") == mailed.join("") and tab.value("Your backup").size == 220
+}
+
+test "a wrapped backup that isn't whole is refused, and stays in the box with its line breaks" {
+  tab = open_dawn([])
+  place_card(tab, 2, 7)
+  for lines in [
+    mailed[..3].map(line => line),
+    [mailed[0], mailed[2], mailed[3]],
+    [mailed[0], mailed[2], mailed[1], mailed[3]],
+    mailed + mailed,
+    mailed.map(line => "> {line}"),
+    ["  ", "", " "],
+  ] {
+    paste_backup(tab, lines.join("\n"))
+    tab.click("Restore")
+    expect tab.is_visible(refusal) and tab.value(box) == lines.join("\n")
+    tab.click("Close")
+  }
+
+  tab.reload()
+  expect figures(tab)[0] == "30" and bests(tab) == ["30", "none yet"]
+  expect stock_figures(tab)[0] == "83"
+}
+
 // Deal 1 Until dawn, after game A and these moves.
 fn backup_of_a(moves: Str) -> Text {
   write_backup(
