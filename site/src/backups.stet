@@ -112,18 +112,26 @@ fn read_record(text: Str) -> (Deal, Result)? {
 
 // The page never runs what follows, which states the promises that span several calls.
 
-// Whatever the other browser had, it then has the very game, and as good a score and records.
-pub fn a_backup_is_restored(here: Saved, there: Saved) -> Saved? {
+// A text's characters, apart from its spaces, tabs and line breaks.
+spec fn printed(text: [u8]) -> List<Int> { utf8_chars(text).filter(is_printed) }
+
+spec fn is_printed(code: Int) -> Bool { not (Char.of(code) is some(c) and c.is_space()) }
+
+// However a backup was wrapped, and whatever the other browser had, that then has the very game,
+// and as good a score and records.
+pub fn a_backup_is_restored(here: Saved, pasted: Str, there: Saved) -> Saved? {
   require is_in_range(here)
-  claim result is some(restored)
-    and restored.replayed() == here.replayed()
-    and restored.best_score >= here.best_score
-    and none_is_worse(restored.records, here.records)
+  claim if printed(pasted) == printed(write_backup(here)) {
+    result is some(restored)
+      and restored.replayed() == here.replayed()
+      and restored.best_score >= here.best_score
+      and none_is_worse(restored.records, here.records)
+  }
 
   spec played = Saved { ..here, moves: here.replayed().moves }
   proof fields_read_back(played)
   proof nothing_is_trimmed(played)
-  there.with_backup(try read_backup(write_backup(here)))
+  there.with_backup(try read_backup(pasted))
 }
 
 // A backup that's cut short is never taken for a shorter one.

@@ -42,7 +42,7 @@ test "any game, best score and records read back from one line without spaces" (
   expect read_backup(line) == saved and line.bytes.all(byte => '!' <= byte <= '~')
 
   // The proofs are about calls that return, and this checks that they do.
-  expect a_backup_is_restored(saved, sample_save) is not none
+  expect a_backup_is_restored(saved, line, sample_save) is not none
   expect a_cut_backup_is_refused(saved, line[..line.size - 1])
 }
 
@@ -51,14 +51,51 @@ test "a damaged save's backup has just the game that the page showed" {
   expect read_backup(write_backup(damaged)) == Saved { moves: moves_of("27"), best_score: 30 }
 }
 
-test "spaces and line breaks are ignored around a backup, and not inside it" {
+test "spaces and line breaks are ignored around a backup, and inside it" {
   space = each("  ", "\n", " \r\n\t", "\u{a0}")
   for text in [space + sample, sample + space, space + sample + space] {
     expect read_backup(text) == sample_save
   }
 
-  expect read_backup(sample[..24] + space + sample[24..]) is none
+  expect read_backup(sample[..24] + space + sample[24..]) == sample_save
 }
+
+const spaces: List<Text> = [" ", "\t", "\n", "\r\n", "\u{c}", "\u{a0}", "\u{2028}", "\u{3000}"]
+
+// Each break is where it goes, and which kind of space it is.
+fn wrapped(line: Str, breaks: [(u8, u8)]) -> Text {
+  var text = ""
+  for at in 0..=line.size {
+    for (place, kind) in breaks {
+      if place % (line.size + 1) == at { text.add(spaces[kind % spaces.size]) }
+    }
+
+    if at < line.size { text.push(line[at]) }
+  }
+
+  text
+}
+
+test "however it's wrapped, a whole backup is read, and one that's cut or changed isn't" (
+  breaks: List<(u8, u8)>,
+  place: u8,
+) {
+  expect read_backup(wrapped(sample, breaks)) == sample_save
+
+  at = place % sample.size
+  (before, after) = (sample[..at], sample[at + 1..])
+  for line in [Text(before), before + after, "{before}x{after}"] {
+    expect read_backup(wrapped(line, breaks)) is none
+  }
+}
+
+test "any other character inside a backup is refused, even one that can't be seen" (drawn: Char) {
+  for c in [drawn, '\u{0}', '\u{ad}', '\u{200b}', '\u{feff}'] {
+    expect (read_backup("{sample[..24]}{c}{sample[24..]}") is none) == not c.is_space()
+  }
+}
+
+expect read_backup("\u{feff} {sample}\n\u{feff}") == sample_save
 
 test "other words are refused, even beside a backup" {
   text: Text =
