@@ -35,7 +35,7 @@ Choose Backup in New game, and copy the line that it shows. In the other browser
 - **A restored game is the very game that was backed up,** with the same rings, score and cards to come. If its last card is placed, it opens at its ending. Undo goes back through its moves as far as its deal, and doesn't undo the restore. It's saved like any other game, and shows in other tabs.
 - **Restore replaces the game, but never lowers the best score or makes a record worse.** Where this browser has done better than the backup, or has a record that the backup lacks, that's kept. A restored ending says "New record" only if it did when it was backed up, and this browser had none as good.
 - **Restore warns of replacing a game** just when New game does. A tab that has missed another's save restores nothing, says so, and keeps the text for another press.
-- **Anything but a whole backup is refused,** and stays in the box. That includes one that's cut short, has a move that can't be played, or was changed on the way, which a checksum shows. Spaces and line breaks are ignored before and after it, but not inside it.
+- **Anything but a whole backup is refused,** and stays in the box. That includes one that's cut short, has a move that can't be played, or was changed on the way, which a checksum shows. Spaces, tabs and line breaks are ignored, inside it or around it, so mail may wrap it. A no-break space counts as a space, and a ">" that quotes a line doesn't.
 - **Making a backup, pasting one or having text refused changes nothing.** Any closing beats go on meanwhile.
 
 ## The rules
@@ -81,7 +81,7 @@ These hold for every position. It isn't proved that the code never panics, or th
 - **What's shown on trying the last card is what happens,** with no exception: each beat's runs, points and gaps, the cards left and the result (`the_last_card_comes_true`). Unless it warns of the last gap, the sentence says "come out" just if 10 or fewer would be left (`on_aim`). The number that it prints is only tested.
 - **No save makes a deal's record worse, or the best score lower, than in the save that it follows.** A result becomes the record, and is called new, exactly when the deal has none as good, and it counts before the closing beats are shown (`Saved.with_game`, `enter`).
 - **Falling back on an earlier version's save never lowers the best score.** Nor does it change a record, replace a game that could be read, or change an undamaged save (`Saved.backed_by`).
-- **A backup restores the very game,** whatever the other browser had: the same deal, kind, moves, rings and score, and so the same cards to come. The restored best score and records are at least as good as those that were backed up (`a_backup_is_restored`). A backup that's cut short is always refused (`a_cut_backup_is_refused`).
+- **A backup restores the very game,** however it's wrapped and whatever the other browser had: the same deal, kind, moves, rings and score, and so the same cards to come. The restored best score and records are at least as good as those that were backed up (`a_backup_is_restored`). A backup that's cut short is always refused, wrapped or not (`a_cut_backup_is_refused`, `without_spaces`).
   - Both proofs are for saves with no score below 0 and no record above 41 cards. That the page has no others is only tested.
 - **A restore never lowers the best score or makes a record worse, and makes none up.** The best score is the highest of this browser's, the backup's and the restored game's. Each record is at least as good as this browser's and the backup's, and is one of those or the restored game's result. That result is called a new record exactly when the backup calls it one, and this browser has none as good (`Saved.with_backup`).
   - It isn't proved that the restored game's result becomes a record if the backup lacks it. A backup that the page made already has that record, or a better one.
@@ -93,7 +93,7 @@ These hold for every position. It isn't proved that the code never panics, or th
 - Shuffling, and that each deal gives the first card a run to make.
 - The page itself, on three to six rings: the drawing of the present and of coming beats, the marks and that they don't cover each other, the figures, the words "too late" and the other sentences, the mouse, touch and keys, coming back to now, Undo, saving, damaged saves, the best score, two tabs at once and that neither writes over the other's save, keys that are held or pressed twice, and small screens. The test of a crash only takes away the storage that one may lose.
 - Until dawn on the page: choosing a game, the pace of the closing beats, skipping them, the ending and putting it aside, showing records, and counting the deals that have come out.
-- Backups on the page: that making one, pasting one or having one refused changes nothing, Copy, the warning, Undo after a restore, other tabs, the focus and phones. So are ignoring the spaces around a backup, and that the checksum shows a changed character. A browser's refusal to copy is faked.
+- Backups on the page: that making one, pasting one or having one refused changes nothing, Copy, the warning, Undo after a restore, other tabs, the focus and phones. So is that the checksum shows a changed character, or lines that are lost or swapped. A browser's refusal to copy is faked.
 - How the page shows rare beats: rival runs that tie or don't, two runs on one spoke, and a run of six. site/src/rules/recordings.tests has real games that reach them. A change to the shuffle would break those, as it would players' saves.
 
 No test checks how the animations look or how the sounds sound.
@@ -101,7 +101,7 @@ No test checks how the animations look or how the sounds sound.
 ## What's checked at run time
 
 - A save's deal and places have to be in range, and its kind of game known, or its game is set aside. The next save keeps a copy of that text under the key "widening-circles.unread".
-- Text is restored only if it's just what the page would write for what was read from it, checksum included, its scores and records are in range, and all its moves can be played (`read_backup`). The checksum shows accidents, and doesn't stop anyone from making up a backup.
+- Text is restored only if, apart from its spaces, it's just what the page would write for what was read from it, checksum included, its scores and records are in range, and all its moves can be played (`read_backup`). The checksum shows accidents, and doesn't stop anyone from making up a backup.
 - A card can only be tried or put in a gap, and no index may be out of range or sum overflow. The code panics otherwise.
 
 ## The code

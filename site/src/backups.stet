@@ -19,17 +19,33 @@ pub fn write_backup(saved: Saved) -> Text {
   write_fields(Saved { ..saved, moves: saved.replayed().moves })
 }
 
-// It's none unless the text is a whole backup.
+// It's none unless the text is a whole backup, which may have been wrapped.
 pub fn read_backup(text: Str) -> Saved? {
-  claim if result is some(saved) { write_fields(saved) == unicode.trim(text) }
+  claim if result is some(saved) { write_fields(saved) == unwrapped(text) }
   claim if result is some(saved) { saved.replayed().moves == saved.moves and is_in_range(saved) }
 
-  line = unicode.trim(text)
+  line = unwrapped(text)
   saved = try read_fields(line)
 
   // Writing it again checks the form's name and the checksum, and that nothing was skipped.
   if write_fields(saved) != line or saved.replayed().moves != saved.moves { return none }
   saved
+}
+
+// Trimming also drops a byte order mark from either end.
+fn unwrapped(text: Str) -> Text { unicode.trim(without_spaces(text)) }
+
+fn without_spaces(text: Str) -> Text {
+  claim utf8_chars(result) == printed(text)
+
+  var kept = ""
+  for c in text.chars {
+    invariant utf8_chars(kept) + printed(_rest) == printed(text)
+
+    if not c.is_space() { kept.push_char(c) }
+  }
+
+  kept
 }
 
 fn write_fields(saved: Saved) -> Text {
@@ -65,7 +81,7 @@ spec fn spells(digits: [u8], moves: [Place]) -> Bool {
 }
 
 fn write_moves(moves: [Place]) -> Text {
-  claim spells(result, moves) and not result.has('/')
+  claim spells(result, moves) and not result.has('/') and is_plain(result)
 
   var digits = ""
   for place in moves {
@@ -121,25 +137,27 @@ spec fn is_printed(code: Int) -> Bool { not (Char.of(code) is some(c) and c.is_s
 // and as good a score and records.
 pub fn a_backup_is_restored(here: Saved, pasted: Str, there: Saved) -> Saved? {
   require is_in_range(here)
-  claim if printed(pasted) == printed(write_backup(here)) {
-    result is some(restored)
-      and restored.replayed() == here.replayed()
-      and restored.best_score >= here.best_score
-      and none_is_worse(restored.records, here.records)
+  claim if write_backup(here) returns line {
+    if printed(pasted) == printed(line) {
+      result is some(restored)
+        and restored.replayed() == here.replayed()
+        and restored.best_score >= here.best_score
+        and none_is_worse(restored.records, here.records)
+    }
   }
 
   spec played = Saved { ..here, moves: here.replayed().moves }
   proof fields_read_back(played)
-  proof nothing_is_trimmed(played)
+  proof a_line_is_unwrapped(played, pasted)
   there.with_backup(try read_backup(pasted))
 }
 
-// A backup that's cut short is never taken for a shorter one.
+// A backup that's cut short is never taken for a shorter one, however it's wrapped.
 pub fn a_cut_backup_is_refused(saved: Saved, text: Str) -> Bool {
   require is_in_range(saved)
   claim result
 
-  (line, start) = (write_backup(saved), unicode.trim(text))
+  (line, start) = (write_backup(saved), unwrapped(text))
   if start == line or not line.starts_with(start) { return true }
   found = read_backup(text) else return true
   proof a_line_has_whole_shape(Saved { ..saved, moves: saved.replayed().moves })

@@ -111,6 +111,55 @@ proof fn nothing_is_trimmed(saved: Saved) {
   claim unicode.trim(write_fields(saved)) == write_fields(saved)
 }
 
+spec fn is_plain(line: [u8]) -> Bool {
+  every byte in line { '!' <= byte <= '~' }
+}
+
+proof fn joined_parts_are_plain(parts: [[u8]], separator: [u8]) {
+  require is_plain(separator), every part in parts { is_plain(part) }
+  claim is_plain(parts.join(separator))
+
+  if parts.size > 1 { joined_parts_are_plain(parts[..parts.size - 1], separator) }
+}
+
+proof fn a_record_is_plain(deal: Deal, record: Result) {
+  claim is_plain(write_record(deal, record))
+}
+
+proof fn records_are_plain(records: Records) {
+  claim is_plain(write_records(records))
+
+  spec pairs = records.entry_list()
+  spec entries = records.map((deal, record) => write_record(deal, record))
+  prove every i, entry in entries { is_plain(entry) } by {
+    a_record_is_plain(pairs[i].key, pairs[i].value)
+  }
+
+  joined_parts_are_plain(entries, ",")
+}
+
+proof fn a_line_is_plain(saved: Saved) {
+  claim is_plain(write_fields(saved))
+
+  records_are_plain(saved.records)
+}
+
+proof fn plain_text_is_all_printed(line: [u8]) {
+  require is_plain(line)
+  claim printed(line) == utf8_chars(line)
+
+  if line.size > 0 { plain_text_is_all_printed(line[1..]) }
+}
+
+proof fn a_line_is_unwrapped(saved: Saved, text: Str) {
+  claim if printed(text) == printed(write_fields(saved)) { unwrapped(text) == write_fields(saved) }
+
+  a_line_is_plain(saved)
+  plain_text_is_all_printed(write_fields(saved))
+  utf8_back(without_spaces(text), write_fields(saved))
+  nothing_is_trimmed(saved)
+}
+
 proof fn slashes_lie_between_parts(line: [u8]) {
   claim line.count_of('/') == line.parts('/').size - 1
 
