@@ -66,6 +66,36 @@ def contrasts_of_marks(tab, theme):
         }}""")
 
 
+def expect_every_edge_to_show(tab, scene):
+    """Wherever two neighboring pixels of the rings differ in the usual look, they do in each theme.
+
+    The pairs are summed by how clear they usually are, so that cards can't make up for faint marks.
+    """
+    for theme in "light", "dark", "usual":
+        set_theme(tab, theme)
+        take_picture(tab, theme)
+    for theme in "light", "dark":
+        shares = tab.run(f"""{{
+          const floor = document.querySelector("#floor").getBoundingClientRect()
+          const radius = Math.min(floor.width, floor.height) / 2 - 2
+          const sums = [1.1, 1.3, 2, 4].map(least => ({{least, usual: 0, kept: 0}}))
+          pictures.usual.forEach((_, i) => {{
+            const x = i % innerWidth - floor.x - floor.width / 2
+            const y = Math.floor(i / innerWidth) - floor.y - floor.height / 2
+            if (Math.hypot(x, y) > radius) return
+            for (const next of [i + 1, i + innerWidth]) {{
+              const usual = contrast(pictures.usual[i], pictures.usual[next])
+              const sum = sums.findLast(it => usual >= it.least)
+              if (!sum) continue
+              sum.usual += usual - 1
+              sum.kept += Math.min(usual, contrast(pictures.{theme}[i], pictures.{theme}[next])) - 1
+            }}
+          }})
+          sums.map(it => it.kept / it.usual)
+        }}""")
+        assert min(shares) >= SHARE_OF_USUAL, (scene, theme, [round(it, 2) for it in shares])
+
+
 def restore(tab, backup):
     tab.tap(".tools .new")
     tab.run("[...document.querySelectorAll('dialog button')].find(it => it.textContent == 'Backup').click()")
@@ -92,3 +122,17 @@ with Browser() as browser:
                 found = zip(MARKS, contrasts_of_marks(tab, theme), usual)
                 faint = [f"{mark}: {a:.2f}, from {b:.2f}" for mark, a, b in found if a < SHARE_OF_USUAL * b]
                 expect(faint, [], (theme, size))
+
+    with Tab(browser) as tab:
+        tab.run(HELPERS)
+        tab.tap(place("22"))
+        tab.wait_for(".follow-up")
+        expect_every_edge_to_show(tab, "three rings, with the next card's marks")
+        restore(tab, WON)
+        tab.press("u")
+        tab.settle()
+        tab.tap(place("53"))
+        expect_every_edge_to_show(tab, "six rings, with the last card tried")
+        tab.tap("#beat-3")
+        tab.wait_for(".late-light")
+        expect_every_edge_to_show(tab, "a coming beat's runs")
