@@ -53,17 +53,14 @@ def set_opacity(tab, selector, opacity):
 
 
 def contrasts_of_marks(tab, theme):
-    """Each mark's mean contrast with what's there when it's hidden."""
+    """Each mark's contrast with what's there when it's hidden, summed over its pixels."""
     set_theme(tab, theme)
     take_picture(tab, theme)
     for mark in MARKS:
         set_opacity(tab, mark, "0")
         take_picture(tab, "hidden")
         set_opacity(tab, mark, "")
-        yield tab.run(f"""{{
-          const ratios = pictures.{theme}.map((it, i) => contrast(it, pictures.hidden[i])).filter(it => it > 1.01)
-          ratios.reduce((a, b) => a + b, 0) / Math.max(ratios.length, 1)
-        }}""")
+        yield tab.run(f"pictures.{theme}.reduce((sum, it, i) => sum + contrast(it, pictures.hidden[i]) - 1, 0)")
 
 
 def expect_every_edge_to_show(tab, scene):
@@ -117,10 +114,10 @@ with Browser() as browser:
             tab.tap(place("53"))
             expect(tab.texts(", ".join(MARKS[-2:])), ["+70", "−30"], "the glows at 12 and 13")
             usual = list(contrasts_of_marks(tab, "usual"))
-            assert min(usual) > 1.1, f"A mark wasn't drawn: {usual}"
+            assert min(usual) > 10, f"A mark wasn't drawn: {usual}"
             for theme in "light", "dark":
                 found = zip(MARKS, contrasts_of_marks(tab, theme), usual)
-                faint = [f"{mark}: {a:.2f}, from {b:.2f}" for mark, a, b in found if a < SHARE_OF_USUAL * b]
+                faint = [f"{mark}: {a / b:.0%}" for mark, a, b in found if a < SHARE_OF_USUAL * b]
                 expect(faint, [], (theme, size))
 
     with Tab(browser) as tab:

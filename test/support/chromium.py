@@ -35,7 +35,11 @@ class Browser:
         self.server = http.server.ThreadingHTTPServer(("127.0.0.1", 0), handler)
         threading.Thread(target=self.server.serve_forever, daemon=True).start()
         self.profile = tempfile.TemporaryDirectory(ignore_cleanup_errors=True)
-        flags = ["--headless", "--remote-debugging-pipe", f"--user-data-dir={self.profile.name}"]
+        flags = ["--headless", "--hide-scrollbars", "--remote-debugging-pipe"]
+        flags.append(f"--user-data-dir={self.profile.name}")
+
+        # Redrawing only what changed smooths edges differently from one screenshot to the next.
+        flags.append("--disable-partial-raster")
 
         # Chromium has no sandbox for root. It opens nothing but this project's page.
         if os.geteuid() == 0:
@@ -132,8 +136,11 @@ class Tab:
         self.run(f"document.getAnimations().forEach(a => {{ a.pause(); a.currentTime = {milliseconds} }})")
 
     def settle(self):
+        """Ends every animation but the lamp's flicker, which has no end, and is held still."""
         self.draw()
-        self.hold_animations_at(10_000)
+        self.run("""for (const it of document.getAnimations()) {
+          if (it.effect.getComputedTiming().endTime < Infinity) it.finish(); else it.pause()
+        }""")
         self.draw()
 
     def texts(self, selector):
