@@ -15,6 +15,8 @@ Point at a gap to try your card there, and click to place it. With a finger or a
 
 A tap places a card only if it was already being tried in that gap when the touch began, and still is. Any other tap at most tries it, whatever is moving. A stylus that can hover also tries a card by pointing, as the mouse does, and then one tap places it.
 
+In a high-contrast theme, light or dark, the rings keep a dark ground, so that what's drawn on them is as easy to see as usual.
+
 Looking ahead and coming back never places a card or changes the game. After "Back to now", the next press of Enter or Space places the card that's being tried. Back in the present, a card that the mouse or a hovering stylus tried stays tried only while that is on its gap, and one that was tried with the keys or a tap stays.
 
 The game, your records and your one best score for both games are kept in the browser, and outlast its crashing. A first visit plays deal 1 Until dawn, and a save from before there were two games is Endless. New game offers either game, with the current one chosen, and any numbered deal, or today's. Undo takes back one move for each press, as far as the deal, and doesn't lower the best score. There's no Redo, and Undo doesn't bring back a game that New game has replaced. All tabs share one game, and a tab that has missed another's save shows that save in place of making its own change.

@@ -50,6 +50,11 @@ h2, .player dt {
 /* No spoke points at the floor's top corners, so a button there covers no card. */
 .corner { position: absolute; top: 0; right: 0.4rem; border: 1px solid #f6c15b66; border-radius: 1rem; color: var(--gold); font-size: 0.8rem }
 
+/* A high-contrast theme leaves a pressed button its own pale colors, unless it's told not to. */
+@media (forced-colors: active) {
+  main.dark :is(.beat, .icon)[aria-pressed="true"] { forced-color-adjust: auto; border: 3px solid Highlight }
+}
+
 /* A ring that's new spreads out from the lamp. */
 @keyframes unfold {
   from { opacity: 0; scale: 0.85 }

@@ -32,6 +32,11 @@ p { margin: 0 }
   color: var(--dusk);
 }
 
+/* A high-contrast theme drops a gradient, which would leave its text on the dark rings. */
+@media (forced-colors: active) {
+  .won { background: Canvas }
+}
+
 .won h2 { color: #8f1d4f; font: 700 1.7em/1.2 var(--font-heading); letter-spacing: 0; text-transform: none }
 .won .total { color: #7a2f10; font-size: 2.2em }
 .won .primary { background: var(--dusk); color: var(--gold) }

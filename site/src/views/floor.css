@@ -9,6 +9,13 @@ svg {
   -webkit-tap-highlight-color: transparent;
 }
 
+/* A high-contrast theme replaces the page's dark sky, and leaves the drawing's colors alone. */
+.night { fill: none }
+
+@media (forced-colors: active) {
+  .night { fill: #2e1630 }
+}
+
 .zoom { transition: scale calc(var(--turn) * 2.5) var(--sway) }
 .spoke { stroke: var(--gold); stroke-opacity: 0.3; stroke-width: 1.5 }
 .ground { transition: opacity var(--turn) }

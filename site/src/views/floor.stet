@@ -21,6 +21,7 @@ pub view Floor() {
     session.beats_ahead == 0 and not session.play.running and session.game.awaits_card()
 
   <svg id="floor" viewBox="-500 -500 1000 1000" role="group" aria-label="The rings">
+    <circle class="night" r="500"/>
     <g class="zoom" style.scale="{500.0 / floor_radius(@rings.size)}">
       <Ground/>
       <Lights/>
