@@ -1,7 +1,8 @@
 import random
 import test_tabs { BrowserTab, css, open_tab, wait }
 import ./playing {
-  drawn_rings, figures, gap, open_after, open_recording, pictured, place_card, says,
+  bests, drawn_rings, figures, gap, open_after, open_recording, pictured, place_card, says,
+  stock_figures,
 }
 import ./rules/game { Game }
 import ./rules/recordings { run_of_six }
@@ -151,6 +152,31 @@ test "a save whose game can't be read keeps its best score, and the page says so
   place_card(tab, 2, 7)
   tab.reload()
   expect standing(tab) == ["Deal 1", "30", "900"] and not says_unreadable(tab)
+}
+
+test "a save with a move on a ring that isn't open is set aside, and keeps its best and records" {
+  moves = `[{"ring":1,"spoke":6},{"ring":5,"spoke":0},{"ring":0,"spoke":0}]`
+  rest = `"best_score":900,"records":[[1,{"cards_left":12,"score":800}]]}`
+  text = `{"deal":1,"mode":"until_dawn","moves":` + "{moves},{rest}"
+  tab = open_with_saves(text)
+  expect tab.texts(css(".mode, .deal, .score dd")) == ["Until dawn", "Deal 1", "0"]
+  expect stock_figures(tab)[0] == "84" and bests(tab) == ["900", "12 left, 800"]
+  expect says_unreadable(tab)
+
+  place_card(tab, 2, 7)
+  tab.reload()
+  expect figures(tab)[0] == "30" and bests(tab) == ["900", "12 left, 800"]
+  expect not says_unreadable(tab) and tab.stored(:unsent, "widening-circles.unread") == text
+}
+
+test "a save with a move onto a card is set aside, and one with a move into a gap isn't" {
+  (move, title, score, is_set_aside) = each(
+    (`{"ring":0,"spoke":1}`, "Until dawn", "0", true),
+    (`{"ring":1,"spoke":6}`, "Endless", "30", false),
+  )
+  tab = open_with_saves(`{"deal":1,"moves":[` + move + `],"best_score":900}`)
+  expect tab.texts(css(".mode")) == [title] and standing(tab) == ["Deal 1", score, "900"]
+  expect says_unreadable(tab) == is_set_aside
 }
 
 test "a save whose best score is bad keeps its game, and takes its score as the best" {
