@@ -2,7 +2,7 @@
 import json { Json }
 import ./rules/cards { Deal }
 import ./rules/dawn { Mode, Result, stock_size }
-import ./rules/game { Game }
+import ./rules/game { Game, are_legal }
 import ./rules/records { Records, better_of, enter, is_no_worse, is_possible, none_is_worse }
 import ./rules/run { Place }
 
@@ -80,9 +80,16 @@ pub fn Saved.with_backup(self, backup: Saved) -> Saved {
 // The game, the best score and each record are read separately, so that damage to one costs no
 // other.
 pub fn read_save(text: Str) -> Saved? {
-  // Well-formed means what it does to a browser, which takes the last of a repeated name.
-  options = json.Options { allow_duplicates: true, keep_deeper_raw: true }
-  save = json.parse_with(text, options) catch _ { return set_aside }
+  // The page shows every move that was saved, or else says that the game was set aside.
+  claim result is some(saved) and match legal_game_in(text) {
+    some(game) => saved.damage != :unread_game
+      and saved.deal == game.deal
+      and saved.mode == game.mode
+      and saved.moves == game.moves
+    none => saved.damage == :unread_game and saved.moves.is_empty()
+  }
+
+  save = parsed(text) else return set_aside
   var saved = game_in(save) else set_aside
   saved.records = records_in(save)
   saved.is_new_record = save.at("is_new_record").as_bool() == true
@@ -101,6 +108,17 @@ pub fn read_save(text: Str) -> Saved? {
 
 pub fn Saved.replayed(self) -> Game { Game(@deal, mode: @mode).after(@moves).after_closing() }
 
+spec fn legal_game_in(text: Str) -> Saved? {
+  game = try game_in(try parsed(text))
+  if are_legal(Game(game.deal, mode: game.mode), game.moves) { game } else { none }
+}
+
+// Well-formed means what it does to a browser, which takes the last of a repeated name.
+fn parsed(text: Str) -> json.Doc? {
+  options = json.Options { allow_duplicates: true, keep_deeper_raw: true }
+  json.parse_with(text, options) catch _ { return none }
+}
+
 fn game_in(save: json.Doc) -> Saved? {
   if save.root().as_object() is none { return none }
   var game = try json.Tree.read_json("\{}")
@@ -109,7 +127,8 @@ fn game_in(save: json.Doc) -> Saved? {
     _ = game.put(name, field.tree() catch _ { return none })
   }
 
-  json.try_decode<Saved>(game.json())
+  listed = try json.try_decode<Saved>(game.json())
+  Saved { deal: listed.deal, mode: listed.mode, moves: listed.moves }
 }
 
 fn records_in(save: json.Doc) -> Records {

@@ -66,6 +66,43 @@ test "a saved game's result still counts if its record and the best score are lo
   expect saved.records.get(1) == record and saved.best_score == 1590
 }
 
+test "whichever move of a save is changed, its game is read in full or else set aside" (
+  mode: Mode,
+  length: u8,
+  at: u8,
+  place: Place,
+) {
+  // The longest has one move more than Until dawn has cards.
+  var moves = game_a.moves() + moves_of("53 62")
+  moves.truncate(1 + length % moves.size)
+  moves[at % moves.size] = place
+  var game = Game(1, mode: mode)
+  var is_sound = true
+  for move in moves { is_sound = game.play(move) and is_sound }
+
+  records = records_of([(7, 12, 800)])
+  written = Saved { mode, moves, best_score: 9000, records }
+  saved = read_back(json.encode(written))
+  if is_sound {
+    expect saved.replayed() == game.after_closing() and saved.damage is none
+  } else {
+    expect saved == Saved { mode: :until_dawn, best_score: 9000, records, damage: :unread_game }
+  }
+}
+
+test "a move that can't be played is like one off the rings, with any best score or earlier save" {
+  // On a card, on a ring that isn't open, and after the last card.
+  moves = each(moves_of("12"), moves_of("27 61 11"), game_a.moves() + moves_of("53 62"))
+  rest =
+    each("}", `,"best_score":"x"}`, `,"best_score":70,"records":[[7,{"cards_left":9,"score":80}]]}`)
+  start = `{"mode":"until_dawn","moves":`
+  unplayable = read_back(start + json.encode(moves) + rest)
+  off_the_rings = read_back(start + `[{"ring":9,"spoke":0}]` + rest)
+  for earlier in [first_visit, Saved { deal: 5, best_score: 900 }] {
+    expect unplayable.backed_by(earlier) == off_the_rings.backed_by(earlier)
+  }
+}
+
 // Each result is a deal, its cards left and its score.
 fn records_of(results: [(Deal, Int, Int)]) -> Records {
   Map.of(results, ((deal, cards_left, score)) => (deal, Result { cards_left, score }))
