@@ -23,7 +23,7 @@ The game, your records and your one best score for both games are kept in the br
 
 A best score that can be read is never lowered or lost, even from a damaged save:
 
-- If a save's game can't be read, it's set aside, and the page says so under the rings until the next save. Play starts from an earlier version's save if there is one, and otherwise from deal 1 Until dawn.
+- If a save's game can't be read, it's set aside, and the page says so under the rings until the next save. That includes a game with any move that can't be played: onto a card, on a ring that isn't open, or after the game's last. Play starts from an earlier version's save if there is one, and otherwise from deal 1 Until dawn.
 - Its best score is kept if the save is well-formed JSON, and the score is a whole number from 0 up that fits in 64 bits. Nothing is taken from a save that isn't well-formed.
 - If only the best score is bad or missing, the game is kept, and its score becomes the best, or a record's score if that's higher.
 - With either kind of damage, a higher best score in an earlier version's save is taken instead. A sound save takes nothing from that one.
@@ -65,7 +65,7 @@ Endless has only the rules above. Until dawn adds these:
 
 ## What's proved
 
-These hold for every position. It isn't proved that the code never panics, or that dealing ends. The proofs cover the rules, and not the page around them: what it passes to the rules, what it draws, and how it reads and stores a save are only tested.
+These hold for every position. It isn't proved that the code never panics, or that dealing ends. The proofs cover the rules, and not the page around them: what it passes to the rules, what it draws, and how it decodes and stores a save are only tested.
 
 - **Turning a ring never changes the order of its cards.** On a beat, each card either leaves in a run or lands where its ring's pace takes it, and none appears from nowhere (`turning_keeps_the_order`, `Circle.step`). Every ring moves, and no two move together (`each_ring_has_its_own_pace`). That the paces are those above is only tested.
 - **The longest run wins a shared card, and then the one nearest the lamp.** Only runs leave, and no two that leave share a card. A run is passed over only if it loses a card to such a winner, and none is left standing (`runs_to_clear`, `a_run_is_in_rank_order`, `no_run_is_left_standing`).
@@ -82,6 +82,7 @@ These hold for every position. It isn't proved that the code never panics, or th
 - **The game comes out exactly when its closing beats leave 10 cards or fewer.** Six closing beats follow a last card that leaves a gap. The result is the number of cards on the rings after the sixth, and the score. A full circle has no closing beats and no result (`Game.after_closing`, `Game.result_at_dawn`, `Result.comes_out`).
 - **What's shown on trying the last card is what happens,** with no exception: each beat's runs, points and gaps, the cards left and the result (`the_last_card_comes_true`). Unless it warns of the last gap, the sentence says "come out" just if 10 or fewer would be left (`on_aim`). The number that it prints is only tested.
 - **No save makes a deal's record worse, or the best score lower, than in the save that it follows.** A result becomes the record, and is called new, exactly when the deal has none as good, and it counts before the closing beats are shown (`Saved.with_game`, `enter`).
+- **A saved game is read in full, or else marked as set aside.** It keeps its deal, its kind and all its moves exactly when each of them can be played (`read_save`). Finding those in the save's text, and showing the message, are only tested.
 - **Falling back on an earlier version's save never lowers the best score.** Nor does it change a record, replace a game that could be read, or change an undamaged save (`Saved.backed_by`).
 - **A backup restores the very game,** however it's wrapped and whatever the other browser had: the same deal, kind, moves, rings and score, and so the same cards to come. The restored best score and records are at least as good as those that were backed up (`a_backup_is_restored`). A backup that's cut short is always refused, wrapped or not (`a_cut_backup_is_refused`, `without_spaces`).
   - Both proofs are for saves with no score below 0 and no record above 41 cards. That the page has no others is only tested.
@@ -102,7 +103,7 @@ No test checks how the animations look or how the sounds sound.
 
 ## What's checked at run time
 
-- A save's deal and places have to be in range, and its kind of game known, or its game is set aside. The next save keeps a copy of that text under the key "widening-circles.unread".
+- A save's deal and places have to be in range, its kind of game known and each of its moves legal, or its game is set aside. The next save keeps a copy of that text under the key "widening-circles.unread".
 - Text is restored only if, apart from its spaces, it's just what the page would write for what was read from it, checksum included, its scores and records are in range, and all its moves can be played (`read_backup`). The checksum shows accidents, and doesn't stop anyone from making up a backup.
 - A card can only be tried or put in a gap, and no index may be out of range or sum overflow. The code panics otherwise.
 

@@ -15,7 +15,7 @@ import ./saves { Saved }
 part proofs/backups
 
 pub fn write_backup(saved: Saved) -> Text {
-  // A damaged save can list moves beyond those that the page played.
+  // Nothing in its type stops a Saved from listing a move that can't be played.
   write_fields(Saved { ..saved, moves: saved.replayed().moves })
 }
 

@@ -46,7 +46,7 @@ test "any game, best score and records read back from one line without spaces" (
   expect a_cut_backup_is_refused(saved, line[..line.size - 1])
 }
 
-test "a damaged save's backup has just the game that the page showed" {
+test "a backup has no note of damage, and no move that can't be played" {
   damaged = Saved { moves: moves_of("27 61 11"), best_score: 30, damage: :bad_best_score }
   expect read_backup(write_backup(damaged)) == Saved { moves: moves_of("27"), best_score: 30 }
 }

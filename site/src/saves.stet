@@ -91,6 +91,7 @@ pub fn read_save(text: Str) -> Saved? {
 
   save = parsed(text) else return set_aside
   var saved = game_in(save) else set_aside
+  if saved.replayed().moves != saved.moves { saved = set_aside }
   saved.records = records_in(save)
   saved.is_new_record = save.at("is_new_record").as_bool() == true
 

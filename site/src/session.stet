@@ -1,4 +1,5 @@
 // The game that's being played, and what the player can do to it.
+import json
 import storage
 import ./backups { write_backup }
 import ./mouse
@@ -170,6 +171,9 @@ fn store(following: Saved) -> Bool {
 // A slot only keeps such a copy of text that it gets nothing from, and `read_save` always answers.
 fn keep_unread_game() {
   text = Storage.get(:unsent, save_key) else return
+
+  // Reading a save replays its game, which a move needn't wait for if it's the one being played.
+  if not @is_save_set_aside and text == json.encode(@latest_save.value) { return }
   if read_save(text)?.damage == :unread_game { _ = Storage.set(:unsent, "{save_key}.unread", text) }
 }
 

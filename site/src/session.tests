@@ -110,21 +110,21 @@ test "the game goes on when it can't be saved" {
   expect figures(tab)[..2] == ["30", "16"]
 }
 
-test "a damaged save is played as far as it makes sense" {
-  (text, gaps) = each(
-    ("nonsense", "15"),
-    (`{"deal":1,"moves":[{"ring":9,"spoke":0}]}`, "15"),
-    (`{"deal":1,"moves":[{"ring":1,"spoke":6},{"ring":5,"spoke":0},{"ring":0,"spoke":0}]}`, "17"),
+test "a damaged save gives way to a fresh deal, which can be played" {
+  text = each(
+    "nonsense",
+    `{"deal":1,"moves":[{"ring":9,"spoke":0}]}`,
+    `{"deal":1,"moves":[{"ring":1,"spoke":6},{"ring":5,"spoke":0},{"ring":0,"spoke":0}]}`,
   )
   tab = open_tab("/")
   tab.store(:unsent, "widening-circles", text)
   tab.reload()
-  expect figures(tab)[1] == gaps
+  expect figures(tab)[1] == "15"
 
   // It isn't mistaken for another tab's newer save, which would stop the game from going on.
   place_card(tab, 1, 1)
   tab.reload()
-  expect figures(tab)[1].to_int() == gaps.to_int().map(count => count - 1)
+  expect figures(tab)[1] == "14"
 }
 
 // `earlier` is what an earlier version of the page left.
