@@ -5,7 +5,7 @@ A patience game on rings that turn around a lamp, each at its own pace. Put the 
 It's a page of HTML and SVG, written in Stet. Stet's pages are experimental, and this one has only been tried in Chromium.
 
     stet run --watch    # serves the page, and prints its address
-    stet test
+    stet test           # with --scripts, also those in test/, which need Python 3
     stet prove
     stet release        # writes the site to site/dist
 
@@ -35,7 +35,7 @@ Choose Backup in New game, and copy the line that it shows. In the other browser
 
 - **A backup** holds the game that's being played, the best score and the records, but not the sound setting. Copy says whether it worked. If another tab plays on, the line follows, and no longer says that it was copied.
 - **A restored game is the very game that was backed up,** with the same rings, score and cards to come. If its last card is placed, it opens at its ending. Undo goes back through its moves as far as its deal, and doesn't undo the restore. It's saved like any other game, and shows in other tabs.
-- **Restore replaces the game, but never lowers the best score or makes a record worse.** Where this browser has done better than the backup, or has a record that the backup lacks, that's kept. A restored ending says "New record" only if it did when it was backed up, and this browser had none as good.
+- **Restore replaces the game, but never lowers the best score or makes a record worse.** Where this browser has done better than the backup, or has a record that the backup lacks, that's kept. A friend's backup, or a made-up one, counts like any other. A restored ending says "New record" only if it did when it was backed up, and this browser had none as good.
 - **Restore warns of replacing a game** just when New game does. A tab that has missed another's save restores nothing, says so, and keeps the text for another press.
 - **Anything but a whole backup is refused,** and stays in the box. That includes one that's cut short, has a move that can't be played, or was changed on the way, which a checksum shows. Spaces, tabs and line breaks are ignored, inside it or around it, so mail may wrap it. A no-break space counts as a space, and a ">" that quotes a line doesn't.
 - **Making a backup, pasting one or having text refused changes nothing.** Any closing beats go on meanwhile.
@@ -61,7 +61,7 @@ Endless has only the rules above. Until dawn adds these:
 - **The coming beats** count no card as placed once the stock has run out, and "too late" and the glows follow those counts. Closing beats are marked, unless the gaps would run out before them. Trying the last card also says how many cards would be left and whether the game would come out, unless it fills the last gap.
 - **Undo** takes back the last card and all of its closing beats with one press.
 - **Each deal's record** is its best result, won or lost: fewest cards left, and then highest score. An equal result isn't a new record, and a full circle sets none. A result counts, for the record and the best score, from the moment the last card is placed, so New game no longer warns of replacing the game then. The ending says that a record is new, even after a reload.
-- **A record never gets worse.** It outlasts Undo, new games, restores, reloads and play in another tab, unless that tab still runs the page from before Until dawn, whose saves have no records. It's shown while its deal is played Until dawn, and in New game, which also counts the deals that have come out.
+- **A record never gets worse.** It outlasts Undo, new games, restores, reloads and play in another tab. The limit is going back to the version from before Until dawn, whose saves have no records: playing in that loses them. A record is shown while its deal is played Until dawn, and in New game, which also counts the deals that have come out.
 
 ## What's proved
 
@@ -97,6 +97,8 @@ These hold for every position. It isn't proved that the code never panics, or th
 - The page itself, on three to six rings: the drawing of the present and of coming beats, the marks and that they don't cover each other, the figures, the words "too late" and the other sentences, the mouse, touch and keys, coming back to now, Undo, saving, damaged saves, the best score, two tabs at once and that neither writes over the other's save, keys that are held or pressed twice, and small screens. The test of a crash only takes away the storage that one may lose.
 - Until dawn on the page: choosing a game, the pace of the closing beats, skipping them, the ending and putting it aside, showing records, and counting the deals that have come out.
 - Backups on the page: that making one, pasting one or having one refused changes nothing, Copy, the warning, Undo after a restore, other tabs, the focus and phones. So is that the checksum shows a changed character, or lines that are lost or swapped. A browser's refusal to copy is faked.
+- That a tap places only a card that was being tried there when it began: at moments all through the zoom, and while the keys, the mouse, the window or another tab change things. So is a stylus, which is emulated, and compared with the rules on a drawn series of taps and hovers.
+- That the rings keep at least nine tenths of their usual contrast in Chromium's light and dark high-contrast themes, as measured in screenshots.
 - How the page shows rare beats: rival runs that tie or don't, two runs on one spoke, and a run of six. site/src/rules/recordings.tests has real games that reach them. A change to the shuffle would break those, as it would players' saves.
 
 No test checks how the animations look or how the sounds sound.
@@ -109,7 +111,9 @@ No test checks how the animations look or how the sounds sound.
 
 ## The code
 
-site/src/rules/ has the rules and their proofs, with no vars or views. The promises that span several calls are in foresight.stet, horizon.stet, last_card.stet, marks.stet and replay.stet, which the page never runs. session.stet holds the game that's being played, outlook.stet derives the preview from it, and views/ draws them. saves.stet reads a save and makes the next, backups.stet writes one as a line and reads it back, and mouse.stet knows where the mouse is.
+site/src/rules/ has the rules and their proofs, with no vars or views. The promises that span several calls are in foresight.stet, horizon.stet, last_card.stet, marks.stet and replay.stet, which the page never runs. session.stet holds the game that's being played, outlook.stet derives the preview from it, and views/ draws them. saves.stet reads a save and makes the next, backups.stet writes one as a line and reads it back, mouse.stet knows where the mouse is, and touch.stet tells a tap from a click.
+
+Stet's page tests finish each CSS transition at once, and have no stylus or high-contrast theme. So the scripts in test/ drive the built page in Chromium for those.
 
 The page uses Stet's look, icons, dialog, tooltips and shortcuts. It leaves out three parts that might have fitted:
 

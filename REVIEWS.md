@@ -51,3 +51,7 @@ The four questions above are still open. README.md promises nothing about these 
 
 5. **Should a stylus try a card first, as a finger does?** Its first tap places the card, as a mouse's click does. So with a stylus that can't hover, there's no way to point at a gap and see the preview.
 6. **Should the rings stay dark in a light high-contrast theme?** The page turns white there, and the pale arrowheads that give each ring's pace can hardly be seen. The cards can still be read.
+
+## Since then
+
+The bug is fixed, and the owner has settled all six questions. README.md gives the rules as they now stand.
