@@ -115,13 +115,6 @@ spec fn is_plain(line: [u8]) -> Bool {
   every byte in line { '!' <= byte <= '~' }
 }
 
-proof fn joined_parts_are_plain(parts: [[u8]], separator: [u8]) {
-  require is_plain(separator), every part in parts { is_plain(part) }
-  claim is_plain(parts.join(separator))
-
-  if parts.size > 1 { joined_parts_are_plain(parts[..parts.size - 1], separator) }
-}
-
 proof fn a_record_is_plain(deal: Deal, record: Result) {
   claim is_plain(write_record(deal, record))
 }
@@ -134,8 +127,6 @@ proof fn records_are_plain(records: Records) {
   prove every i, entry in entries { is_plain(entry) } by {
     a_record_is_plain(pairs[i].key, pairs[i].value)
   }
-
-  joined_parts_are_plain(entries, ",")
 }
 
 proof fn a_line_is_plain(saved: Saved) {
