@@ -104,3 +104,14 @@ with Browser() as browser:
         expect(shown(tab), ("27", "0", "15"), "hovering")
         tap(tab, "27")
         expect(shown(tab), (None, "30", "17"), "a tap after hovering")
+
+    for try_card, left_tried in (hover, None), (tap, "27"):
+        with Tab(browser) as tab:
+            try_card(tab, "27")
+            tab.press("f")
+            tab.settle()
+            expect(tab.texts(".commentary"), ["In 1 beat: 3-2-1."], "looking ahead")
+            take_away(tab)
+            tab.press("Escape")
+            tab.settle()
+            expect(shown(tab), (left_tried, "0", "15"), f"back in the present after a {try_card.__name__}")

@@ -217,6 +217,29 @@ test "an older backup brings back its game, but lowers no best score or record" 
   }
 }
 
+test "after a restore, the backup lists this browser's records first, each at its better result" {
+  tab = open_tab("/")
+  records = `"records":[[7,{"cards_left":12,"score":980}]]}`
+  save = `{"deal":1,"mode":"until_dawn","moves":[],"best_score":980,` + records
+  tab.store(:unsent, "widening-circles", save)
+  restore(tab, "circles1/until_dawn/1/27/1590/1-10-1590,7-12-900/old/3534037397")
+  expect copy_backup(tab) == "circles1/until_dawn/1/27/1590/7-12-980,1-10-1590/old/3882329726"
+}
+
+test "a restored game that filled the circle opens at its ending, and Undo opens its last gap" {
+  tab = open_tab("/")
+  restore(
+    tab,
+    "circles1/until_dawn/1/111111161121212121213131132231112732313134/60//old/2745457277",
+  )
+  expect tab.texts(css(".ending :is(h2, .left, .total)"))
+    == ["The circle is full", "Lost, with 21 cards left", "60 points"]
+  expect stock_figures(tab)[0] == "63" and bests(tab) == ["60", "none yet"]
+  tab.click("Undo")
+  expect pictured(tab, ".current") == "2 of lotuses" and stock_figures(tab)[0] == "64"
+  expect figures(tab)[..2] == ["60", "1"]
+}
+
 test "a restored game opens at its ending in each tab, though an ending had been put aside" {
   (tab, other) = (open_dawn(game_a.moves() + moves_of("12")), open_tab("/"))
   for shown in [tab, other] { shown.click("See the rings") }

@@ -190,6 +190,22 @@ test "a save whose best score is bad keeps its game, and takes its score as the 
   expect pictured(tab, ".current") == "3 of flames"
 }
 
+test "the last of a repeated name counts, and isn't damage" {
+  tab = open_with_saves(
+    `{"deal":5,"deal":1,"moves":[{"ring":1,"spoke":6}],"best_score":70,"best_score":900}`
+  )
+  expect tab.texts(css(".mode")) == ["Endless"] and standing(tab) == ["Deal 1", "30", "900"]
+  expect not says_unreadable(tab)
+}
+
+test "a best score is kept if it fits in 64 bits, and the game is kept either way" {
+  (written, best) =
+    each(("9223372036854775807", "9,223,372,036,854,775,807"), ("9223372036854775808", "30"))
+  tab = open_with_saves(`{"deal":1,"moves":[{"ring":1,"spoke":6}],"best_score":` + written + "}")
+  expect tab.texts(css(".mode")) == ["Endless"] and standing(tab) == ["Deal 1", "30", best]
+  expect not says_unreadable(tab)
+}
+
 test "a save that's cut short is set aside with a word, which a first visit doesn't get" {
   is_saved = each(true, false)
   tab = open_with_saves(if is_saved { `{"deal":5,"mov` } else { none })

@@ -2,7 +2,7 @@
 // the gap where it was being tried, when it landed.
 import json
 import test_tabs { BrowserTab, css, open_tab, wait }
-import ./playing { gap, marks, open_dawn, stored_save }
+import ./playing { figures, gap, marks, open_dawn, pictured, stock_figures, stored_save }
 import ./rules/recordings { game_a, moves_of }
 import ./rules/run { Place }
 import ./saves { Saved }
@@ -63,4 +63,31 @@ test "a touch that begins while the rings turn only tries the card, though it en
   wait(2s)
   tab.finger_up()
   expect marks(tab, "aim") == ["4/1: "] and saved_moves(tab) == game_a.moves()[..13]
+}
+
+test "Enter places the card where the mouse has tried it, and not where the focus is" {
+  tab = open_tab("/")
+  tab.press("right")
+  expect marks(tab, "aim") == ["1/1: "] and tab.is_focused(gap(1, 1))
+  expect pictured(tab, ".current") == "2 of leaves"
+  tab.hover(gap(2, 7))
+  expect marks(tab, "aim") == ["2/7: "]
+  tab.press("enter")
+  expect figures(tab)[..2] == ["30", "17"] and saved_moves(tab) == moves_of("27")
+}
+
+test "one tap places a card that the keys have tried there" {
+  tab = open_tab("/")
+  tab.press("right")
+  tab.tap(gap(1, 1))
+  expect figures(tab)[..2] == ["0", "14"] and stock_figures(tab)[0] == "83"
+}
+
+test "a tap on a card lets go of the one that's tried, so the next tap only tries it again" {
+  tab = open_tab("/")
+  for target in [gap(2, 7), "Ring 1, spoke 2: 1 of moons"] { tab.tap(target) }
+  expect marks(tab, "aim") == []
+  tab.tap(gap(2, 7))
+  expect marks(tab, "aim") == ["2/7: "] and figures(tab)[..2] == ["0", "15"]
+  expect stored_save(tab) is none
 }
