@@ -1,11 +1,10 @@
 import widgets/tooltips
+import ./aiming
 import ./commentary
 import ./copying { BrowserCopier, Copier }
 import ./keys
-import ./mouse
 import ./outlook
 import ./session
-import ./touch
 import ./views/backup { Backup }
 import ./views/beats { Beats }
 import ./views/ending { Ending }
@@ -23,7 +22,7 @@ var is_choosing_deal = false
 var is_backing_up = false
 var is_reading_help = false
 
-live sentence = match (outlook.viewed_beat, session.aim) {
+live sentence = match (outlook.viewed_beat, aiming.aim) {
   (some(beat), _) => commentary.on_coming_beat(beat)
   (_, some(aim)) => commentary.on_aim(aim, outlook.beats, session.game.result_after(aim))
   _ if session.is_closing => commentary.on_closing_beat(session.game)
@@ -53,14 +52,8 @@ view Page() {
     class="dark"
     class.sunrise={session.has_come_out}
     on.keydown={keys.hear(event)}
-    on.pointermove={
-      mouse.move(event)
-      session.let_go_if_mouse_has_left()
-    }
-    on.pointerleave={
-      mouse.leave_page(event)
-      session.let_go_if_mouse_has_left()
-    }
+    on.pointermove={aiming.move_over_page(event)}
+    on.pointerleave={aiming.leave_page(event)}
   >
     <header>
       <h1>"Widening Circles"</h1>
@@ -72,7 +65,7 @@ view Page() {
     </header>
     <Tools on.help={@is_reading_help = true} on.new_game={@is_choosing_deal = true}/>
     <div class="player"><Hand/><Tally/><Stock/></div>
-    <div class="middle" on.pointerdown={touch.begin_press(event)}>
+    <div class="middle" on.pointerdown={aiming.press_floor(event)}>
       // A new game gets a new floor, or the rings would spin all the way back to their start.
       <Floor key={session.games_started}/>
       if session.beats_ahead > 0 {
@@ -93,7 +86,7 @@ view Page() {
     </div>
     <p
       class="commentary"
-      class.aiming={session.aim is not none and session.beats_ahead == 0}
+      class.aiming={aiming.aim is not none and session.beats_ahead == 0}
       role="status"
     >
       {@sentence}

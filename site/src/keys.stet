@@ -1,6 +1,7 @@
 // The keyboard's shortcuts.
 import page
 import widgets/shortcuts { Command }
+import ./aiming
 import ./rules/forecast { horizon }
 import ./rules/run { Place }
 import ./session
@@ -28,11 +29,7 @@ pub fn hear(event: KeyEvent) {
       session.look_ahead(session.beats_ahead + 1)
     }
     :look_back => if session.beats_ahead > 0 { session.look_ahead(session.beats_ahead - 1) }
-    :let_go => if session.beats_ahead > 0 {
-      session.look_at_present()
-    } else {
-      session.point_at(none)
-    }
+    :let_go => if session.beats_ahead > 0 { session.look_at_present() } else { aiming.let_go() }
     // There's no Redo, so each move that's taken back needs a press of its own.
     :undo => if not event.repeat { session.undo() }
   }
@@ -47,24 +44,24 @@ pub fn back_to_now() {
 }
 
 fn focus_tried_card() {
-  if session.aim is some(aim) { focus_place(aim) }
+  if aiming.aim is some(aim) { focus_place(aim) }
 }
 
-pub fn focus_place(place: Place) { Window.focus("place-{place.ring}-{place.spoke}") }
+pub fn focus_place(place: Place) { Window.focus(aiming.button_id(place)) }
 
 // The place that the Tab key lands on, and that the first arrow starts from.
-pub live home: Place = session.aim else session.game.moves.last() else Place { ring: 0, spoke: 0 }
+pub live home: Place = aiming.aim else session.game.moves.last() else Place { ring: 0, spoke: 0 }
 
 fn steer(direction: Direction) {
   if not session.game.awaits_card() { return }
   gaps = session.game.circle.gaps()
-  found = match session.aim {
+  found = match aiming.aim {
     some(aim) => steering.next_gap(gaps, aim, direction)
     none => steering.nearest(gaps, @home)
   }
 
-  target = found else session.aim else return
+  target = found else aiming.aim else return
   session.come_to_rest()
-  session.point_at(target)
+  aiming.pin_at(target)
   focus_tried_card()
 }

@@ -1,8 +1,8 @@
 // The game that's being played, and what the player can do to it.
 import json
 import storage
+import ./aiming
 import ./backups { write_backup }
-import ./mouse
 import ./rules/cards { Deal }
 import ./rules/dawn { Mode, closing_beats }
 import ./rules/game { Game }
@@ -50,44 +50,9 @@ pub live is_new_record = @saved.is_new_record
 pub live is_save_set_aside = @saved.damage == :unread_game
 
 pub var games_started = 0
-pub var pointed: Place? = none
-var is_pointed_by_mouse = false
-
-// Whether the card has been tried in one gap ever since the latest touch began.
-var was_tried_before_touch = false
 
 // How many beats ahead the rings are being shown. It's 0 for the present.
 pub var beats_ahead = 0
-
-// The gap in which the player is trying the card in hand.
-pub live aim: Place? = match @pointed {
-  some(place) if @game.accepts(place) and not play.running => place
-  else => none
-}
-
-// The aim is held while a coming beat is shown, so that the tried card turns with the rest.
-pub fn point_at(place: Place?, is_by_mouse: Bool = false) {
-  if @beats_ahead > 0 { return }
-  if place != @pointed { @was_tried_before_touch = false }
-  @pointed = place
-  @is_pointed_by_mouse = is_by_mouse
-}
-
-pub fn begin_touch() { @was_tried_before_touch = @aim is not none }
-
-pub fn tap(place: Place) {
-  if @was_tried_before_touch and @aim == place { play(place) } else { point_at(place) }
-}
-
-// This lets go only of a card that the mouse tried there.
-pub fn take_mouse_off(place: Place) {
-  if @is_pointed_by_mouse and @pointed == place { point_at(none) }
-}
-
-pub fn let_go_if_mouse_has_left() {
-  place = @pointed else return
-  if @is_pointed_by_mouse and not mouse.is_on(place, @game.circle.rings.size) { point_at(none) }
-}
 
 // Asking for the beat that's already shown goes back to the present.
 pub fn look_ahead(beats: Int) {
@@ -98,7 +63,7 @@ pub fn look_ahead(beats: Int) {
 
 pub fn look_at_present() {
   @beats_ahead = 0
-  let_go_if_mouse_has_left()
+  aiming.let_go_if_pointer_has_left()
 }
 
 // A press is ignored while the rings move, so that a double click doesn't place two cards.
@@ -106,7 +71,7 @@ pub action play(place: Place) {
   skip if running
 
   if @beats_ahead > 0 { return }
-  @pointed = none
+  aiming.let_go()
   var next = copy @game
   if not next.play(place) or not save(next) { return }
   if not next.is_closing() { return await show_beat(time_to_turn) }
@@ -180,6 +145,6 @@ fn keep_unread_game() {
 pub fn come_to_rest() {
   play.stop()
   @closing_beats_shown = closing_beats
-  @pointed = none
-  look_at_present()
+  @beats_ahead = 0
+  aiming.let_go()
 }

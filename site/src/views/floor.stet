@@ -1,4 +1,5 @@
 // The dance floor, drawn in layers from the ground up.
+import ../aiming
 import ../outlook
 import ../rules/ring { spokes }
 import ../rules/run { Run }
@@ -50,7 +51,7 @@ view Lights() {
     for i, run in beat.runs key i {
       <g class="late-light" key={beat.number}><Beam run={run}/></g>
     }
-  } else if session.aim is some(aim) {
+  } else if aiming.aim is some(aim) {
     <Trails aim={aim}/>
   }
   for i, run in @leaving key (session.game.beats(), i) { <g class="flash"><Beam run={run}/></g> }

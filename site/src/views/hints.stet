@@ -1,4 +1,5 @@
 // The marks on the rings that help with planning.
+import ../aiming
 import ../outlook
 import ../rules/forecast { Offer, carried, departure }
 import ../rules/ring { Spoke, pace, spokes }
@@ -45,15 +46,15 @@ view Trail(from: Place, to: Spoke) {
 
 // These go over the cards.
 pub view Hints() {
-  live follow_ups: List<Place> = session.aim.map(aim => session.game.follow_ups(aim)) else []
+  live follow_ups: List<Place> = aiming.aim.map(aim => session.game.follow_ups(aim)) else []
 
   <g class="hints" aria-hidden="true">
     for offer in outlook.offers key (offer.place.ring, offer.place.spoke) {
-      if offer.place != session.aim {
+      if offer.place != aiming.aim {
         <Glow offer={offer} shares_gap={@follow_ups.has(offer.place)}/>
       }
     }
-    if session.aim is some(aim) {
+    if aiming.aim is some(aim) {
       <circle class="aim" r={card_radius + 3.0} transform={move_to(aim)}/>
     }
     for place in @follow_ups key (place.ring, place.spoke) {
