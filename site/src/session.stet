@@ -1,13 +1,12 @@
 // The game that's being played, and what the player can do to it.
-import json
-import storage
 import ./aiming
 import ./backups { write_backup }
 import ./rules/cards { Deal }
 import ./rules/dawn { Mode, closing_beats }
 import ./rules/game { Game }
 import ./rules/run { Place }
-import ./saves { Saved, first_visit, read_save }
+import ./save_slots { save_slots }
+import ./saves { Saved }
 import ./sound
 
 // These match the animations in the style sheets.
@@ -17,21 +16,8 @@ const time_to_turn_and_clear = 1500ms
 // Without a rest between them, the closing beats would look like one long turn.
 const time_to_turn_and_rest = 900ms
 
-const save_key = "widening-circles"
-
-// Only `:unsent` outlasts a crash. Until there's a save there, the one that an earlier version of
-// the page left in `:local` stands in.
-live old_save = storage.slot(save_key, first_visit, from_text: read_save)
-
-live latest_save = storage.slot(
-  save_key,
-  @old_save.value,
-  from_text: read_save,
-  area: :unsent,
-  on.outside_change: come_to_rest(),
-)
-
-live saved = @latest_save.value.backed_by(@old_save.value)
+live slots = save_slots(on.outside_change: come_to_rest())
+live saved = @slots.saved
 live deal = @saved.deal
 live mode = @saved.mode
 live first_position = Game(@deal, mode: @mode)
@@ -47,7 +33,7 @@ pub live is_under_way = not @game.moves.is_empty() and @game.awaits_card()
 pub live best_score = @saved.best_score
 pub live records = @saved.records
 pub live is_new_record = @saved.is_new_record
-pub live is_save_set_aside = @saved.damage == :unread_game
+pub live is_save_set_aside = @slots.is_set_aside
 
 pub var games_started = 0
 
@@ -112,35 +98,15 @@ pub fn start(new_deal: Deal, new_mode: Mode) {
 // This isn't a live value, so that no move has to wait for it.
 pub fn backup() -> Text { write_backup(@saved) }
 
-// Returns false if another tab's save came first, as `store` does.
+// Returns false if another tab's save came first, and so nothing was restored.
 pub fn restore(backed_up: Saved) -> Bool {
-  if not store(@saved.with_backup(backed_up)) { return false }
+  if not @slots.store(@saved.with_backup(backed_up)) { return false }
   come_to_rest()
   @games_started += 1
   true
 }
 
-fn save(next: Game) -> Bool { store(@saved.with_game(next)) }
-
-// Returns false if another tab has saved something that this one hadn't seen. That's kept instead.
-fn store(following: Saved) -> Bool {
-  keep_unread_game()
-  seen = copy @latest_save.value
-  @latest_save.change(newest => {
-    if newest != seen { return false }
-    newest = following
-    true
-  })
-}
-
-// A slot only keeps such a copy of text that it gets nothing from, and `read_save` always answers.
-fn keep_unread_game() {
-  text = Storage.get(:unsent, save_key) else return
-
-  // Reading a save replays its game, which a move needn't wait for if it's the one being played.
-  if not @is_save_set_aside and text == json.encode(@latest_save.value) { return }
-  if read_save(text)?.damage == :unread_game { _ = Storage.set(:unsent, "{save_key}.unread", text) }
-}
+fn save(next: Game) -> Bool { @slots.store(@saved.with_game(next)) }
 
 pub fn come_to_rest() {
   play.stop()
