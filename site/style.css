@@ -14,7 +14,7 @@
   --dawn: #ffb98a;
   --font-heading: "Iowan Old Style", "Palatino Linotype", Palatino, "DejaVu Serif", serif;
 
-  /* session.stet waits this long for the rings. */
+  /* pacing.stet waits this long for the rings. */
   --turn: 550ms;
   --sway: cubic-bezier(0.45, 0, 0.2, 1);
 }

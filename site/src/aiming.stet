@@ -5,6 +5,7 @@
 // - A click places the card at once. A tap, Enter or Space places one that's already being tried.
 import browser
 import page
+import ./pacing
 import ./rules/run { Place }
 import ./session
 import ./views/geometry { floor_radius, is_in_sector }
@@ -33,7 +34,7 @@ var hover_position: (F64, F64)? = none
 
 // The gap in which the player is trying the card in hand.
 pub live aim: Place? = match @trial?.place {
-  some(place) if session.game.accepts(place) and not session.play.running => place
+  some(place) if session.game.accepts(place) and not pacing.is_dancing => place
   else => none
 }
 

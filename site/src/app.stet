@@ -4,6 +4,7 @@ import ./commentary
 import ./copying { BrowserCopier, Copier }
 import ./keys
 import ./outlook
+import ./pacing
 import ./session
 import ./views/backup { Backup }
 import ./views/beats { Beats }
@@ -67,7 +68,7 @@ view Page() {
     <div class="player"><Hand/><Tally/><Stock/></div>
     <div class="middle" on.pointerdown={aiming.press_floor(event)}>
       // A new game gets a new floor, or the rings would spin all the way back to their start.
-      <Floor key={session.games_started}/>
+      <Floor key={session.redraw_key}/>
       if session.beats_ahead > 0 {
         <button class="plain veil" id="back-to-now" on.click={keys.back_to_now()}>
           <span>"Back to now"</span>
@@ -76,10 +77,10 @@ view Page() {
       if session.is_closing {
         <button class="small corner" on.click={skip_to_ending()}>"Skip to the ending"</button>
       }
-      if session.game.is_over() and not session.play.running {
+      if session.game.is_over() and not pacing.is_dancing {
         // A restored game opens at its ending, even if the one before had been put aside.
         <Ending
-          key={(session.games_started, session.game.deal, session.game.moves)}
+          key={(session.redraw_key, session.game.deal, session.game.moves)}
           on.new_game={@is_choosing_deal = true}
         />
       }

@@ -1,6 +1,7 @@
 // The dance floor, drawn in layers from the ground up.
 import ../aiming
 import ../outlook
+import ../pacing
 import ../rules/ring { spokes }
 import ../rules/run { Run }
 import ../session
@@ -14,12 +15,12 @@ import ./runs { Beam, Celebration }
 
 live rings = outlook.viewed_rings
 live edge = rim_radius(@rings.size)
-live leaving: List<Run> = if session.play.running { session.game.last_runs } else { [] }
+live leaving: List<Run> = if pacing.is_dancing { session.game.last_runs } else { [] }
 
 pub view Floor() {
   live beats = session.game.beats() + session.beats_ahead
   live is_awaiting_card =
-    session.beats_ahead == 0 and not session.play.running and session.game.awaits_card()
+    session.beats_ahead == 0 and not pacing.is_dancing and session.game.awaits_card()
 
   <svg id="floor" viewBox="-500 -500 1000 1000" role="group" aria-label="The rings">
     <circle class="night" r="500"/>
