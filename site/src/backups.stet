@@ -16,19 +16,21 @@ part proofs/backups
 
 pub fn write_backup(saved: Saved) -> Text {
   // Nothing in its type stops a Saved from listing a move that can't be played.
-  write_fields(Saved { ..saved, moves: saved.replayed().moves })
+  write_fields(Saved { ..saved, moves: saved.game().replayed().moves })
 }
 
 // It's none unless the text is a whole backup, which may have been wrapped.
 pub fn read_backup(text: Str) -> Saved? {
   claim if result is some(saved) { write_fields(saved) == unwrapped(text) }
-  claim if result is some(saved) { saved.replayed().moves == saved.moves and is_in_range(saved) }
+  claim if result is some(saved) {
+    saved.game().replayed().moves == saved.moves and is_in_range(saved)
+  }
 
   line = unwrapped(text)
   saved = try read_fields(line)
 
   // Writing it again checks the form's name and the checksum, and that nothing was skipped.
-  if write_fields(saved) != line or saved.replayed().moves != saved.moves { return none }
+  if write_fields(saved) != line or saved.game().played_in_full() is none { return none }
   saved
 }
 
@@ -140,13 +142,13 @@ pub fn a_backup_is_restored(here: Saved, pasted: Str, there: Saved) -> Saved? {
   claim if write_backup(here) returns line {
     if printed(pasted) == printed(line) {
       result is some(restored)
-        and restored.replayed() == here.replayed()
+        and restored.game().replayed() == here.game().replayed()
         and restored.best_score >= here.best_score
         and none_is_worse(restored.records, here.records)
     }
   }
 
-  spec played = Saved { ..here, moves: here.replayed().moves }
+  spec played = Saved { ..here, moves: here.game().replayed().moves }
   proof fields_read_back(played)
   proof a_line_is_unwrapped(played, pasted)
   there.with_backup(try read_backup(pasted))
@@ -160,7 +162,7 @@ pub fn a_cut_backup_is_refused(saved: Saved, text: Str) -> Bool {
   (line, start) = (write_backup(saved), unwrapped(text))
   if start == line or not line.starts_with(start) { return true }
   found = read_backup(text) else return true
-  proof a_line_has_whole_shape(Saved { ..saved, moves: saved.replayed().moves })
+  proof a_line_has_whole_shape(Saved { ..saved, moves: saved.game().replayed().moves })
   proof a_line_has_whole_shape(found)
   proof no_line_starts_another(start, line)
   false

@@ -9,12 +9,12 @@ const save_key = "widening-circles"
 pub helper save_slots(on.outside_change) {
   // Only `:unsent` outlasts a crash. Until there's a save there, the one that an earlier version of
   // the page left in `:local` stands in.
-  live earlier = storage.slot(save_key, first_visit, from_text: read_save)
+  live earlier = storage.slot(save_key, first_visit, from_text: always_read)
 
   live latest = storage.slot(
     save_key,
     @earlier.value,
-    from_text: read_save,
+    from_text: always_read,
     area: :unsent,
     on.outside_change: on.outside_change(),
   )
@@ -33,14 +33,18 @@ pub helper save_slots(on.outside_change) {
     })
   }
 
-  // A slot only copies text aside if it gets nothing from it, and `read_save` always answers.
+  // A slot only copies text aside if it gets nothing from it, which `always_read` rules out.
   fn keep_unread_game() {
     text = Storage.get(:unsent, save_key) else return
 
     // Reading a save replays its game, which a move needn't wait for if it's the one being played.
     if not @is_set_aside and text == json.encode(@latest.value) { return }
-    if read_save(text)?.damage == :unread_game {
+    if read_save(text).damage == :unread_game {
       _ = Storage.set(:unsent, "{save_key}.unread", text)
     }
   }
 }
+
+// A slot takes none to mean that nothing can be read. Even a damaged save has to give a value,
+// which has whatever could be kept, and says what was wrong.
+fn always_read(text: Str) -> Saved? { read_save(text) }

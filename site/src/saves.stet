@@ -1,14 +1,15 @@
 // What's saved, and what can still be read from a save that's damaged.
 import json { Json }
 import ./rules/cards { Deal }
-import ./rules/dawn { Mode, Result, stock_size }
+import ./rules/dawn { Mode, Result }
 import ./rules/game { Game, are_legal }
 import ./rules/records { Records, better_of, enter, is_no_worse, is_possible, none_is_worse }
 import ./rules/run { Place }
+import ./rules/transcript { Transcript }
 
 pub type Damage = bad_best_score | unread_game
 
-// The game is replayed from its moves, so no save can hold a position that the rules can't reach.
+// Its first three fields are its game's transcript.
 pub data Saved {
   deal: Deal = 1,
   // A save that doesn't say is from before there were two games.
@@ -27,6 +28,8 @@ pub Saved is Json
 
 pub const first_visit = Saved { mode: :until_dawn }
 const set_aside = Saved { ..first_visit, damage: :unread_game }
+
+pub fn Saved.game(self) -> Transcript { Transcript { deal: @deal, mode: @mode, moves: @moves } }
 
 // The save that follows this one. A result counts before its closing beats have been shown.
 pub fn Saved.with_game(self, game: Game) -> Saved {
@@ -51,7 +54,7 @@ pub fn Saved.with_game(self, game: Game) -> Saved {
 // The save that follows this one when a backup is restored. The backup's game replaces this one's,
 // but a better score or record here is kept, as in any other save.
 pub fn Saved.with_backup(self, backup: Saved) -> Saved {
-  spec game = backup.replayed()
+  spec game = backup.game().replayed()
   claim result.deal == backup.deal and result.mode == backup.mode and result.moves == game.moves
   claim result.best_score == max(@best_score, max(backup.best_score, game.score))
   claim none_is_worse(result.records, @records) and none_is_worse(result.records, backup.records)
@@ -79,38 +82,46 @@ pub fn Saved.with_backup(self, backup: Saved) -> Saved {
 
 // The game, the best score and each record are read separately, so that damage to one costs no
 // other.
-pub fn read_save(text: Str) -> Saved? {
+pub fn read_save(text: Str) -> Saved {
   // The page shows every move that was saved, or else says that the game was set aside.
-  claim result is some(saved) and match legal_game_in(text) {
-    some(game) => saved.damage != :unread_game
-      and saved.deal == game.deal
-      and saved.mode == game.mode
-      and saved.moves == game.moves
-    none => saved.damage == :unread_game and saved.moves.is_empty()
+  claim match legal_game_in(text) {
+    some(game) => result.damage != :unread_game
+      and result.deal == game.deal
+      and result.mode == game.mode
+      and result.moves == game.moves
+    none => result.damage == :unread_game and result.moves.is_empty()
   }
 
   save = parsed(text) else return set_aside
-  var saved = game_in(save) else set_aside
-  if saved.replayed().moves != saved.moves { saved = set_aside }
-  saved.records = records_in(save)
-  saved.is_new_record = save.at("is_new_record").as_bool() == true
+  played = transcript_in(save)?.played_in_full()
+  best_score = best_score_in(save)
+  var records = records_in(save)
 
   // The game's own result makes up for its record, if that was lost.
-  may_have_result = saved.mode == :until_dawn and saved.moves.size >= stock_size
-  if may_have_result and saved.replayed().result_at_dawn() is some(reached) {
-    _ = enter(edit saved.records, saved.deal, reached)
+  if played is some(game) and game.result_at_dawn() is some(reached) {
+    _ = enter(edit records, game.deal, reached)
   }
 
-  if best_score_in(save) is some(best_score) { return Saved { ..saved, best_score } }
-  saved.best_score = saved.replayed().score
-  for _, record in saved.records { saved.best_score = max(saved.best_score, record.score) }
-  Saved { ..saved, damage: saved.damage else :bad_best_score }
+  base = match played {
+    some(game) => Saved {
+      deal: game.deal,
+      mode: game.mode,
+      moves: game.moves,
+      damage: if best_score is none { :bad_best_score } else { none },
+    }
+    none => set_aside
+  }
+
+  Saved {
+    ..base,
+    best_score: best_score else highest_score(played?.score else 0, records),
+    records,
+    is_new_record: save.at("is_new_record").as_bool() == true,
+  }
 }
 
-pub fn Saved.replayed(self) -> Game { Game(@deal, mode: @mode).after(@moves).after_closing() }
-
-spec fn legal_game_in(text: Str) -> Saved? {
-  game = try game_in(try parsed(text))
+spec fn legal_game_in(text: Str) -> Transcript? {
+  game = try transcript_in(try parsed(text))
   if are_legal(Game(game.deal, mode: game.mode), game.moves) { game } else { none }
 }
 
@@ -120,16 +131,17 @@ fn parsed(text: Str) -> json.Doc? {
   json.parse_with(text, options) catch _ { return none }
 }
 
-fn game_in(save: json.Doc) -> Saved? {
+// Decoding the whole save would fail on damage to any field, and on a repeated name, even inside a
+// move. So this decodes a copy of just the game's fields, through a Tree, which drops the repeats.
+fn transcript_in(save: json.Doc) -> Transcript? {
   if save.root().as_object() is none { return none }
-  var game = try json.Tree.read_json("\{}")
+  var fields = try json.Tree.read_json("\{}")
   for name in ["deal", "mode", "moves"] {
     field = save.root().get(name) else continue
-    _ = game.put(name, field.tree() catch _ { return none })
+    _ = fields.put(name, field.tree() catch _ { return none })
   }
 
-  listed = try json.try_decode<Saved>(game.json())
-  Saved { deal: listed.deal, mode: listed.mode, moves: listed.moves }
+  json.try_decode<Saved>(fields.json())?.game()
 }
 
 fn records_in(save: json.Doc) -> Records {
@@ -145,6 +157,12 @@ fn records_in(save: json.Doc) -> Records {
 // Any whole number from 0 up will do, however it's spelled.
 fn best_score_in(save: json.Doc) -> Int? {
   save.at("best_score").decimal(0, Int.max_value(), 0) catch _ { return none }
+}
+
+fn highest_score(game_score: Int, records: Records) -> Int {
+  var highest = game_score
+  for _, record in records { highest = max(highest, record.score) }
+  highest
 }
 
 // An earlier version's save makes up for what couldn't be read from this one.

@@ -2,14 +2,12 @@ import ./rules/recordings { game_a, game_b, moves_of }
 
 fn dawn_after(moves: [Place]) -> Game { Game(1, mode: :until_dawn).after(moves) }
 
-fn read_back(text: Str) -> Saved { read_save(text) else panic("a save always has an answer") }
-
 const record = Result { cards_left: 10, score: 1590 }
 
 test "a result counts once the last card is placed, and outlasts Undo and a new game" {
   won = first_visit.with_game(dawn_after(game_a.moves() + moves_of("53")))
   expect (won.records.get(1), won.best_score, won.is_new_record) == (record, 1590, true)
-  expect read_back(json.encode(won)) == won
+  expect read_save(json.encode(won)) == won
 
   later = won.with_game(each(dawn_after(game_a.moves()), Game(2)))
   expect (later.records, later.best_score, later.is_new_record) == (won.records, 1590, false)
@@ -22,7 +20,7 @@ test "neither a full circle nor Endless sets a record" {
   )
   saved = first_visit.with_game(game)
   expect saved.records.is_empty() and not saved.is_new_record and saved.best_score == game.score
-  expect read_back(json.encode(saved)) == saved
+  expect read_save(json.encode(saved)) == saved
 }
 
 test "a bad record costs nothing else, wherever it's listed" {
@@ -43,26 +41,36 @@ test "a bad record costs nothing else, wherever it's listed" {
     "[".repeat(200) + "]".repeat(200),
   )
   for listed in ["{good},{bad}", "{bad},{good}"] {
-    expect read_back(`{"deal":2,"best_score":1590,"records":[` + listed + "]}")
+    expect read_save(`{"deal":2,"best_score":1590,"records":[` + listed + "]}")
       == Saved { deal: 2, best_score: 1590, records: Map.of([1], deal => (deal, record)) }
   }
 }
 
 test "records that aren't a list, or a bad note of a new one, cost nothing else" {
   damage = each(`"records":7`, `"records":{"1":5}`, `"records":null`, `"is_new_record":"x"`)
-  expect read_back(`{"deal":2,"best_score":70,` + damage + "}") == Saved { deal: 2, best_score: 70 }
+  expect read_save(`{"deal":2,"best_score":70,` + damage + "}") == Saved { deal: 2, best_score: 70 }
+}
+
+test "the last of a repeated name counts inside a move too" {
+  expect read_save(`{"moves":[{"ring":0,"spoke":6,"ring":1}],"best_score":30}`)
+    == Saved { moves: moves_of("27"), best_score: 30 }
+}
+
+test "a game's fields may be missing, but a save has to be an object" {
+  expect read_save(`{"best_score":70}`) == Saved { deal: 1, mode: :endless, best_score: 70 }
+  expect read_save(each("[]", "null", "7")) == Saved { mode: :until_dawn, damage: :unread_game }
 }
 
 test "records outlast a bad game or a bad best score, with or without an earlier version's save" {
   start = each(`{"deal":0,"best_score":1590`, `{"deal":2,"best_score":"x"`, `{"moves":7`)
   earlier = each(first_visit, Saved { deal: 5 })
-  saved = read_back(start + `,"records":[[1,{"cards_left":10,"score":1590}]]}`).backed_by(earlier)
+  saved = read_save(start + `,"records":[[1,{"cards_left":10,"score":1590}]]}`).backed_by(earlier)
   expect saved.records.get(1) == record and saved.best_score == 1590
 }
 
 test "a saved game's result still counts if its record and the best score are lost" {
   moves = game_a.moves() + moves_of("53")
-  saved = read_back(json.fill(`{"mode":"until_dawn","moves":?,"records":7}`, moves))
+  saved = read_save(json.fill(`{"mode":"until_dawn","moves":?,"records":7}`, moves))
   expect saved.records.get(1) == record and saved.best_score == 1590
 }
 
@@ -82,9 +90,9 @@ test "whichever move of a save is changed, its game is read in full or else set 
 
   records = records_of([(7, 12, 800)])
   written = Saved { mode, moves, best_score: 9000, records }
-  saved = read_back(json.encode(written))
+  saved = read_save(json.encode(written))
   if is_sound {
-    expect saved.replayed() == game.after_closing() and saved.damage is none
+    expect saved.game().replayed() == game.after_closing() and saved.damage is none
   } else {
     expect saved == Saved { mode: :until_dawn, best_score: 9000, records, damage: :unread_game }
   }
@@ -96,8 +104,8 @@ test "a move that can't be played is like one off the rings, with any best score
   rest =
     each("}", `,"best_score":"x"}`, `,"best_score":70,"records":[[7,{"cards_left":9,"score":80}]]}`)
   start = `{"mode":"until_dawn","moves":`
-  unplayable = read_back(start + json.encode(moves) + rest)
-  off_the_rings = read_back(start + `[{"ring":9,"spoke":0}]` + rest)
+  unplayable = read_save(start + json.encode(moves) + rest)
+  off_the_rings = read_save(start + `[{"ring":9,"spoke":0}]` + rest)
   for earlier in [first_visit, Saved { deal: 5, best_score: 900 }] {
     expect unplayable.backed_by(earlier) == off_the_rings.backed_by(earlier)
   }
