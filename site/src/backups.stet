@@ -10,28 +10,27 @@ import ./rules/dawn { Mode, Result }
 import ./rules/records { Records, is_possible, none_is_worse }
 import ./rules/ring { RingIndex, Spoke }
 import ./rules/run { Place }
-import ./saves { Saved }
+import ./rules/transcript { Transcript }
+import ./saves { Backup, Saved }
 
 part proofs/backups
 
-pub fn write_backup(saved: Saved) -> Text {
-  // Nothing in its type stops a Saved from listing a move that can't be played.
-  write_fields(Saved { ..saved, moves: saved.game().replayed().moves })
-}
+pub fn write_backup(saved: Saved) -> Text { write_fields(saved.backup()) }
 
 // It's none unless the text is a whole backup, which may have been wrapped.
-pub fn read_backup(text: Str) -> Saved? {
-  claim if result is some(saved) { write_fields(saved) == unwrapped(text) }
-  claim if result is some(saved) {
-    saved.game().replayed().moves == saved.moves and is_in_range(saved)
+pub fn read_backup(text: Str) -> Backup? {
+  claim if result is some(backup) { write_fields(backup) == unwrapped(text) }
+  claim if result is some(backup) {
+    backup.game.replayed().moves == backup.game.moves
+      and is_in_range(backup.best_score, backup.records)
   }
 
   line = unwrapped(text)
-  saved = try read_fields(line)
+  backup = try read_fields(line)
 
   // Writing it again checks the form's name and the checksum, and that nothing was skipped.
-  if write_fields(saved) != line or saved.game().played_in_full() is none { return none }
-  saved
+  if write_fields(backup) != line or backup.game.played_in_full() is none { return none }
+  backup
 }
 
 // Trimming also drops a byte order mark from either end.
@@ -50,25 +49,27 @@ fn without_spaces(text: Str) -> Text {
   kept
 }
 
-fn write_fields(saved: Saved) -> Text {
+fn write_fields(backup: Backup) -> Text {
   fields = [
     "circles1",
-    saved.mode.name,
-    "{saved.deal}",
-    write_moves(saved.moves),
-    "{saved.best_score}",
-    write_records(saved.records),
-    if saved.is_new_record { "new" } else { "old" },
+    backup.game.mode.name,
+    "{backup.game.deal}",
+    write_moves(backup.game.moves),
+    "{backup.best_score}",
+    write_records(backup.records),
+    if backup.is_new_record { "new" } else { "old" },
   ].join("/")
   "{fields}/{Int(crc.crc32(0, fields)).zero_pad(10)}"
 }
 
-fn read_fields(line: Str) -> Saved? {
+fn read_fields(line: Str) -> Backup? {
   [_, mode, deal, moves, best_score, records, news, _] = line.split('/').list() else return none
-  Saved {
-    deal: try Deal.of(try deal.to_int()),
-    mode: try Mode.from_name(mode),
-    moves: try read_moves(moves),
+  Backup {
+    game: Transcript {
+      deal: try Deal.of(try deal.to_int()),
+      mode: try Mode.from_name(mode),
+      moves: try read_moves(moves),
+    },
     best_score: try best_score.parse_digits(10),
     records: read_records(records),
     is_new_record: news == "new",
@@ -138,7 +139,7 @@ spec fn is_printed(code: Int) -> Bool { not (Char.of(code) is some(c) and c.is_s
 // However a backup was wrapped, and whatever the other browser had, that then has the very game,
 // and as good a score and records.
 pub fn a_backup_is_restored(here: Saved, pasted: Str, there: Saved) -> Saved? {
-  require is_in_range(here)
+  require is_in_range(here.best_score, here.records)
   claim if write_backup(here) returns line {
     if printed(pasted) == printed(line) {
       result is some(restored)
@@ -148,26 +149,25 @@ pub fn a_backup_is_restored(here: Saved, pasted: Str, there: Saved) -> Saved? {
     }
   }
 
-  spec played = Saved { ..here, moves: here.game().replayed().moves }
-  proof fields_read_back(played)
-  proof a_line_is_unwrapped(played, pasted)
+  proof fields_read_back(here.backup())
+  proof a_line_is_unwrapped(here.backup(), pasted)
   there.with_backup(try read_backup(pasted))
 }
 
 // A backup that's cut short is never taken for a shorter one, however it's wrapped.
 pub fn a_cut_backup_is_refused(saved: Saved, text: Str) -> Bool {
-  require is_in_range(saved)
+  require is_in_range(saved.best_score, saved.records)
   claim result
 
   (line, start) = (write_backup(saved), unwrapped(text))
   if start == line or not line.starts_with(start) { return true }
   found = read_backup(text) else return true
-  proof a_line_has_whole_shape(Saved { ..saved, moves: saved.game().replayed().moves })
+  proof a_line_has_whole_shape(saved.backup())
   proof a_line_has_whole_shape(found)
   proof no_line_starts_another(start, line)
   false
 }
 
-pub fn is_in_range(saved: Saved) -> Bool {
-  saved.best_score >= 0 and saved.records.all((_, record) => is_possible(record))
+pub fn is_in_range(best_score: Int, records: Records) -> Bool {
+  best_score >= 0 and records.all((_, record) => is_possible(record))
 }

@@ -14,15 +14,34 @@ const sample_save = Saved {
   }),
 }
 
+const sample_backup = Backup {
+  game: Transcript { deal: 1, mode: :until_dawn, moves: moves_of("27 33") },
+  best_score: 1590,
+  records: sample_save.records,
+  is_new_record: false,
+}
+
+const endless_backup = Backup {
+  game: Transcript { deal: 1, mode: :endless, moves: moves_of("27") },
+  best_score: 30,
+  records: Map(),
+  is_new_record: false,
+}
+
 // These fields with the right checksum, so that only they can be the reason for a refusal.
 pub fn with_checksum(fields: Str) -> Text { "{fields}/{Int(crc.crc32(0, fields)).zero_pad(10)}" }
 
 expect write_backup(sample_save) == sample
-expect read_backup(sample) == sample_save
-expect read_backup(write_backup(first_visit)) == first_visit
+expect read_backup(sample) == sample_backup
 
-expect read_backup(with_checksum("circles1/endless/1/27/30//old"))
-  == Saved { moves: moves_of("27"), best_score: 30 }
+expect read_backup(write_backup(first_visit)) == Backup {
+  game: Transcript { deal: 1, mode: :until_dawn, moves: [] },
+  best_score: 0,
+  records: Map(),
+  is_new_record: false,
+}
+
+expect read_backup(with_checksum("circles1/endless/1/27/30//old")) == endless_backup
 
 test "any game, best score and records read back from one line without spaces" (
   deal: Deal,
@@ -39,7 +58,9 @@ test "any game, best score and records read back from one line without spaces" (
 
   saved = Saved { deal, mode, moves, best_score, records, is_new_record }
   line = write_backup(saved)
-  expect read_backup(line) == saved and line.bytes.all(byte => '!' <= byte <= '~')
+  game = Transcript { deal, mode, moves }
+  expect read_backup(line) == Backup { game, best_score, records, is_new_record }
+  expect line.bytes.all(byte => '!' <= byte <= '~')
 
   // The proofs are about calls that return, and this checks that they do.
   expect a_backup_is_restored(saved, line, sample_save) is not none
@@ -48,16 +69,16 @@ test "any game, best score and records read back from one line without spaces" (
 
 test "a backup has no note of damage, and no move that can't be played" {
   damaged = Saved { moves: moves_of("27 61 11"), best_score: 30, damage: :bad_best_score }
-  expect read_backup(write_backup(damaged)) == Saved { moves: moves_of("27"), best_score: 30 }
+  expect read_backup(write_backup(damaged)) == endless_backup
 }
 
 test "spaces and line breaks are ignored around a backup, and inside it" {
   space = each("  ", "\n", " \r\n\t", "\u{a0}")
   for text in [space + sample, sample + space, space + sample + space] {
-    expect read_backup(text) == sample_save
+    expect read_backup(text) == sample_backup
   }
 
-  expect read_backup(sample[..24] + space + sample[24..]) == sample_save
+  expect read_backup(sample[..24] + space + sample[24..]) == sample_backup
 }
 
 const spaces: List<Text> = [" ", "\t", "\n", "\r\n", "\u{c}", "\u{a0}", "\u{2028}", "\u{3000}"]
@@ -80,7 +101,7 @@ test "however it's wrapped, a whole backup is read, and one that's cut or change
   breaks: List<(u8, u8)>,
   place: u8,
 ) {
-  expect read_backup(wrapped(sample, breaks)) == sample_save
+  expect read_backup(wrapped(sample, breaks)) == sample_backup
 
   at = place % sample.size
   (before, after) = (sample[..at], sample[at + 1..])
@@ -95,7 +116,7 @@ test "any other character inside a backup is refused, even one that can't be see
   }
 }
 
-expect read_backup("\u{feff} {sample}\n\u{feff}") == sample_save
+expect read_backup("\u{feff} {sample}\n\u{feff}") == sample_backup
 
 test "other words are refused, even beside a backup" {
   text: Text =

@@ -26,6 +26,9 @@ pub data Saved {
 
 pub Saved is Json
 
+// What a backup carries to another browser.
+pub data Backup { game: Transcript, best_score: Int, records: Records, is_new_record: Bool }
+
 pub const first_visit = Saved { mode: :until_dawn }
 const set_aside = Saved { ..first_visit, damage: :unread_game }
 
@@ -51,11 +54,19 @@ pub fn Saved.with_game(self, game: Game) -> Saved {
   Saved { deal: game.deal, mode: game.mode, moves: game.moves, best_score, records, is_new_record }
 }
 
+// Nothing in its type stops a Saved from listing a move that can't be played. A backup stops short
+// of such a move.
+pub fn Saved.backup(self) -> Backup {
+  game = Transcript { ..@game(), moves: @game().replayed().moves }
+  Backup { game, best_score: @best_score, records: @records, is_new_record: @is_new_record }
+}
+
 // The save that follows this one when a backup is restored. The backup's game replaces this one's,
 // but a better score or record here is kept, as in any other save.
-pub fn Saved.with_backup(self, backup: Saved) -> Saved {
-  spec game = backup.game().replayed()
-  claim result.deal == backup.deal and result.mode == backup.mode and result.moves == game.moves
+pub fn Saved.with_backup(self, backup: Backup) -> Saved {
+  spec game = backup.game.replayed()
+  claim result.deal == backup.game.deal and result.mode == backup.game.mode
+  claim result.moves == game.moves
   claim result.best_score == max(@best_score, max(backup.best_score, game.score))
   claim none_is_worse(result.records, @records) and none_is_worse(result.records, backup.records)
 
@@ -71,7 +82,7 @@ pub fn Saved.with_backup(self, backup: Saved) -> Saved {
       or (deal == game.deal and game.result_at_dawn() == record)
   }
 
-  next = @with_game(Game(backup.deal, mode: backup.mode).after(backup.moves))
+  next = @with_game(Game(backup.game.deal, mode: backup.game.mode).after(backup.game.moves))
   Saved {
     ..next,
     best_score: max(next.best_score, backup.best_score),

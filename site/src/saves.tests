@@ -126,10 +126,11 @@ test "a restore takes the backup's game, and the better of each record and of th
     damage: each(none, some(Damage.unread_game)),
   }
 
-  backup = Saved {
-    deal: 2,
+  backup = Backup {
+    game: Transcript { deal: 2, mode: :endless, moves: [] },
     best_score: best_there,
     records: records_of([(6, 30, 300), (4, 5, 400), (3, 5, 600), (2, 11, 100), (1, 10, 900)]),
+    is_new_record: false,
   }
 
   expect here.with_backup(backup) == Saved {
@@ -143,9 +144,10 @@ test "a restore takes the backup's game, and the better of each record and of th
 
 test "a restored result is a new record only if it was one, and there's none as good here" {
   won = first_visit.with_game(dawn_after(game_a.moves() + moves_of("53")))
-  expect first_visit.with_backup(won) == won
-  expect not first_visit.with_backup(Saved { ..won, is_new_record: false }).is_new_record
+  expect first_visit.with_backup(won.backup()) == won
+  expect not first_visit.with_backup(Backup { ..won.backup(), is_new_record: false }).is_new_record
 
   (score, is_new) = each((1580, true), (1590, false), (1600, false))
-  expect Saved { records: records_of([(1, 10, score)]) }.with_backup(won).is_new_record == is_new
+  expect Saved { records: records_of([(1, 10, score)]) }.with_backup(won.backup()).is_new_record
+    == is_new
 }

@@ -7,7 +7,7 @@ import ./rules/dawn { Mode }
 import ./rules/game { Game }
 import ./rules/run { Place }
 import ./save_slots { save_slots }
-import ./saves { Saved }
+import ./saves { Backup }
 
 live slots = save_slots(on.outside_change: come_to_rest())
 live saved = @slots.saved
@@ -75,7 +75,7 @@ pub fn start(new_deal: Deal, new_mode: Mode) {
 pub fn backup() -> Text { write_backup(@saved) }
 
 // Returns false if another tab's save came first, and so nothing was restored.
-pub fn restore(backed_up: Saved) -> Bool {
+pub fn restore(backed_up: Backup) -> Bool {
   if not @slots.store(@saved.with_backup(backed_up)) { return false }
   come_to_rest()
   @redraw_key += 1

@@ -77,38 +77,38 @@ proof fn records_read_back(records: Records) {
   prove kept.all_distinct(entry => entry.0)
 }
 
-proof fn line_has_its_fields(saved: Saved) {
-  require is_in_range(saved)
+proof fn line_has_its_fields(backup: Backup) {
+  require is_in_range(backup.best_score, backup.records)
 
-  spec parts = write_fields(saved).bytes.parts('/')
+  spec parts = write_fields(backup).bytes.parts('/')
   claim parts.size == 8
-    and parts[1] == saved.mode.name
-    and parts[2] == "{saved.deal}"
-    and parts[3] == write_moves(saved.moves)
-    and parts[4] == "{saved.best_score}"
-    and parts[5] == write_records(saved.records)
-    and (parts[6] == "new") == saved.is_new_record
+    and parts[1] == backup.game.mode.name
+    and parts[2] == "{backup.game.deal}"
+    and parts[3] == write_moves(backup.game.moves)
+    and parts[4] == "{backup.best_score}"
+    and parts[5] == write_records(backup.records)
+    and (parts[6] == "new") == backup.is_new_record
     and parts[7].size == 10
 
-  each_record_is_an_entry(saved.records)
+  each_record_is_an_entry(backup.records)
 }
 
-proof fn fields_read_back(saved: Saved) {
-  require is_in_range(saved)
-  claim read_fields(write_fields(saved)) is some(found)
-    and found.deal == saved.deal
-    and found.mode == saved.mode
-    and found.moves == saved.moves
-    and found.best_score == saved.best_score
-    and identical(found.records.entry_list(), saved.records.entry_list())
-    and found.is_new_record == saved.is_new_record
+proof fn fields_read_back(backup: Backup) {
+  require is_in_range(backup.best_score, backup.records)
+  claim read_fields(write_fields(backup)) is some(found)
+    and found.game.deal == backup.game.deal
+    and found.game.mode == backup.game.mode
+    and found.game.moves == backup.game.moves
+    and found.best_score == backup.best_score
+    and identical(found.records.entry_list(), backup.records.entry_list())
+    and found.is_new_record == backup.is_new_record
 
-  records_read_back(saved.records)
-  line_has_its_fields(saved)
+  records_read_back(backup.records)
+  line_has_its_fields(backup)
 }
 
-proof fn nothing_is_trimmed(saved: Saved) {
-  claim unicode.trim(write_fields(saved)) == write_fields(saved)
+proof fn nothing_is_trimmed(backup: Backup) {
+  claim unicode.trim(write_fields(backup)) == write_fields(backup)
 }
 
 spec fn is_plain(line: [u8]) -> Bool {
@@ -129,10 +129,10 @@ proof fn records_are_plain(records: Records) {
   }
 }
 
-proof fn a_line_is_plain(saved: Saved) {
-  claim is_plain(write_fields(saved))
+proof fn a_line_is_plain(backup: Backup) {
+  claim is_plain(write_fields(backup))
 
-  records_are_plain(saved.records)
+  records_are_plain(backup.records)
 }
 
 proof fn plain_text_is_all_printed(line: [u8]) {
@@ -142,13 +142,15 @@ proof fn plain_text_is_all_printed(line: [u8]) {
   if line.size > 0 { plain_text_is_all_printed(line[1..]) }
 }
 
-proof fn a_line_is_unwrapped(saved: Saved, text: Str) {
-  claim if printed(text) == printed(write_fields(saved)) { unwrapped(text) == write_fields(saved) }
+proof fn a_line_is_unwrapped(backup: Backup, text: Str) {
+  claim if printed(text) == printed(write_fields(backup)) {
+    unwrapped(text) == write_fields(backup)
+  }
 
-  a_line_is_plain(saved)
-  plain_text_is_all_printed(write_fields(saved))
-  utf8_back(without_spaces(text), write_fields(saved))
-  nothing_is_trimmed(saved)
+  a_line_is_plain(backup)
+  plain_text_is_all_printed(write_fields(backup))
+  utf8_back(without_spaces(text), write_fields(backup))
+  nothing_is_trimmed(backup)
 }
 
 proof fn slashes_lie_between_parts(line: [u8]) {
@@ -172,12 +174,12 @@ spec fn has_whole_shape(line: [u8]) -> Bool {
     and not line[line.size - 10..].has('/')
 }
 
-proof fn a_line_has_whole_shape(saved: Saved) {
-  require is_in_range(saved)
-  claim has_whole_shape(write_fields(saved))
+proof fn a_line_has_whole_shape(backup: Backup) {
+  require is_in_range(backup.best_score, backup.records)
+  claim has_whole_shape(write_fields(backup))
 
-  line_has_its_fields(saved)
-  slashes_lie_between_parts(write_fields(saved))
+  line_has_its_fields(backup)
+  slashes_lie_between_parts(write_fields(backup))
 }
 
 proof fn no_line_starts_another(start: [u8], line: [u8]) {
