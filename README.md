@@ -111,7 +111,7 @@ No test checks how the animations look or how the sounds sound.
 
 ## The code
 
-site/src/rules/ has the rules and their proofs, with no vars or views. The promises that span several calls are in foresight.stet, horizon.stet, last_card.stet, marks.stet and replay.stet, which the page never runs. session.stet holds the game that's being played, pacing.stet times its beats, outlook.stet derives the preview from it, and views/ draws them. save_slots.stet keeps the save in the browser, saves.stet reads a save and makes the next, backups.stet writes one as a line and reads it back, and aiming.stet has how a card is tried, let go and placed.
+site/src/rules/ has the rules, with no vars or views. The promises that span several calls are in site/src/rules/proofs/ and site/src/proofs/, which the page never runs. session.stet holds the game that's being played, pacing.stet times its beats, outlook.stet derives the preview from it, and views/ draws them. save_slots.stet keeps the save in the browser, saves.stet reads a save and makes the next, backups.stet writes one as a line and reads it back, and aiming.stet has how a card is tried, let go and placed.
 
 Stet's page tests finish each CSS transition at once, and have no stylus or high-contrast theme. So the scripts in test/ drive the built page in Chromium for those.
 

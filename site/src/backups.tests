@@ -1,5 +1,5 @@
 import ./rules/recordings { game_a, moves_of }
-import ./rules/replay { reached }
+import ./rules/proofs/replay { reached }
 import ./saves { first_visit }
 
 // People keep their backups, so this line has to stay readable.

@@ -5,6 +5,8 @@ import ./rules/forecast { Beat, carried, departure }
 import ./rules/game { Game }
 import ./rules/run { Place, Run, points_for }
 
+part proofs/commentary
+
 pub fn on_last_beat(game: Game) -> Text {
   if game.result_at_dawn() is some(reached) {
     verdict = if reached.comes_out() { "comes out!" } else { "is lost." }
@@ -74,16 +76,6 @@ fn joining(aim: Place, beats: [Beat]) -> Text {
   run = names(beat.runs.filter(it => it.covers(landed)))
   when = if beat.number == 1 { "on this beat" } else { "in {beat.number} beats" }
   "makes {run} {when}{warning(beat)}"
-}
-
-// No move ends the game without that warning, and no move that gets it lets the game go on.
-pub fn the_last_gap_is_announced(before: Game, aim: Place) -> Bool {
-  claim result
-
-  var game = copy before
-  if not game.play(aim) { return true }
-  sentence = on_aim(aim, before.preview(aim), before.result_after(aim))
-  sentence.starts_with("This fills the last gap") == game.is_over()
 }
 
 pub fn on_coming_beat(beat: Beat) -> Text {

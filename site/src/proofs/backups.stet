@@ -1,4 +1,46 @@
+// What a backup promises, and then the lemmas that prove it. The page never runs this.
 part of backups
+
+// A text's characters, apart from its spaces, tabs and line breaks.
+spec fn printed(text: [u8]) -> List<Int> { utf8_chars(text).filter(is_printed) }
+
+spec fn is_printed(code: Int) -> Bool { not (Char.of(code) is some(c) and c.is_space()) }
+
+// However a backup was wrapped, and whatever the other browser had, that then has the very game,
+// and as good a score and records.
+pub fn a_backup_is_restored(here: Saved, pasted: Str, there: Saved) -> Saved? {
+  require is_in_range(here.best_score, here.records)
+  claim if write_backup(here) returns line {
+    if printed(pasted) == printed(line) {
+      result is some(restored)
+        and restored.game().replayed() == here.game().replayed()
+        and restored.best_score >= here.best_score
+        and none_is_worse(restored.records, here.records)
+    }
+  }
+
+  proof fields_read_back(here.backup())
+  proof a_line_is_unwrapped(here.backup(), pasted)
+  there.with_backup(try read_backup(pasted))
+}
+
+// A backup that's cut short is never taken for a shorter one, however it's wrapped.
+pub fn a_cut_backup_is_refused(saved: Saved, text: Str) -> Bool {
+  require is_in_range(saved.best_score, saved.records)
+  claim result
+
+  (line, start) = (write_backup(saved), unwrapped(text))
+  if start == line or not line.starts_with(start) { return true }
+  found = read_backup(text) else return true
+  proof a_line_has_whole_shape(saved.backup())
+  proof a_line_has_whole_shape(found)
+  proof no_line_starts_another(start, line)
+  false
+}
+
+pub fn is_in_range(best_score: Int, records: Records) -> Bool {
+  best_score >= 0 and records.all((_, record) => is_possible(record))
+}
 
 proof fn joined_parts_split_again(parts: [[u8]], separator: u8) {
   require parts.size > 0, every part in parts { not part.has(separator) }

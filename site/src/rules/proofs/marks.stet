@@ -1,12 +1,12 @@
 // What the marks on the rings promise: a card's countdown, and the glow on a gap.
 import ./bystanders { lands_from, lands_or_leaves, next_runs }
-import ./circle { Circle }
-import ./forecast {
+import ../circle { Circle }
+import ../forecast {
   Beat, Offer, carried, departure, forecast, horizon, left_alone, offer_at, points_in_reach,
   stepped,
 }
-import ./game { Game }
-import ./run { Place, is_in_a_run }
+import ../game { Game }
+import ../run { Place, is_in_a_run }
 
 proof fn rides_until_a_run(circle: Circle, place: Place, beats: Size) {
   require beats <= horizon

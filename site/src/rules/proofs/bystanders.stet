@@ -1,11 +1,11 @@
 // A preview can't know where later cards will go. These proofs show that it doesn't have to: a card
 // that joins no run is a bystander, and changes nothing about which other cards leave.
-import ./cards { Card }
-import ./circle { Circle, gap_count }
-import ./forecast { carried, left_alone, stepped }
-import ./ring { Spoke, most_rings, spokes }
-import ./run { Place, Run, is_in_a_run, is_listed_before, lies_on, line_on, runs_on }
-import ./spoke { Span, is_run, runs_to_clear }
+import ../cards { Card }
+import ../circle { Circle, gap_count }
+import ../forecast { carried, left_alone, stepped }
+import ../ring { Spoke, most_rings, spokes }
+import ../run { Place, Run, is_in_a_run, is_listed_before, lies_on, line_on, runs_on }
+import ../spoke { Span, is_run, runs_to_clear }
 
 spec fn card_on(line: [Card?], ring: Int) -> Card? {
   if 0 <= ring < line.size { line[ring] } else { none }

@@ -1,8 +1,8 @@
 // The page keeps only a game's deal, mode and moves. These proofs show that nothing else is needed.
-import ./cards { Deal }
-import ./dawn { Mode }
-import ./game { Game, are_legal, played_out }
-import ./run { Place }
+import ../cards { Deal }
+import ../dawn { Mode }
+import ../game { Game, are_legal, played_out }
+import ../run { Place }
 
 // Any game that play can reach, whatever was refused on the way, is what its save replays to.
 pub fn reached(deal: Deal, mode: Mode, tries: [Place]) -> Game {

@@ -1,11 +1,11 @@
 // Seven beats are all that there is to see: unless a card is placed, no run comes after them.
 import ./bystanders { lands_at, lands_from, lands_or_leaves, next_runs }
-import ./cards { Card }
-import ./circle { Circle }
-import ./forecast { carried, horizon, left_alone, stepped }
-import ./ring { Spoke }
-import ./run { Place, line_on }
-import ./spoke { Span, is_run, runs_to_clear }
+import ../cards { Card }
+import ../circle { Circle }
+import ../forecast { carried, horizon, left_alone, stepped }
+import ../ring { Spoke }
+import ../run { Place, line_on }
+import ../spoke { Span, is_run, runs_to_clear }
 
 proof fn same_cards_are_a_run(line: [Card?], other: [Card?], span: Span) {
   require is_run(line, span)

@@ -1,9 +1,9 @@
 // The promises of Until dawn's end, in terms of the calls that the page makes.
-import ./circle { gap_count }
-import ./dawn { Result }
-import ./forecast { counts_gaps, left_alone }
-import ./game { Game, danced_out }
-import ./run { Place }
+import ../circle { gap_count }
+import ../dawn { Result }
+import ../forecast { counts_gaps, left_alone }
+import ../game { Game, danced_out }
+import ../run { Place }
 
 // Tries the last card, places it, and dances every closing beat. There are no later cards, so all
 // that was shown comes true: each beat's runs, points and gaps, and then the result.

@@ -1,9 +1,9 @@
 // The preview's promise, in terms of the two calls that the page makes: `preview` and `play`.
 import ./bystanders { bystanders_ride_along, has_later_cards }
-import ./circle { full_means_no_gaps, gap_count }
-import ./forecast { cards_placed_in, carried, left_alone }
-import ./game { Game }
-import ./run { Place, is_in_a_run }
+import ../circle { full_means_no_gaps, gap_count }
+import ../forecast { cards_placed_in, carried, left_alone }
+import ../game { Game }
+import ../run { Place, is_in_a_run }
 
 // Why a game stopped following its preview.
 pub type Outcome = all_came_true | ended_as_shown | no_legal_move_given | later_card_left | differed

@@ -1,5 +1,5 @@
 // The proof rules out `differed`. These check that it isn't only because a game is given up early.
-import ./recordings { game_a, game_b, moves_of }
+import ../recordings { game_a, game_b, moves_of }
 
 // Always filling the first gap ends deal 1 after 21 beats.
 fn careless_moves() -> List<Place> {

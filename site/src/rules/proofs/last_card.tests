@@ -1,5 +1,5 @@
 // The proof is about calls that return, and this checks that they do.
-import ./recordings { game_a, game_b, moves_of }
+import ../recordings { game_a, game_b, moves_of }
 
 test "the last card comes true in every gap" {
   (recording, more) = each((game_a, ""), (game_b, "53"), (game_b, "57"))
