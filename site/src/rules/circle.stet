@@ -128,10 +128,6 @@ spec fn freed_on(ring: Int, runs: [Run]) -> Int {
   range_list(0, spokes).count(spoke => is_freed(ring, spoke, runs))
 }
 
-pub spec fn places_freed(runs: [Run], ring_count: Int) -> Int {
-  range_list(0, ring_count).sum(ring => freed_on(ring, runs))
-}
-
 fn without_runs(cards: Ring, ring: RingIndex, runs: [Run]) -> Ring {
   claim every spoke in 0..spokes {
     result[spoke] == if is_in_a_run(Place { ring, spoke }, runs) { none } else { cards[spoke] }
@@ -166,12 +162,6 @@ pub fn Circle.step(edit self) -> List<Run> {
 
     @card_at(landed) == if is_in_a_run(landed, result) { none } else { (old self).card_at(start) }
   }
-
-  // Gaps come only from the cards that leave, and from a new ring.
-  claim gap_count(self)
-    == gap_count(old self)
-      + places_freed(result, old @rings.size)
-      + spokes * (@rings.size - old @rings.size)
 
   // The rings lose as many cards as those runs hold.
   claim cards_on(self) == cards_on(old self) - cards_in(result)

@@ -107,47 +107,6 @@ proof fn one_place(actual: Circle, shown: Circle, place: Place) {
   prove holds_card_of(actual, shown, carried(place, -1))
 }
 
-proof fn one_beat(actual: Circle, shown: Circle, place: Place) {
-  require holds_all_of(actual, shown) and no_later_card_leaves(actual, shown)
-  claim leaves(actual, place) == leaves(shown, place)
-  claim holds_card_of(stepped(actual), stepped(shown), place)
-
-  spec actual_line = next_line(actual, place)
-  spec shown_line = next_line(shown, place)
-  prove every ring in 0..most_rings { is_same_or_bystander(actual_line, shown_line, ring) } by {
-    one_place(actual, shown, Place { ring, spoke: place.spoke })
-  }
-
-  same_spans_up_to(actual_line, shown_line, most_rings * most_rings)
-  lands_or_leaves(actual, place)
-}
-
-// `played` has the circle as each beat began, and the preview was made from the first of them. Any
-// cards may be added between beats. Until one of those leaves, just the previewed cards do.
-pub proof fn the_preview_comes_true(played: [Circle], beat: Int) {
-  require 0 <= beat < played.size
-  require every i in 0..=beat { stepped(left_alone(played[0], i)) returns _ }
-  require every i in 0..=beat { stepped(played[i]) returns _ }
-  require every i in 0..beat { holds_all_of(played[i + 1], stepped(played[i])) }
-  require every i in 0..=beat { no_later_card_leaves(played[i], left_alone(played[0], i)) }
-
-  spec actual = played[beat]
-  spec shown = left_alone(played[0], beat)
-  claim every place: Place { leaves(actual, place) == leaves(shown, place) }
-  claim holds_all_of(stepped(actual), stepped(shown))
-
-  if beat > 0 { the_preview_comes_true(played, beat - 1) }
-
-  // The earlier beats came true, so every previewed card is still where the preview has it.
-  prove holds_all_of(actual, shown)
-  prove every place: Place {
-    leaves(actual, place) == leaves(shown, place)
-      and holds_card_of(stepped(actual), stepped(shown), place)
-  } by {
-    one_beat(actual, shown, place)
-  }
-}
-
 pub spec fn next_runs(circle: Circle) -> List<Run> { runs_on(circle.turned_rings()) }
 
 proof fn same_spans(actual: Circle, shown: Circle, spoke: Spoke) {

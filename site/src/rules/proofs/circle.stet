@@ -10,6 +10,10 @@ proof fn gaps_ring_by_ring(circle: Circle, places: [Place], count: Int) {
   gaps_ring_by_ring(circle, inner, count - 1)
 }
 
+spec fn places_freed(runs: [Run], ring_count: Int) -> Int {
+  range_list(0, ring_count).sum(ring => freed_on(ring, runs))
+}
+
 proof fn gaps_after_leaving(before: [Ring], after: [Ring], runs: [Run], count: Int) {
   require 0 <= count <= before.size and before.size == after.size
   require every ring in 0..count {
