@@ -29,7 +29,7 @@ test "a tap places only what was being tried when the finger landed, whatever ha
   set_time_limit(120s)
   meanwhile = Meanwhile.all[each(0..Meanwhile.all.size)]
   for tried in moves_of("41 31") {
-    tab = open_dawn(game_a.moves()[..13])
+    tab = open_dawn(game_a.moves[..13])
     tab.resize(390, 844)
     other = open_tab("/")
     tab.tap(gap(tried.ring + 1, tried.spoke + 1))
@@ -49,13 +49,13 @@ test "a tap places only what was being tried when the finger landed, whatever ha
     before = saved_moves(tab)
     tab.finger_up()
     after = saved_moves(tab)
-    expect after == before or after == game_a.moves()[..13] + [tried]
+    expect after == before or after == game_a.moves[..13] + [tried]
     for opened in [tab, other] { opened.close() }
   }
 }
 
 test "a touch that begins while the rings turn only tries the card, though it ends after they stop" {
-  tab = open_dawn(game_a.moves()[..12])
+  tab = open_dawn(game_a.moves[..12])
   tab.resize(390, 844)
   for _ in 0..2 { tab.tap(gap(3, 5)) }
   tab.tap(gap(4, 1))
@@ -63,7 +63,7 @@ test "a touch that begins while the rings turn only tries the card, though it en
   land_finger(tab)
   wait(2s)
   tab.finger_up()
-  expect marks(tab, "aim") == ["4/1: "] and saved_moves(tab) == game_a.moves()[..13]
+  expect marks(tab, "aim") == ["4/1: "] and saved_moves(tab) == game_a.moves[..13]
 }
 
 test "Enter places the card where the mouse has tried it, and not where the focus is" {

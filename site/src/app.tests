@@ -1,11 +1,10 @@
 // A first visit plays deal 1, whose stock begins 2, 3, 7, 5, 1, 7, 1, 2, 4.
 import test_tabs { css, open_tab, wait }
 import ./playing {
-  angle_of, drawn_rings, open_after_careless, figures, gap, open_after, open_recording, pictured,
+  angle_of, drawn_rings, figures, gap, open_after, open_after_careless, open_recording, pictured,
   place_card, says,
 }
-import ./rules/game { Game }
-import ./rules/recordings { run_of_six, tied_rivals }
+import ./rules/recordings { careless_game, run_of_six, tied_rivals }
 
 with test_tabs
 
@@ -51,10 +50,8 @@ test "a run leaves the rings and scores" {
 test "the game ends when the last gap is filled, and not before" {
   set_time_limit(120s)
   tab = open_tab("/")
-  var game = Game(1)
-  while game.circle.gaps().first() is some(place) {
+  for place in careless_game.moves {
     expect not tab.is_visible(css(".ending"))
-    expect game.play(place)
     place_card(tab, place.ring + 1, place.spoke + 1)
   }
 

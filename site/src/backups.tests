@@ -1,5 +1,5 @@
-import ./rules/recordings { game_a, moves_of }
 import ./rules/proofs/replay { reached }
+import ./rules/recordings { digits_of, game_a, moves_of }
 import ./saves { first_visit }
 
 // People keep their backups, so this line has to stay readable.
@@ -134,7 +134,7 @@ test "a backup is refused if it's cut anywhere, or if any character is lost or c
 }
 
 test "a move that can't be played is refused, though the checksum is right" {
-  won = game_a.places.words().list().join("") + "53"
+  won = game_a.then("53").moves.map(digits_of).join("")
   expect read_backup(with_checksum("circles1/endless/1/{won}62/0//old")) is not none
 
   // On a card, on a ring that isn't open, off the rings, half a move, and after the last card.

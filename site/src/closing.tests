@@ -1,12 +1,12 @@
 // Until dawn's last card, and the closing beats that follow it.
 import test_tabs { BrowserTab, css, open_blank_tab, open_tab, wait }
 import ./playing { figures, gap, marks, open_dawn, pictured, says, stock_figures }
-import ./rules/recordings { game_a, game_b, moves_of }
+import ./rules/recordings { game_a, game_b }
 
 with test_tabs
 
 fn open_in_first_closing_beat() -> BrowserTab {
-  tab = open_dawn(game_a.moves())
+  tab = open_dawn(game_a.moves)
   tab.click(gap(5, 4))
   wait(1s)
   expect says(tab) == "Closing beat 1 of 6."
@@ -14,7 +14,7 @@ fn open_in_first_closing_beat() -> BrowserTab {
 }
 
 test "trying the last card shows the rest of the game, and then just that happens, beat by beat" {
-  tab = open_dawn(game_a.moves())
+  tab = open_dawn(game_a.moves)
   tab.hover(gap(5, 4))
   expect tab.texts(css(".beat")) == [
     "1 22 gaps", "2 22 gaps closing", "3 3 2 1 +60 25 gaps closing",
@@ -44,7 +44,7 @@ test "trying the last card shows the rest of the game, and then just that happen
 }
 
 test "only the last card's sentence gives a result, which may be a loss" {
-  tab = open_dawn(game_a.moves())
+  tab = open_dawn(game_a.moves)
   tab.hover(gap(1, 2))
   expect says(tab).ends_with(". 11 cards would be left, and the game would be lost.")
   tab.click("Undo")
@@ -106,7 +106,7 @@ test "a new game stops the closing beats" {
 }
 
 test "a last card that fills the last gap gets the warning, and no closing beats" {
-  tab = open_dawn(game_b.moves() + moves_of("53"))
+  tab = open_dawn(game_b.then("53").moves)
   tab.hover(gap(5, 3))
   expect says(tab) == "This fills the last gap, and ends the game."
   expect tab.texts(css("#beat-3")) == ["3 4 5 6 too late"] and tab.count(css(".closing")) == 0
@@ -117,7 +117,7 @@ test "a last card that fills the last gap gets the warning, and no closing beats
 }
 
 test "a closing beat opens a ring, as the preview showed" {
-  tab = open_dawn(game_b.moves() + moves_of("57"))
+  tab = open_dawn(game_b.then("57").moves)
   tab.hover(gap(4, 3))
   expect tab.texts(css(".beat small")) == [3, 3, 13, 13, 13, 13, 13].map(gaps => "{gaps} gaps")
   tab.click(gap(4, 3))
@@ -134,7 +134,7 @@ test "a closing beat opens a ring, as the preview showed" {
 
 test "the last card's sentence stays in the window, on a phone that's upright or on its side" {
   set_time_limit(120s)
-  open_dawn(game_a.moves()).close()
+  open_dawn(game_a.moves).close()
   tab = open_blank_tab()
   tab.add_touch_screen()
   tab.visit("/")

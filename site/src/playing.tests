@@ -1,8 +1,7 @@
 // Helpers for the page's tests. Rings and spokes are counted from 1 here, as the page counts them.
 import json
 import test_tabs { BrowserTab, css, open_tab, wait }
-import ./rules/game { Game }
-import ./rules/recordings { Recording }
+import ./rules/recordings { Recording, careless_game, good_game }
 import ./rules/run { Place }
 import ./views/geometry { center_of, move_to }
 
@@ -62,22 +61,9 @@ pub fn open_backup(tab: BrowserTab) {
 
 pub fn stored_save(tab: BrowserTab) -> Text? { tab.stored(:unsent, "widening-circles") }
 
-// These moves in deal 1 clear runs on beats 1, 4, 8, 15 and 17.
-const good_moves = [
-  (2, 7), (3, 3), (1, 5), (1, 7), (3, 1), (2, 4), (2, 4), (2, 4), (4, 5), (3, 3), (2, 1), (1, 4),
-  (3, 5), (1, 4), (4, 3), (4, 2), (4, 4),
-]
+pub fn open_after(beats: Int) -> BrowserTab { open_with(good_game.first(beats).moves) }
 
-pub fn open_after(beats: Int) -> BrowserTab {
-  open_with(good_moves[..beats].map(((ring, spoke)) => Place { ring: ring - 1, spoke: spoke - 1 }))
-}
-
-// Plays deal 1 by always filling the first gap, which ends it after 21 beats.
-pub fn open_after_careless(beats: Int) -> BrowserTab {
-  var game = Game(1)
-  for _ in 0..beats { _ = game.play(game.circle.gaps()[0]) }
-  open_with(game.moves)
-}
+pub fn open_after_careless(beats: Int) -> BrowserTab { open_with(careless_game.first(beats).moves) }
 
 pub fn open_saved(deal: Int, moves: List<Place>) -> BrowserTab {
   tab = open_tab("/")
@@ -101,7 +87,7 @@ pub fn open_dawn(moves: List<Place>) -> BrowserTab {
 
 // Opens a recorded game with this many of its moves still to play.
 pub fn open_recording(recording: Recording, moves_left: Int) -> BrowserTab {
-  moves = recording.moves()
+  moves = recording.moves
   open_saved(recording.deal, moves[..moves.size - moves_left])
 }
 

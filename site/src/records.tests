@@ -1,7 +1,7 @@
 // Records, wherever the page shows them.
 import test_tabs { css, open_tab, wait }
 import ./playing { bests, gap, looked_up, open_dawn, says }
-import ./rules/recordings { game_a, game_b, moves_of }
+import ./rules/recordings { game_a, game_b }
 
 with test_tabs
 
@@ -16,7 +16,7 @@ test "a first visit has no record, and a number that isn't a deal has none to sh
 
 test "only a better result is a new record, and it outlasts Undo, a new game and a damaged save" {
   set_time_limit(120s)
-  tab = open_dawn(game_a.moves())
+  tab = open_dawn(game_a.moves)
   for (place, points, is_new, best, record) in [
     (gap(1, 2), "1,540", true, "1,540", "11 left, 1,540"),
     (gap(5, 4), "1,500", true, "1,540", "10 left, 1,500"),
@@ -57,7 +57,7 @@ test "only a better result is a new record, and it outlasts Undo, a new game and
 }
 
 test "Undo in the first closing beat keeps the record" {
-  tab = open_dawn(game_a.moves())
+  tab = open_dawn(game_a.moves)
   tab.click(gap(5, 4))
   wait(1s)
   tab.click("Undo")
@@ -66,7 +66,7 @@ test "Undo in the first closing beat keeps the record" {
 
 test "a loss at dawn is a record, though its deal hasn't come out, and a full circle is none" {
   (before, last, record) = each(("57", gap(4, 3), "29 left, 830"), ("53", gap(5, 3), "none yet"))
-  tab = open_dawn(game_b.moves() + moves_of(before))
+  tab = open_dawn(game_b.then(before).moves)
   tab.click(last)
   wait(10s)
   expect bests(tab)[1] == record and tab.is_visible("New record") == (before == "57")
@@ -74,7 +74,7 @@ test "a loss at dawn is a record, though its deal hasn't come out, and a full ci
 }
 
 test "a worse result in another tab, during the closing beats, leaves the record alone" {
-  (first, second) = (open_dawn(game_a.moves()), open_tab("/"))
+  (first, second) = (open_dawn(game_a.moves), open_tab("/"))
   first.click(gap(5, 3))
   second.click("Undo")
   second.click(gap(2, 2))
@@ -86,7 +86,7 @@ test "a worse result in another tab, during the closing beats, leaves the record
 }
 
 test "a tab that missed another's record doesn't write over it, though their games are the same" {
-  tab = open_dawn(game_a.moves())
+  tab = open_dawn(game_a.moves)
   save = tab.stored(:unsent, "widening-circles") else panic("nothing was saved")
   newer = save.replace(`"deal"`, `"records":[[1,{"cards_left":10,"score":1590}]],"deal"`)
   tab.store(:unsent, "widening-circles", newer, is_heard: false)

@@ -5,7 +5,6 @@ import ./playing {
   bests, drawn_rings, figures, gap, looked_up, marks, open_backup, open_dawn, open_saved, pictured,
   place_card, says, stock_figures, stored_save,
 }
-import ./rules/game { Game }
 import ./rules/recordings { game_a, moves_of }
 import ./saves { Saved, first_visit }
 
@@ -43,7 +42,7 @@ fn title(tab: BrowserTab) -> List<Text> { tab.texts(css(".mode, .deal")) }
 
 // Deal 2 Endless, after deal 1 has come out.
 fn backup_after_a_win() -> Text {
-  tab = open_dawn(game_a.moves())
+  tab = open_dawn(game_a.moves)
   for button in [gap(5, 3), "New game", "Endless"] { tab.click(button) }
   tab.type(css("dialog input[inputmode]"), "2")
   tab.click("Deal")
@@ -70,7 +69,7 @@ test "a game carries on in a second browser, where Undo goes back as far as its 
 
 test "a game is restored on a phone by finger, with spaces around it, and is won there" {
   set_time_limit(120s)
-  backup = copy_backup(open_dawn(game_a.moves()))
+  backup = copy_backup(open_dawn(game_a.moves))
   phone = open_blank_tab(browser: "phone")
   phone.add_touch_screen()
   phone.resize(390, 844)
@@ -90,7 +89,7 @@ test "a game is restored on a phone by finger, with spaces around it, and is won
 }
 
 test "a backup from the closing beats opens at its ending, and Undo takes back the last card" {
-  (first, second) = (open_dawn(game_a.moves()), open_second_browser())
+  (first, second) = (open_dawn(game_a.moves), open_second_browser())
   first.click(gap(5, 3))
   wait(1s)
   backup = copy_backup(first)
@@ -128,7 +127,7 @@ test "Restore warns of a game under way, and what it brings shows in other tabs 
 
 test "an Endless game of 84 moves is still Endless, with no closing beats and no record" {
   tab = open_second_browser()
-  restore(tab, copy_backup(open_saved(1, game_a.moves() + moves_of("54"))))
+  restore(tab, copy_backup(open_saved(1, game_a.then("54").moves)))
   expect title(tab) == ["Endless", "Deal 1"] and figures(tab)[..2] == ["1,330", "22"]
   expect pictured(tab, ".current") == "7 of lotuses"
   rings = drawn_rings(tab)
@@ -199,13 +198,11 @@ test "a wrapped backup that isn't whole is refused, and stays in the box with it
 
 // Deal 1 Until dawn, after game A and these moves.
 fn backup_of_a(moves: Str) -> Text {
-  write_backup(
-    first_visit.with_game(Game(1, mode: :until_dawn).after(game_a.moves() + moves_of(moves)))
-  )
+  write_backup(first_visit.with_game(game_a.then(moves).played(:until_dawn)))
 }
 
 test "an older backup brings back its game, but lowers no best score or record" {
-  tab = open_dawn(game_a.moves())
+  tab = open_dawn(game_a.moves)
   tab.click(gap(5, 3))
   paste_backup(tab, backup_of_a("12"))
   expect tab.is_visible("Skip to the ending") and not tab.is_visible(warning)
@@ -241,7 +238,7 @@ test "a restored game that filled the circle opens at its ending, and Undo opens
 }
 
 test "a restored game opens at its ending in each tab, though an ending had been put aside" {
-  (tab, other) = (open_dawn(game_a.moves() + moves_of("12")), open_tab("/"))
+  (tab, other) = (open_dawn(game_a.then("12").moves), open_tab("/"))
   for shown in [tab, other] { shown.click("See the rings") }
   restore(tab, backup_of_a("53"))
   for shown in [tab, other] { expect shown.has_text(css(".ending"), "1,590 points") }
@@ -317,7 +314,7 @@ test "a double click on Restore places no card in the gap that's behind it" {
 }
 
 test "a click selects the whole line, to copy by hand" {
-  tab = open_dawn(game_a.moves())
+  tab = open_dawn(game_a.moves)
   open_backup(tab)
   tab.click("Your backup")
   tab.press("ctrl+c")

@@ -1,23 +1,18 @@
 import ./rules/recordings { game_a, game_b, moves_of }
 
-fn dawn_after(moves: [Place]) -> Game { Game(1, mode: :until_dawn).after(moves) }
-
 const record = Result { cards_left: 10, score: 1590 }
 
 test "a result counts once the last card is placed, and outlasts Undo and a new game" {
-  won = first_visit.with_game(dawn_after(game_a.moves() + moves_of("53")))
+  won = first_visit.with_game(game_a.then("53").played(:until_dawn))
   expect (won.records.get(1), won.best_score, won.is_new_record) == (record, 1590, true)
   expect read_save(json.encode(won)) == won
 
-  later = won.with_game(each(dawn_after(game_a.moves()), Game(2)))
+  later = won.with_game(each(game_a.played(:until_dawn), Game(2)))
   expect (later.records, later.best_score, later.is_new_record) == (won.records, 1590, false)
 }
 
 test "neither a full circle nor Endless sets a record" {
-  game = each(
-    dawn_after(game_b.moves() + moves_of("53 53")),
-    Game(1).after(game_a.moves() + moves_of("54")),
-  )
+  game = each(game_b.then("53 53").played(:until_dawn), game_a.then("54").played(:endless))
   saved = first_visit.with_game(game)
   expect saved.records.is_empty() and not saved.is_new_record and saved.best_score == game.score
   expect read_save(json.encode(saved)) == saved
@@ -69,7 +64,7 @@ test "records outlast a bad game or a bad best score, with or without an earlier
 }
 
 test "a saved game's result still counts if its record and the best score are lost" {
-  moves = game_a.moves() + moves_of("53")
+  moves = game_a.then("53").moves
   saved = read_save(json.fill(`{"mode":"until_dawn","moves":?,"records":7}`, moves))
   expect saved.records.get(1) == record and saved.best_score == 1590
 }
@@ -81,7 +76,7 @@ test "whichever move of a save is changed, its game is read in full or else set 
   place: Place,
 ) {
   // The longest has one move more than Until dawn has cards.
-  var moves = game_a.moves() + moves_of("53 62")
+  var moves = game_a.then("53 62").moves
   moves.truncate(1 + length % moves.size)
   moves[at % moves.size] = place
   var game = Game(1, mode: mode)
@@ -100,7 +95,7 @@ test "whichever move of a save is changed, its game is read in full or else set 
 
 test "a move that can't be played is like one off the rings, with any best score or earlier save" {
   // On a card, on a ring that isn't open, and after the last card.
-  moves = each(moves_of("12"), moves_of("27 61 11"), game_a.moves() + moves_of("53 62"))
+  moves = each(moves_of("12"), moves_of("27 61 11"), game_a.then("53 62").moves)
   rest =
     each("}", `,"best_score":"x"}`, `,"best_score":70,"records":[[7,{"cards_left":9,"score":80}]]}`)
   start = `{"mode":"until_dawn","moves":`
@@ -143,7 +138,7 @@ test "a restore takes the backup's game, and the better of each record and of th
 }
 
 test "a restored result is a new record only if it was one, and there's none as good here" {
-  won = first_visit.with_game(dawn_after(game_a.moves() + moves_of("53")))
+  won = first_visit.with_game(game_a.then("53").played(:until_dawn))
   expect first_visit.with_backup(won.backup()) == won
   expect not first_visit.with_backup(Backup { ..won.backup(), is_new_record: false }).is_new_record
 

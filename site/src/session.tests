@@ -344,7 +344,7 @@ fn ranks_of(now: Game) -> List<Text> {
 test "moves, Undo, reloads and new games in two tabs match a stack of positions" {
   set_time_limit(120s)
   var rng = random.new(each(1..=3))
-  moves = run_of_six.moves()
+  moves = run_of_six.moves
   var now = Game(run_of_six.deal), earlier = List<Game>()
   for place in moves[..moves.size - 5] {
     earlier.push(now)

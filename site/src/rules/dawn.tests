@@ -1,8 +1,5 @@
 import ./game { Game }
-import ./recordings { game_a, game_b, moves_of }
-import ./run { Place }
-
-fn dawn_after(moves: [Place]) -> Game { Game(1, mode: :until_dawn).after(moves) }
+import ./recordings { game_a, game_b }
 
 test "Until dawn has the deal's usual opening and first 84 cards, and no more" {
   deal = each(1, 2, 999_999)
@@ -14,7 +11,7 @@ test "Until dawn has the deal's usual opening and first 84 cards, and no more" {
 }
 
 test "six closing beats follow the last card, and no card can be placed in them" {
-  var game = dawn_after(game_a.moves() + moves_of("54")), scores = List<Int>()
+  var game = game_a.then("54").played(:until_dawn), scores = List<Int>()
   while game.is_closing() {
     expect not game.is_over() and game.result_at_dawn() is none
     expect not game.play(game.circle.gaps()[0])
@@ -34,25 +31,25 @@ test "a game comes out with 10 cards left, and not with 11" {
     ("12", 11, 1540, false),
     ("22", 13, 1470, false),
   )
-  reached = dawn_after(game_a.moves() + moves_of(last)).after_closing().result_at_dawn()
+  reached = game_a.then(last).played(:until_dawn).after_closing().result_at_dawn()
   expect reached == Result { cards_left, score } and reached?.comes_out() == comes_out
 }
 
 test "a last card that fills the circle has no closing beats, and no result" {
-  game = dawn_after(game_b.moves() + moves_of("53 53"))
+  game = game_b.then("53 53").played(:until_dawn)
   expect game.is_over() and game.after_closing() == game and game.result_at_dawn() is none
   expect (game.circle.card_count(), game.score) == (35, 740)
 }
 
 test "a closing beat can open a ring" {
-  game = dawn_after(game_b.moves() + moves_of("57 43"))
+  game = game_b.then("57 43").played(:until_dawn)
   expect [1, 2, 3].map(beats => game.after_closing(beats: beats).has_just_widened)
     == [false, true, false]
   expect game.after_closing().result_at_dawn() == Result { cards_left: 29, score: 830 }
 }
 
 test "Endless goes on past the 84th card, with no closing beats" {
-  game = Game(1).after(game_a.moves() + moves_of("54"))
+  game = game_a.then("54").played(:endless)
   expect game.after_closing() == game and not game.is_over()
   expect game.card()?.name() == "7 of lotuses"
 }

@@ -1,6 +1,6 @@
 import ./forecast { carried, circle_after, departure }
 import ./recordings {
-  four_at_once, game_a, game_b, longer_rival, moves_of, run_of_six, tied_rivals,
+  four_at_once, game_a, game_b, longer_rival, place_of, run_of_six, tied_rivals,
 }
 import ./run { is_in_a_run }
 
@@ -37,7 +37,7 @@ test "a card can't go on another, or on a ring that hasn't opened" {
   taken =
     game.circle.places().first_where(place => not game.circle.is_gap(place)) else panic("no cards")
   expect not game.play(taken)
-  expect not game.play(Place { ring: 3, spoke: 0 })
+  expect not game.play(place_of("41"))
   expect game == Game(1)
 }
 
@@ -180,7 +180,7 @@ fn Model.prospect(self, watched: Place, card: Card?, stock: Int = 7) -> Prospect
 test "the glowing gaps and the countdowns match the model, through rare beats and on to the end" {
   set_time_limit(120s)
   recording = each(tied_rivals, longer_rival, four_at_once, run_of_six)
-  moves = recording.moves()
+  moves = recording.moves
   var game = Game(recording.deal), model = Model.of(game)
   while game.circle.gaps().first() is some(first_gap) {
     beats = game.preview(none)
@@ -207,7 +207,7 @@ test "as the stock runs out, the glows and the next card's marks match the model
   set_time_limit(120s)
   (recording, last) = each((game_a, "54"), (game_b, "53 53"), (game_b, "57 43"))
   var game = Game(1, mode: :until_dawn), model = Model.of(game)
-  for placed, move in recording.moves() + moves_of(last) {
+  for placed, move in recording.then(last).moves {
     (before, stock) = (copy game, 84 - placed)
     gaps = game.circle.gaps()
     if stock <= 9 {

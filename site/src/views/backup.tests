@@ -42,7 +42,7 @@ test "after another tab's move, the line follows and isn't said to be copied" {
 }
 
 test "the closing beats go on behind a backup, which stays the same" {
-  tab = open_dawn(game_a.moves())
+  tab = open_dawn(game_a.moves)
   tab.click(gap(5, 3))
   open_backup(tab)
   tab.click("Copy")
@@ -74,7 +74,7 @@ test "keys reach Copy, though not by a second Enter, and Escape goes back to New
 
 test "a long backup fits an upright phone, with the refusal and the warning" {
   set_time_limit(120s)
-  tab = open_dawn(game_a.moves())
+  tab = open_dawn(game_a.moves)
   open_backup(tab)
   tab.paste("Backup to restore", tab.value("Your backup").repeat(20))
   tab.click("Restore")

@@ -1,7 +1,6 @@
 // The coming beats on wider circles, beside a plain model that works on the ranks that are drawn.
 import test_tabs { css }
 import ../playing { beams, drawn_rings, figures, gap, open_recording, open_saved, place_card, says }
-import ../rules/game { Game }
 import ../rules/recordings { four_at_once, longer_rival, run_of_six, tied_rivals }
 
 with test_tabs
@@ -50,7 +49,7 @@ test "each coming beat is drawn with its rings, its runs and its gaps" {
     (four_at_once, 3, 6, 6),
   )
   tab = open_recording(recording, moves_left)
-  aim = recording.moves().reversed()[moves_left - 1]
+  aim = recording.moves.reversed()[moves_left - 1]
   tab.tap(gap(aim.ring + 1, aim.spoke + 1))
   now = drawn_rings(tab)
   var model = Model { rows: now, runs_cleared: figures(tab)[2].to_int() else panic("no count") }
@@ -68,8 +67,7 @@ test "each coming beat is drawn with its rings, its runs and its gaps" {
 }
 
 test "a game on six rings ends on the beat that the preview counted down to" {
-  var game = Game(longer_rival.deal).after(longer_rival.moves())
-  while game.circle.gaps().first() is some(place) { expect game.play(place) }
+  game = longer_rival.then_carelessly()
   [first, second, last] = game.moves[game.moves.size - 3..] else panic("too few moves")
   tab = open_saved(game.deal, game.moves[..game.moves.size - 3])
   expect tab.texts(css(".beat small")) == ["2 gaps", "1 gap", "0 gaps"]

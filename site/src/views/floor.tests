@@ -2,7 +2,7 @@
 import math
 import test_tabs { css, open_tab }
 import ../playing { gap, open_after, open_dawn, open_recording }
-import ../rules/recordings { game_a, longer_rival, moves_of, tied_rivals }
+import ../rules/recordings { game_a, longer_rival, tied_rivals }
 
 with test_tabs
 
@@ -80,7 +80,7 @@ test "the widest figures fit the window, clear of the cards in hand" {
 
 test "Until dawn's figures fit the window, cover nothing, and leave the rings their size" {
   set_time_limit(120s)
-  tab = open_dawn(game_a.moves() + moves_of("53"))
+  tab = open_dawn(game_a.then("53").moves)
 
   // That leaves a record, and a full hand.
   for _ in 0..4 { tab.click("Undo") }

@@ -3,7 +3,7 @@ import test_tabs { css, open_tab, wait }
 import ../playing {
   figures, gap, marks, open_dawn, open_saved, pictured, place_card, stock_figures,
 }
-import ../rules/recordings { game_a, moves_of }
+import ../rules/recordings { game_a }
 
 with test_tabs
 
@@ -18,7 +18,7 @@ test "a first visit counts the cards to place and on the rings, and a reload is 
 }
 
 test "with three cards to go, no fourth is shown or counted, and the closing beats are marked" {
-  tab = open_dawn(game_a.moves()[..81])
+  tab = open_dawn(game_a.moves[..81])
   expect stock_figures(tab) == ["3", "17"] and tab.count(css(".hand svg")) == 3
   expect [".current", ".next li:first-child", ".next li:last-child"].map(it => pictured(tab, it))
     == ["5 of leaves", "6 of lotuses", "5 of lotuses"]
@@ -30,14 +30,14 @@ test "with three cards to go, no fourth is shown or counted, and the closing bea
 
 test "the 85th card has marks in Endless, and none in Until dawn" {
   is_endless = each(false, true)
-  tab = if is_endless { open_saved(1, game_a.moves()) } else { open_dawn(game_a.moves()) }
+  tab = if is_endless { open_saved(1, game_a.moves) } else { open_dawn(game_a.moves) }
   tab.hover(gap(5, 4))
   expect marks(tab, "follow-up").is_empty() == not is_endless
   expect tab.count(css(".hand svg")) == if is_endless { 4 } else { 1 }
 }
 
 test "a save from before there were two games is Endless, and goes on past the 84th card" {
-  tab = open_saved(1, game_a.moves() + moves_of("54"))
+  tab = open_saved(1, game_a.then("54").moves)
   shown = tab.screen()
   wait(15s)
   expect tab.screen() == shown

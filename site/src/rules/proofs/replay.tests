@@ -1,4 +1,6 @@
 // The proofs are about calls that return, and this checks that they do.
+import ../recordings { moves_of }
+
 test "any series of tries can be replayed, and its last move taken back" (
   deal: Deal,
   mode: Mode,
@@ -12,7 +14,6 @@ test "any series of tries can be replayed, and its last move taken back" (
 }
 
 test "a replay stops at the first move that's refused" {
-  first = Place { ring: 1, spoke: 6 }
-  replayed = Game(1).after([first, Place { ring: 5, spoke: 0 }, Place { ring: 0, spoke: 0 }])
-  expect replayed.moves == [first] and replayed.score == 30
+  replayed = Game(1).after(moves_of("27 61 11"))
+  expect replayed.moves == moves_of("27") and replayed.score == 30
 }
