@@ -1,9 +1,10 @@
 import json
 import test_tabs { BoundingBox, BrowserTab, css, open_tab, wait }
-import ./playing {
-  figures, gap, marks, open_after, open_dawn, open_recording, pictured, stock_figures, stored_save,
+import ./helpers {
+  button_at, figures, gap, marks, open_endless, open_until_dawn, pictured, play_endless,
+  stock_figures, stored_save,
 }
-import ./rules/recordings { game_a, longer_rival, moves_of, tied_rivals }
+import ./rules/recordings { game_a, good_game, longer_rival, moves_of, tied_rivals }
 import ./saves { Saved }
 
 with test_tabs
@@ -12,7 +13,7 @@ fn saved_moves(tab: BrowserTab) -> List<Place> {
   json.decode<Saved>(stored_save(tab) else panic("nothing was saved")).moves
 }
 
-// This point is just inside gap 4/1 of four rings, and in gap 3/1 of three.
+// This point is just inside gap 41 of four rings, and in gap 31 of three.
 fn land_finger(tab: BrowserTab) { tab.finger_down(css("#floor"), 0.0, -380.0) }
 
 type Meanwhile =
@@ -28,51 +29,51 @@ type Meanwhile =
 test "a tap places only what was being tried when the finger landed, whatever happens meanwhile" {
   set_time_limit(120s)
   meanwhile = Meanwhile.all[each(0..Meanwhile.all.size)]
-  for tried in moves_of("41 31") {
-    tab = open_dawn(game_a.moves[..13])
+  for tried in ["41", "31"] {
+    tab = open_until_dawn(game_a.first(13))
     tab.resize(390, 844)
     other = open_tab("/")
-    tab.tap(gap(tried.ring + 1, tried.spoke + 1))
+    tab.tap(gap(tried))
     land_finger(tab)
     match meanwhile {
       :ring_closes => tab.press("u")
       :window_narrows => tab.resize(320, 844)
-      :mouse_tries_it => tab.hover(gap(4, 1))
-      :mouse_tries_another => tab.hover(gap(4, 4))
+      :mouse_tries_it => tab.hover(gap("41"))
+      :mouse_tries_another => tab.hover(gap("44"))
       :mouse_clicks_elsewhere => tab.click(css("h1"))
       :other_tab_changes_card => {
-        other.click(gap(4, 4))
-        tab.hover(gap(4, 1))
+        other.click(gap("44"))
+        tab.hover(gap("41"))
       }
     }
 
     before = saved_moves(tab)
     tab.finger_up()
     after = saved_moves(tab)
-    expect after == before or after == game_a.moves[..13] + [tried]
+    expect after == before or after == game_a.first(13).then(tried).moves
     for opened in [tab, other] { opened.close() }
   }
 }
 
 test "a touch that begins while the rings turn only tries the card, though it ends after they stop" {
-  tab = open_dawn(game_a.moves[..12])
+  tab = open_until_dawn(game_a.first(12))
   tab.resize(390, 844)
-  for _ in 0..2 { tab.tap(gap(3, 5)) }
-  tab.tap(gap(4, 1))
+  for _ in 0..2 { tab.tap(gap("35")) }
+  tab.tap(gap("41"))
   expect marks(tab, "aim") == []
   land_finger(tab)
   wait(2s)
   tab.finger_up()
-  expect marks(tab, "aim") == ["4/1: "] and saved_moves(tab) == game_a.moves[..13]
+  expect marks(tab, "aim") == ["41: "] and saved_moves(tab) == game_a.moves[..13]
 }
 
 test "Enter places the card where the mouse has tried it, and not where the focus is" {
   tab = open_tab("/")
   tab.press("right")
-  expect marks(tab, "aim") == ["1/1: "] and tab.is_focused(gap(1, 1))
+  expect marks(tab, "aim") == ["11: "] and tab.is_focused(gap("11"))
   expect pictured(tab, ".current") == "2 of leaves"
-  tab.hover(gap(2, 7))
-  expect marks(tab, "aim") == ["2/7: "]
+  tab.hover(gap("27"))
+  expect marks(tab, "aim") == ["27: "]
   tab.press("enter")
   expect figures(tab)[..2] == ["30", "17"] and saved_moves(tab) == moves_of("27")
 }
@@ -80,16 +81,16 @@ test "Enter places the card where the mouse has tried it, and not where the focu
 test "one tap places a card that the keys have tried there" {
   tab = open_tab("/")
   tab.press("right")
-  tab.tap(gap(1, 1))
+  tab.tap(gap("11"))
   expect figures(tab)[..2] == ["0", "14"] and stock_figures(tab)[0] == "83"
 }
 
 test "a tap on a card lets go of the one that's tried, so the next tap only tries it again" {
   tab = open_tab("/")
-  for target in [gap(2, 7), "Ring 1, spoke 2: 1 of moons"] { tab.tap(target) }
+  for target in [gap("27"), "Ring 1, spoke 2: 1 of moons"] { tab.tap(target) }
   expect marks(tab, "aim") == []
-  tab.tap(gap(2, 7))
-  expect marks(tab, "aim") == ["2/7: "] and figures(tab)[..2] == ["0", "15"]
+  tab.tap(gap("27"))
+  expect marks(tab, "aim") == ["27: "] and figures(tab)[..2] == ["0", "15"]
   expect stored_save(tab) is none
 }
 
@@ -114,17 +115,17 @@ test "back in the present, a card stays tried unless the mouse tried it and is n
   set_time_limit(120s)
   aiming = each("mouse", "keys", "finger")
   (focus, key) = each(
-    (css("#place-1-6"), "escape"),
-    (css("#place-1-6"), "b"),
+    (button_at("27"), "escape"),
+    (button_at("27"), "b"),
     (css(".veil"), "enter"),
     (css("#beat-1"), "enter"),
   )
   tab = open_tab("/")
   for path in ["", "title", "gap", "neighbor", "title gap"] {
-    tab.hover(gap(2, 7))
+    tab.hover(gap("27"))
     card = tab.bounding_box(css(".aim"))
     if aiming == "keys" { tab.press("right") }
-    if aiming == "finger" { tab.tap(gap(2, 1)) }
+    if aiming == "finger" { tab.tap(gap("21")) }
     tab.press("f")
     for stop in path.words() {
       match stop {
@@ -148,7 +149,7 @@ test "back in the present, a card stays tried unless the mouse tried it and is n
 test "on six rings, the mouse's gap ends where it's drawn to, in a wide window or a tall one" {
   set_time_limit(120s)
   (width, height) = each((1280, 800), (1000, 1000), (390, 844))
-  tab = open_recording(longer_rival, moves_left: 0)
+  tab = open_endless(longer_rival)
   tab.resize(width, height)
 
   // This gap is at the top, and its share of the ring is nearly six cards wide and one card deep.
@@ -156,7 +157,7 @@ test "on six rings, the mouse's gap ends where it's drawn to, in a wide window o
     (0.0, -0.4, true), (0.0, -0.6, false), (0.0, 0.4, true), (0.0, 0.6, false),
     (2.6, 0.5, true), (3.0, 0.7, false), (-2.6, 0.5, true), (-3.0, 0.7, false),
   ] {
-    tab.hover(gap(6, 1))
+    tab.hover(gap("61"))
     card = tab.bounding_box(css(".aim"))
     tab.press("f")
     point_through_veil(tab, card, cards_right: right, cards_down: down)
@@ -167,8 +168,8 @@ test "on six rings, the mouse's gap ends where it's drawn to, in a wide window o
 
 test "a card stays tried as the floor zooms back from a wider circle under a resting mouse" {
   set_time_limit(120s)
-  tab = open_recording(tied_rivals, moves_left: 9)
-  tab.hover(gap(2, 3))
+  tab = open_endless(tied_rivals.without_last(9))
+  tab.hover(gap("23"))
   card = tab.bounding_box(css(".aim"))
   is_by_keys = each(false, true)
   if is_by_keys {
@@ -190,7 +191,7 @@ test "a card stays tried as the floor zooms back from a wider circle under a res
 
 test "a double click on Back to now places nothing, though the tried card's gap lies under it" {
   tab = open_tab("/")
-  tab.hover(gap(2, 7))
+  tab.hover(gap("27"))
   card = tab.bounding_box(css(".aim"))
   tab.press("f")
   point_through_veil(tab, card)
@@ -199,8 +200,8 @@ test "a double click on Back to now places nothing, though the tried card's gap 
 }
 
 test "a card is let go if the mouse leaves before its gap has zoomed back under it" {
-  tab = open_after(7)
-  tab.hover(gap(2, 4))
+  tab = play_endless(good_game.first(7))
+  tab.hover(gap("24"))
   for key in ["f", "f"] { tab.press(key) }
   wait(2s)
   expect tab.count(css(".dancers")) == 4

@@ -1,21 +1,21 @@
 // Until dawn's last card, and the closing beats that follow it.
 import test_tabs { BrowserTab, css, open_blank_tab, open_tab, wait }
-import ./playing { figures, gap, marks, open_dawn, pictured, says, stock_figures }
+import ./helpers { button_at, figures, gap, marks, open_until_dawn, pictured, says, stock_figures }
 import ./rules/recordings { game_a, game_b }
 
 with test_tabs
 
 fn open_in_first_closing_beat() -> BrowserTab {
-  tab = open_dawn(game_a.moves)
-  tab.click(gap(5, 4))
+  tab = open_until_dawn(game_a)
+  tab.click(gap("54"))
   wait(1s)
   expect says(tab) == "Closing beat 1 of 6."
   tab
 }
 
 test "trying the last card shows the rest of the game, and then just that happens, beat by beat" {
-  tab = open_dawn(game_a.moves)
-  tab.hover(gap(5, 4))
+  tab = open_until_dawn(game_a)
+  tab.hover(gap("54"))
   expect tab.texts(css(".beat")) == [
     "1 22 gaps", "2 22 gaps closing", "3 3 2 1 +60 25 gaps closing",
     "4 7 6 5 4 +80 29 gaps closing", "5 29 gaps closing", "6 29 gaps closing",
@@ -23,7 +23,7 @@ test "trying the last card shows the rest of the game, and then just that happen
   ]
   expect says(tab).ends_with(". 10 cards would be left, and the game would come out.")
 
-  tab.click(gap(5, 4))
+  tab.click(gap("54"))
   wait(100ms)
   for beat, (sentence, score, gaps) in [
     ("The last card is placed.", "1,330", "22"),
@@ -44,11 +44,11 @@ test "trying the last card shows the rest of the game, and then just that happen
 }
 
 test "only the last card's sentence gives a result, which may be a loss" {
-  tab = open_dawn(game_a.moves)
-  tab.hover(gap(1, 2))
+  tab = open_until_dawn(game_a)
+  tab.hover(gap("12"))
   expect says(tab).ends_with(". 11 cards would be left, and the game would be lost.")
   tab.click("Undo")
-  tab.hover(gap(2, 5))
+  tab.hover(gap("25"))
   expect says(tab).starts_with("Here it") and not says(tab).contains("would")
 }
 
@@ -79,7 +79,7 @@ test "one Undo takes back the last card and its closing beats, but not the best 
     wait(10s)
   }
 
-  tab.click(gap(5, 4))
+  tab.click(gap("54"))
   expect says(tab) == "The last card is placed."
 }
 
@@ -88,8 +88,8 @@ test "no pointer or key tries a card, places one or cuts the closing beats short
   tab = open_in_first_closing_beat()
   wait(each(0s, 10s))
   shown = tab.screen()
-  tab.hover(css("#place-5-0"))
-  for spoke in 0..7 { tab.click(css("#place-5-{spoke}")) }
+  tab.hover(button_at("61"))
+  for spoke in 1..=7 { tab.click(button_at("6{spoke}")) }
   for key in ["right", "left", "up", "down", "enter", "space", "f", "b", "escape"] {
     tab.press(key)
     expect tab.screen() == shown and marks(tab, "aim") == []
@@ -106,21 +106,21 @@ test "a new game stops the closing beats" {
 }
 
 test "a last card that fills the last gap gets the warning, and no closing beats" {
-  tab = open_dawn(game_b.then("53").moves)
-  tab.hover(gap(5, 3))
+  tab = open_until_dawn(game_b.then("53"))
+  tab.hover(gap("53"))
   expect says(tab) == "This fills the last gap, and ends the game."
   expect tab.texts(css("#beat-3")) == ["3 4 5 6 too late"] and tab.count(css(".closing")) == 0
-  tab.click(gap(5, 3))
+  tab.click(gap("53"))
   expect not tab.is_visible("Skip to the ending")
   wait(600ms)
   expect tab.has_text(css(".ending"), "740 points") and stock_figures(tab) == ["0", "35"]
 }
 
 test "a closing beat opens a ring, as the preview showed" {
-  tab = open_dawn(game_b.then("57").moves)
-  tab.hover(gap(4, 3))
+  tab = open_until_dawn(game_b.then("57"))
+  tab.hover(gap("43"))
   expect tab.texts(css(".beat small")) == [3, 3, 13, 13, 13, 13, 13].map(gaps => "{gaps} gaps")
-  tab.click(gap(4, 3))
+  tab.click(gap("43"))
   wait(1s)
   expect tab.count(css(".dancers")) == 5
   wait(1s)
@@ -134,11 +134,11 @@ test "a closing beat opens a ring, as the preview showed" {
 
 test "the last card's sentence stays in the window, on a phone that's upright or on its side" {
   set_time_limit(120s)
-  open_dawn(game_a.moves).close()
+  open_until_dawn(game_a).close()
   tab = open_blank_tab()
   tab.add_touch_screen()
   tab.visit("/")
-  tab.tap(gap(5, 4))
+  tab.tap(gap("54"))
   for (width, height) in [(320, 640), (390, 844), (640, 360), (844, 390)] {
     tab.resize(width, height)
     box = tab.bounding_box(css(".commentary.aiming"))

@@ -1,20 +1,21 @@
 import test_tabs { css, open_tab, wait }
-import ./playing { figures, gap, marks, open_after, open_after_careless, says }
+import ./helpers { figures, gap, marks, play_endless, says }
+import ./rules/recordings { careless_game, good_game }
 
 with test_tabs
 
 test "the arrows go from gap to gap, over cards, and stop at the edges" {
   tab = open_tab("/")
   for (key, aim) in [
-    ("down", "1/1"), ("down", "1/1"), ("right", "1/3"), ("right", "1/4"), ("up", "2/3"),
-    ("up", "3/3"), ("up", "3/3"), ("left", "3/2"), ("left", "3/1"), ("left", "3/7"),
-    ("down", "2/7"),
+    ("down", "11"), ("down", "11"), ("right", "13"), ("right", "14"), ("up", "23"),
+    ("up", "33"), ("up", "33"), ("left", "32"), ("left", "31"), ("left", "37"),
+    ("down", "27"),
   ] {
     tab.press(key)
     expect marks(tab, "aim") == ["{aim}: "]
   }
 
-  expect tab.is_focused(gap(2, 7))
+  expect tab.is_focused(gap("27"))
   tab.press(each("enter", "space"))
   wait(2s)
   expect figures(tab)[0] == "30"
@@ -31,7 +32,7 @@ test "a key places nothing unless a card is seen in a gap, and in the present" {
 }
 
 test "F and B look through the seven beats, and no further" {
-  tab = open_after(3)
+  tab = play_endless(good_game.first(3))
   for _ in 0..9 { tab.press("f") }
   expect says(tab) == "In 7 beats: no run."
   for _ in 0..9 { tab.press("b") }
@@ -40,7 +41,7 @@ test "F and B look through the seven beats, and no further" {
 }
 
 test "keys don't reach the game through a dialog" {
-  tab = open_after(1)
+  tab = play_endless(good_game.first(1))
   tab.click("New game")
   tab.press("u")
   tab.press("escape")
@@ -49,15 +50,15 @@ test "keys don't reach the game through a dialog" {
 
 test "Enter tries the card in a gap that's been tabbed to, and holding it down does no more" {
   tab = open_tab("/")
-  tab.focus(gap(1, 1))
+  tab.focus(gap("11"))
   tab.key_down("enter")
   tab.key_repeat("enter")
   tab.key_up("enter")
-  expect marks(tab, "aim") == ["1/1: "] and figures(tab)[1] == "15"
+  expect marks(tab, "aim") == ["11: "] and figures(tab)[1] == "15"
 }
 
 test "holding U down takes back one move" {
-  tab = open_after(8)
+  tab = play_endless(good_game.first(8))
   tab.key_down("u")
   for _ in 0..8 { tab.key_repeat("u") }
   tab.key_up("u")
@@ -66,9 +67,9 @@ test "holding U down takes back one move" {
 
 test "no key changes the game any further by being held down, wherever the focus is" {
   set_time_limit(120s)
-  focus = each(gap(1, 1), "Undo", "New game")
+  focus = each(gap("11"), "Undo", "New game")
   for key in commands.map(command => Text(command.keys)) + ["enter", "space"] {
-    tab = open_after(8)
+    tab = play_endless(good_game.first(8))
     tab.focus(focus)
     tab.key_down(key)
     pressed = figures(tab)
@@ -85,7 +86,7 @@ test "no key changes the game any further by being held down, wherever the focus
 }
 
 test "once the game is over, no key but U changes what's shown" {
-  tab = open_after_careless(21)
+  tab = play_endless(careless_game)
   ending = tab.screen()
   for command in commands.filter(it => it.id != :undo) {
     tab.press(command.keys)
@@ -108,7 +109,7 @@ test "the press that chooses Back to now places nothing, and the next one places
   }
 
   tab.key_up(key)
-  expect marks(tab, "aim") == ["2/7: "] and figures(tab)[..2] == ["0", "15"]
+  expect marks(tab, "aim") == ["27: "] and figures(tab)[..2] == ["0", "15"]
   tab.press(key)
   expect figures(tab)[..2] == ["30", "17"] and says(tab) == "Cleared 3-2-1 for 30 points."
 }
@@ -121,7 +122,7 @@ test "however Back to now goes away, the game is as it was, and a key places the
   if aiming == "keys" {
     for key in ["right", "up", "left", "f"] { tab.press(key) }
   } else {
-    tab.tap(gap(2, 7))
+    tab.tap(gap("27"))
     tab.tap(css("#beat-1"))
   }
 

@@ -1,13 +1,12 @@
 import test_tabs { css, open_tab, wait }
-import ./playing {
-  drawn_rings, figures, gap, marks, open_after, open_after_careless, place_card, says,
-}
+import ./helpers { drawn_rings, figures, gap, marks, place_card, play_endless, says }
+import ./rules/recordings { careless_game, good_game }
 
 with test_tabs
 
 test "hovering over a gap tries the card there, until the pointer leaves" {
-  tab = open_after(2)
-  tab.hover(gap(1, 5))
+  tab = play_endless(good_game.first(2))
+  tab.hover(gap("15"))
   expect drawn_rings(tab) == ["...17..", ".61....", "..5.3.."]
   expect tab.texts(css(".beat"))[..3] == ["1 15 gaps", "2 7 6 5 +30 17 gaps", "3 16 gaps"]
   expect says(tab) == "Here it makes 7-6-5 in 2 beats."
@@ -20,40 +19,40 @@ test "hovering over a gap tries the card there, until the pointer leaves" {
 }
 
 test "a previewed run comes nearer, and then leaves for the points that were shown" {
-  tab = open_after(3)
+  tab = play_endless(good_game.first(3))
   expect tab.texts(css(".beat.clears")) == ["1 7 6 5 +30 17 gaps"]
-  place_card(tab, 3, 1)
+  place_card(tab, "31")
   expect says(tab) == "Cleared 7-6-5 for 30 points."
   expect figures(tab) == ["60", "17", "2", "in 1 run"]
 }
 
 test "the preview warns of a run that the gaps won't last for" {
-  tab = open_after_careless(16)
-  tab.hover(gap(3, 2))
+  tab = play_endless(careless_game.first(16))
+  tab.hover(gap("32"))
   expect tab.texts(css(".beat"))[3..] == ["4 1 gap", "5 0 gaps", "6", "7 5 6 7 too late"]
   expect says(tab) == "Here it makes a one-suit 5-6-7 in 7 beats, but the gaps may run out first."
 }
 
 test "the preview warns of the move that ends the game" {
-  tab = open_after_careless(20)
-  tab.hover(gap(3, 4))
+  tab = play_endless(careless_game.first(20))
+  tab.hover(gap("34"))
   expect says(tab) == "This fills the last gap, and ends the game."
 }
 
 test "a finger tries the card with one tap, and places it with a second on the same gap" {
   tab = open_tab("/")
-  tab.tap(gap(3, 1))
+  tab.tap(gap("31"))
   expect says(tab) == "Here it joins no run yet."
-  tab.tap(gap(2, 7))
+  tab.tap(gap("27"))
   expect says(tab) == "Here it makes 3-2-1 on this beat."
   expect figures(tab)[..2] == ["0", "15"]
-  tab.tap(gap(2, 7))
+  tab.tap(gap("27"))
   wait(2s)
   expect figures(tab)[..2] == ["30", "17"]
 }
 
 test "choosing a beat turns the rings to it, and going back changes nothing" {
-  tab = open_after(3)
+  tab = play_endless(good_game.first(3))
   tab.click(css("#beat-1"))
   expect drawn_rings(tab) == [".....17", "1.....6", ".3....5"]
   expect says(tab) == "In 1 beat: 7-6-5." and tab.count(css(".beam")) == 1
@@ -69,7 +68,7 @@ test "choosing a beat turns the rings to it, and going back changes nothing" {
 
 test "a card that's being tried turns with the rest, and isn't placed" {
   tab = open_tab("/")
-  tab.tap(gap(2, 7))
+  tab.tap(gap("27"))
   tab.tap(css("#beat-1"))
   expect drawn_rings(tab) == ["..1..3.", "..61.2.", "5....1."]
   tab.tap("Back to now")
@@ -78,7 +77,7 @@ test "a card that's being tried turns with the rest, and isn't placed" {
 
 test "a card that the mouse tried is let go if the mouse left while a coming beat was shown" {
   tab = open_tab("/")
-  tab.hover(gap(2, 7))
+  tab.hover(gap("27"))
   tab.press("f")
   if each("escape", "click") == "escape" {
     tab.hover(css("h1"))
@@ -90,13 +89,13 @@ test "a card that the mouse tried is let go if the mouse left while a coming bea
 
   // The style sheet writes "no run" on each beat that's neither of these.
   expect tab.count(css(".beat:not(.clears, .late)")) == 7
-  expect marks(tab, "aim") == [] and marks(tab, "offer") == ["2/7: +30"]
+  expect marks(tab, "aim") == [] and marks(tab, "offer") == ["27: +30"]
 }
 
 test "a card that a finger tried is placed by one more tap after Back to now" {
   tab = open_tab("/")
-  for target in [gap(2, 7), css("#beat-2"), "Back to now"] { tab.tap(target) }
-  expect marks(tab, "aim") == ["2/7: "] and figures(tab)[..2] == ["0", "15"]
-  tab.tap(gap(2, 7))
+  for target in [gap("27"), css("#beat-2"), "Back to now"] { tab.tap(target) }
+  expect marks(tab, "aim") == ["27: "] and figures(tab)[..2] == ["0", "15"]
+  tab.tap(gap("27"))
   expect figures(tab)[..2] == ["30", "17"]
 }

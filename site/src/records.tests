@@ -1,6 +1,6 @@
 // Records, wherever the page shows them.
 import test_tabs { css, open_tab, wait }
-import ./playing { bests, gap, looked_up, open_dawn, says }
+import ./helpers { bests, gap, looked_up, open_until_dawn, says }
 import ./rules/recordings { game_a, game_b }
 
 with test_tabs
@@ -16,13 +16,13 @@ test "a first visit has no record, and a number that isn't a deal has none to sh
 
 test "only a better result is a new record, and it outlasts Undo, a new game and a damaged save" {
   set_time_limit(120s)
-  tab = open_dawn(game_a.moves)
+  tab = open_until_dawn(game_a)
   for (place, points, is_new, best, record) in [
-    (gap(1, 2), "1,540", true, "1,540", "11 left, 1,540"),
-    (gap(5, 4), "1,500", true, "1,540", "10 left, 1,500"),
-    (gap(1, 4), "1,500", false, "1,540", "10 left, 1,500"),
-    (gap(5, 3), "1,590", true, "1,590", "10 left, 1,590"),
-    (gap(2, 2), "1,470", false, "1,590", "10 left, 1,590"),
+    (gap("12"), "1,540", true, "1,540", "11 left, 1,540"),
+    (gap("54"), "1,500", true, "1,540", "10 left, 1,500"),
+    (gap("14"), "1,500", false, "1,540", "10 left, 1,500"),
+    (gap("53"), "1,590", true, "1,590", "10 left, 1,590"),
+    (gap("22"), "1,470", false, "1,590", "10 left, 1,590"),
   ] {
     tab.click(place)
     expect bests(tab) == [best, record]
@@ -57,16 +57,16 @@ test "only a better result is a new record, and it outlasts Undo, a new game and
 }
 
 test "Undo in the first closing beat keeps the record" {
-  tab = open_dawn(game_a.moves)
-  tab.click(gap(5, 4))
+  tab = open_until_dawn(game_a)
+  tab.click(gap("54"))
   wait(1s)
   tab.click("Undo")
   expect bests(tab) == ["1,500", "10 left, 1,500"]
 }
 
 test "a loss at dawn is a record, though its deal hasn't come out, and a full circle is none" {
-  (before, last, record) = each(("57", gap(4, 3), "29 left, 830"), ("53", gap(5, 3), "none yet"))
-  tab = open_dawn(game_b.then(before).moves)
+  (before, last, record) = each(("57", gap("43"), "29 left, 830"), ("53", gap("53"), "none yet"))
+  tab = open_until_dawn(game_b.then(before))
   tab.click(last)
   wait(10s)
   expect bests(tab)[1] == record and tab.is_visible("New record") == (before == "57")
@@ -74,10 +74,10 @@ test "a loss at dawn is a record, though its deal hasn't come out, and a full ci
 }
 
 test "a worse result in another tab, during the closing beats, leaves the record alone" {
-  (first, second) = (open_dawn(game_a.moves), open_tab("/"))
-  first.click(gap(5, 3))
+  (first, second) = (open_until_dawn(game_a), open_tab("/"))
+  first.click(gap("53"))
   second.click("Undo")
-  second.click(gap(2, 2))
+  second.click(gap("22"))
   wait(10s)
   for tab in [first, second] {
     expect tab.has_text(css(".ending"), "13 cards left") and not tab.is_visible("New record")
@@ -86,11 +86,11 @@ test "a worse result in another tab, during the closing beats, leaves the record
 }
 
 test "a tab that missed another's record doesn't write over it, though their games are the same" {
-  tab = open_dawn(game_a.moves)
+  tab = open_until_dawn(game_a)
   save = tab.stored(:unsent, "widening-circles") else panic("nothing was saved")
   newer = save.replace(`"deal"`, `"records":[[1,{"cards_left":10,"score":1590}]],"deal"`)
   tab.store(:unsent, "widening-circles", newer, is_heard: false)
-  tab.click(each(gap(2, 2), "Undo"))
+  tab.click(each(gap("22"), "Undo"))
   expect not tab.is_visible("Skip to the ending")
   tab.reload()
   expect bests(tab)[1] == "10 left, 1,590"

@@ -1,11 +1,11 @@
 // Taking a backup from one browser to another.
 import test_tabs { BrowserTab, css, open_blank_tab, open_tab, role, wait }
 import ./backups { with_checksum, write_backup }
-import ./playing {
-  bests, drawn_rings, figures, gap, looked_up, marks, open_backup, open_dawn, open_saved, pictured,
-  place_card, says, stock_figures, stored_save,
+import ./helpers {
+  bests, drawn_rings, figures, gap, looked_up, marks, open_backup, open_endless, open_until_dawn,
+  pictured, place_card, says, stock_figures, stored_save,
 }
-import ./rules/recordings { game_a, moves_of }
+import ./rules/recordings { deal_1, game_a, moves_of }
 import ./saves { Saved, first_visit }
 
 with test_tabs
@@ -42,16 +42,16 @@ fn title(tab: BrowserTab) -> List<Text> { tab.texts(css(".mode, .deal")) }
 
 // Deal 2 Endless, after deal 1 has come out.
 fn backup_after_a_win() -> Text {
-  tab = open_dawn(game_a.moves)
-  for button in [gap(5, 3), "New game", "Endless"] { tab.click(button) }
+  tab = open_until_dawn(game_a)
+  for button in [gap("53"), "New game", "Endless"] { tab.click(button) }
   tab.type(css("dialog input[inputmode]"), "2")
   tab.click("Deal")
   copy_backup(tab)
 }
 
 test "a game carries on in a second browser, where Undo goes back as far as its deal" {
-  (first, second) = (open_dawn([]), open_tab("/", browser: "second"))
-  place_card(first, 2, 7)
+  (first, second) = (open_until_dawn(deal_1), open_tab("/", browser: "second"))
+  place_card(first, "27")
   paste_backup(second, copy_backup(first))
   expect not second.is_visible(warning)
   second.click("Restore")
@@ -69,7 +69,7 @@ test "a game carries on in a second browser, where Undo goes back as far as its 
 
 test "a game is restored on a phone by finger, with spaces around it, and is won there" {
   set_time_limit(120s)
-  backup = copy_backup(open_dawn(game_a.moves))
+  backup = copy_backup(open_until_dawn(game_a))
   phone = open_blank_tab(browser: "phone")
   phone.add_touch_screen()
   phone.resize(390, 844)
@@ -80,7 +80,7 @@ test "a game is restored on a phone by finger, with spaces around it, and is won
   expect figures(phone)[0] == "1,330" and stock_figures(phone) == ["1", "19"]
   expect bests(phone) == ["1,330", "none yet"] and pictured(phone, ".current") == "5 of lotuses"
 
-  for _ in 0..2 { phone.tap(gap(5, 4)) }
+  for _ in 0..2 { phone.tap(gap("54")) }
   expect says(phone) == "The last card is placed."
   wait(10s)
   expect phone.texts(css(".ending :is(h2, .left, .total)"))
@@ -89,8 +89,8 @@ test "a game is restored on a phone by finger, with spaces around it, and is won
 }
 
 test "a backup from the closing beats opens at its ending, and Undo takes back the last card" {
-  (first, second) = (open_dawn(game_a.moves), open_second_browser())
-  first.click(gap(5, 3))
+  (first, second) = (open_until_dawn(game_a), open_second_browser())
+  first.click(gap("53"))
   wait(1s)
   backup = copy_backup(first)
   expect first.is_visible("Skip to the ending")
@@ -106,7 +106,7 @@ test "a backup from the closing beats opens at its ending, and Undo takes back t
 test "Restore warns of a game under way, and what it brings shows in other tabs and after a reload" {
   backup = backup_after_a_win()
   (tab, other) = (open_second_browser(), open_tab("/", browser: "second"))
-  place_card(tab, 2, 7)
+  place_card(tab, "27")
   save = stored_save(tab)
   paste_backup(tab, backup)
   expect tab.is_visible(warning) and figures(tab)[0] == "30" and stored_save(tab) == save
@@ -127,7 +127,7 @@ test "Restore warns of a game under way, and what it brings shows in other tabs 
 
 test "an Endless game of 84 moves is still Endless, with no closing beats and no record" {
   tab = open_second_browser()
-  restore(tab, copy_backup(open_saved(1, game_a.then("54").moves)))
+  restore(tab, copy_backup(open_endless(game_a.then("54"))))
   expect title(tab) == ["Endless", "Deal 1"] and figures(tab)[..2] == ["1,330", "22"]
   expect pictured(tab, ".current") == "7 of lotuses"
   rings = drawn_rings(tab)
@@ -140,7 +140,7 @@ test "what isn't a whole backup is refused, stays in the box and changes nothing
   whole = backup_after_a_win()
   on_a_card = with_checksum("circles1/until_dawn/1/12/900/1-10-900/old")
   tab = open_second_browser()
-  place_card(tab, 2, 7)
+  place_card(tab, "27")
   save = stored_save(tab)
   open_backup(tab)
   for text in ["", "undo", "\{}", whole[..whole.size / 2], whole[..whole.size - 1], on_a_card] {
@@ -175,8 +175,8 @@ test "a backup that mail has wrapped is restored, and is shown as one line again
 }
 
 test "a wrapped backup that isn't whole is refused, and stays in the box with its line breaks" {
-  tab = open_dawn([])
-  place_card(tab, 2, 7)
+  tab = open_until_dawn(deal_1)
+  place_card(tab, "27")
   for lines in [
     mailed[..3].map(line => line),
     [mailed[0], mailed[2], mailed[3]],
@@ -202,8 +202,8 @@ fn backup_of_a(moves: Str) -> Text {
 }
 
 test "an older backup brings back its game, but lowers no best score or record" {
-  tab = open_dawn(game_a.moves)
-  tab.click(gap(5, 3))
+  tab = open_until_dawn(game_a)
+  tab.click(gap("53"))
   paste_backup(tab, backup_of_a("12"))
   expect tab.is_visible("Skip to the ending") and not tab.is_visible(warning)
   tab.click("Restore")
@@ -238,7 +238,7 @@ test "a restored game that filled the circle opens at its ending, and Undo opens
 }
 
 test "a restored game opens at its ending in each tab, though an ending had been put aside" {
-  (tab, other) = (open_dawn(game_a.then("12").moves), open_tab("/"))
+  (tab, other) = (open_until_dawn(game_a.then("12")), open_tab("/"))
   for shown in [tab, other] { shown.click("See the rings") }
   restore(tab, backup_of_a("53"))
   for shown in [tab, other] { expect shown.has_text(css(".ending"), "1,590 points") }
@@ -249,7 +249,7 @@ test "a restored game opens at its ending in each tab, though an ending had been
 }
 
 test "a refusal leaves a tried card and a coming beat alone, and a restore lets go of them" {
-  tab = open_dawn([])
+  tab = open_until_dawn(deal_1)
   for key in ["right", "f"] { tab.press(key) }
   shown = tab.screen()
   paste_backup(tab, "undo")
@@ -260,7 +260,7 @@ test "a refusal leaves a tried card and a coming beat alone, and a restore lets 
 }
 
 test "a tab that missed another's save says so, and restores at the next press" {
-  tab = open_dawn([])
+  tab = open_until_dawn(deal_1)
   paste_backup(tab, backup_of_a(""))
   newer = `{"deal":7,"best_score":2000,"records":[[1,{"cards_left":9,"score":900}]]}`
   tab.store(:unsent, "widening-circles", newer, is_heard: false)
@@ -280,7 +280,7 @@ test "a restore over a game that was set aside keeps that text, and ends the mes
 }
 
 test "typing in the box doesn't play the game or restore one" {
-  tab = open_dawn(moves_of("27"))
+  tab = open_until_dawn(deal_1.then("27"))
   (save, shown) = (stored_save(tab), tab.screen())
   open_backup(tab)
   tab.focus(box)
@@ -292,7 +292,7 @@ test "typing in the box doesn't play the game or restore one" {
 
 test "keys restore a game and play on, and an Enter that's held or repeated changes nothing" {
   last_move = each("", "53")
-  tab = open_dawn([])
+  tab = open_until_dawn(deal_1)
   open_backup(tab)
   for _ in 0..2 { tab.press("tab") }
   expect tab.is_focused(box)
@@ -307,14 +307,14 @@ test "keys restore a game and play on, and an Enter that's held or repeated chan
 
 test "a double click on Restore places no card in the gap that's behind it" {
   set_time_limit(120s)
-  tab = open_dawn([])
+  tab = open_until_dawn(deal_1)
   paste_backup(tab, write_backup(Saved { mode: :until_dawn, moves: moves_of("27") }))
   tab.double_click("Restore")
   expect stock_figures(tab) == ["83", "4"]
 }
 
 test "a click selects the whole line, to copy by hand" {
-  tab = open_dawn(game_a.moves)
+  tab = open_until_dawn(game_a)
   open_backup(tab)
   tab.click("Your backup")
   tab.press("ctrl+c")

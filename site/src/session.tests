@@ -1,22 +1,22 @@
 import random
 import test_tabs { BrowserTab, css, open_tab, wait }
-import ./playing {
-  bests, drawn_rings, figures, gap, open_after, open_recording, pictured, place_card, says,
+import ./helpers {
+  bests, drawn_rings, figures, gap, open_endless, pictured, place_card, play_endless, says,
   stock_figures,
 }
 import ./rules/game { Game }
-import ./rules/recordings { run_of_six }
+import ./rules/recordings { digits_of, good_game, run_of_six }
 
 with test_tabs
 
-// The first four moves of `open_after`, from a player who has done better before.
+// The first four moves of `good_game`, from a player who has done better before.
 const later_save = """
   \{"deal":1,"best_score":900,"moves":[
   \{"ring":1,"spoke":6},\{"ring":2,"spoke":2},\{"ring":0,"spoke":4},\{"ring":0,"spoke":6}]}
   """
 
 test "a reload carries on with the same game, which can still be undone" {
-  tab = open_after(4)
+  tab = play_endless(good_game.first(4))
   tab.reload()
   expect drawn_rings(tab) == ["5....1.", "1......", ".3....."]
   expect figures(tab) == ["60", "17", "2", "in 1 run"]
@@ -25,19 +25,19 @@ test "a reload carries on with the same game, which can still be undone" {
 }
 
 test "undo takes back the card, the run and the ring that it opened, but not the best score" {
-  tab = open_after(8)
+  tab = play_endless(good_game.first(8))
   tab.click(css("#beat-2"))
   tab.click("Undo")
   expect drawn_rings(tab) == [".1.5...", ".71.1..", "3.....1"]
   expect pictured(tab, ".current") == "2 of moons"
-  place_card(tab, 1, 1)
+  place_card(tab, "11")
   expect figures(tab)[0] == "60" and tab.texts(css(".best dd")) == ["90"]
 }
 
 test "undo cuts a celebration short, and stops at the deal" {
   tab = open_tab("/")
   expect tab.is_disabled("Undo")
-  tab.click(gap(2, 7))
+  tab.click(gap("27"))
   tab.click("Undo")
   expect tab.texts(css(".points, .offer")) == ["+30"] and tab.count(css(".offer")) == 1
   expect tab.is_disabled("Undo")
@@ -46,18 +46,18 @@ test "undo cuts a celebration short, and stops at the deal" {
 test "two tabs play the same game, and a move in one drops the other's aim" {
   first = open_tab("/")
   second = open_tab("/")
-  second.tap(gap(3, 3))
-  place_card(first, 2, 7)
+  second.tap(gap("33"))
+  place_card(first, "27")
   expect says(second) == "Cleared 3-2-1 for 30 points."
-  place_card(second, 3, 3)
+  place_card(second, "33")
   expect figures(first)[..2] == ["30", "16"]
 }
 
 test "a tab that missed the other's saves catches up, and nothing done in it erases them" {
-  tab = open_after(1)
+  tab = play_endless(good_game.first(1))
   tab.store(:unsent, "widening-circles", later_save, is_heard: false)
   match each("play", "undo", "deal") {
-    "play" => tab.click(gap(3, 3))
+    "play" => tab.click(gap("33"))
     "undo" => tab.click("Undo")
     else => {
       tab.click("New game")
@@ -73,7 +73,7 @@ test "a tab that missed the other's saves catches up, and nothing done in it era
 // A test can't kill the browser, so this takes away what that may: everything outside `:unsent`.
 test "the game and the best score outlast a browser that's killed" {
   tab = open_tab("/")
-  place_card(tab, 2, 7)
+  place_card(tab, "27")
   for key in tab.stored_keys(:local) { tab.store(:local, key, none, is_heard: false) }
   tab.close()
 
@@ -92,12 +92,12 @@ test "a game that an earlier version saved carries on, with its best score" {
 }
 
 test "moves that couldn't be saved are saved with the next one that can" {
-  tab = open_after(1)
+  tab = play_endless(good_game.first(1))
   tab.set_storage_full(true)
-  place_card(tab, 3, 3)
-  place_card(tab, 1, 5)
+  place_card(tab, "33")
+  place_card(tab, "15")
   tab.set_storage_full(false)
-  place_card(tab, 1, 7)
+  place_card(tab, "17")
   tab.reload()
   expect figures(tab) == ["60", "17", "2", "in 1 run"]
 }
@@ -105,8 +105,8 @@ test "moves that couldn't be saved are saved with the next one that can" {
 test "the game goes on when it can't be saved" {
   tab = open_tab("/")
   tab.set_storage_full(true)
-  place_card(tab, 2, 7)
-  place_card(tab, 3, 3)
+  place_card(tab, "27")
+  place_card(tab, "33")
   expect figures(tab)[..2] == ["30", "16"]
 }
 
@@ -122,7 +122,7 @@ test "a damaged save gives way to a fresh deal, which can be played" {
   expect figures(tab)[1] == "15"
 
   // It isn't mistaken for another tab's newer save, which would stop the game from going on.
-  place_card(tab, 1, 1)
+  place_card(tab, "11")
   tab.reload()
   expect figures(tab)[1] == "14"
 }
@@ -149,7 +149,7 @@ test "a save whose game can't be read keeps its best score, and the page says so
     )
   )
   expect standing(tab) == ["Deal 1", "0", "900"] and says_unreadable(tab)
-  place_card(tab, 2, 7)
+  place_card(tab, "27")
   tab.reload()
   expect standing(tab) == ["Deal 1", "30", "900"] and not says_unreadable(tab)
 }
@@ -163,7 +163,7 @@ test "a save with a move on a ring that isn't open is set aside, and keeps its b
   expect stock_figures(tab)[0] == "84" and bests(tab) == ["900", "12 left, 800"]
   expect says_unreadable(tab)
 
-  place_card(tab, 2, 7)
+  place_card(tab, "27")
   tab.reload()
   expect figures(tab)[0] == "30" and bests(tab) == ["900", "12 left, 800"]
   expect not says_unreadable(tab) and tab.stored(:unsent, "widening-circles.unread") == text
@@ -310,7 +310,7 @@ test "a sound save takes nothing from an earlier version's" {
 test "a tab that missed a damaged save doesn't write over its best score" {
   tab = open_tab("/")
   tab.store(:unsent, "widening-circles", `{"deal":0,"best_score":900}`, is_heard: false)
-  tab.click(gap(2, 7))
+  tab.click(gap("27"))
   tab.reload()
   expect standing(tab)[2] == "900"
 }
@@ -321,7 +321,7 @@ test "once one tab has replaced a save that was set aside, another plays on with
   expect says_unreadable(second)
   for button in ["New game", "This deal again", "Deal"] { first.click(button) }
   expect not says_unreadable(first) and not says_unreadable(second)
-  place_card(second, 2, 7)
+  place_card(second, "27")
   expect standing(first) == ["Deal 1", "30", "900"]
 }
 
@@ -329,7 +329,7 @@ test "the text of a game that's set aside is still there after the next save" {
   text = each(`{"deal":0,"best_score":900}`, `{"deal":5,"mov`)
   tab = open_with_saves(text)
   tab.set_storage_full(each(false, true))
-  place_card(tab, 2, 7)
+  place_card(tab, "27")
   expect says(tab) == "Cleared 3-2-1 for 30 points."
   tab.set_storage_full(false)
   tab.click("Undo")
@@ -355,7 +355,7 @@ test "moves, Undo, reloads and new games in two tabs match a stack of positions"
   var best = now.score
 
   // The last of those moves opened the sixth ring, and the first step takes it back.
-  tabs = [open_recording(run_of_six, moves_left: 5), open_tab("/")]
+  tabs = [open_endless(run_of_six.without_last(5)), open_tab("/")]
   var steps: List<Str> =
     "play play play play play play undo undo undo reload reload deal".words().list()
   rng.shuffle(edit steps)
@@ -367,7 +367,7 @@ test "moves, Undo, reloads and new games in two tabs match a stack of positions"
       "play" => {
         gaps = now.circle.gaps()
         place = gaps[rng.below(gaps.size)]
-        tab.click(gap(place.ring + 1, place.spoke + 1))
+        tab.click(gap(digits_of(place)))
         earlier.push(now)
         expect now.play(place)
       }

@@ -1,5 +1,5 @@
 import test_tabs { BrowserTab, css, open_tab, wait }
-import ../playing { figures, gap, open_backup, open_dawn, place_card, says, stored_save }
+import ../helpers { figures, gap, open_backup, open_until_dawn, place_card, says, stored_save }
 import ../rules/recordings { game_a }
 
 with test_tabs
@@ -8,7 +8,7 @@ fn copy_note(tab: BrowserTab) -> Text { tab.texts(css("#copy-note")).join("") }
 
 test "Copy copies just the line that's shown, says so and changes nothing" {
   tab = open_tab("/")
-  place_card(tab, 2, 7)
+  place_card(tab, "27")
   (save, shown) = (stored_save(tab), tab.screen())
   open_backup(tab)
   expect tab.value("Your backup") == "circles1/until_dawn/1/27/30//old/2872713646"
@@ -37,13 +37,13 @@ test "after another tab's move, the line follows and isn't said to be copied" {
   open_backup(first)
   first.click("Copy")
   expect copy_note(first) == "Copied." and stored_save(first) is none
-  place_card(second, 2, 7)
+  place_card(second, "27")
   expect first.value("Your backup").contains("/27/30/") and copy_note(first) != "Copied."
 }
 
 test "the closing beats go on behind a backup, which stays the same" {
-  tab = open_dawn(game_a.moves)
-  tab.click(gap(5, 3))
+  tab = open_until_dawn(game_a)
+  tab.click(gap("53"))
   open_backup(tab)
   tab.click("Copy")
   wait(1s)
@@ -74,7 +74,7 @@ test "keys reach Copy, though not by a second Enter, and Escape goes back to New
 
 test "a long backup fits an upright phone, with the refusal and the warning" {
   set_time_limit(120s)
-  tab = open_dawn(game_a.moves)
+  tab = open_until_dawn(game_a)
   open_backup(tab)
   tab.paste("Backup to restore", tab.value("Your backup").repeat(20))
   tab.click("Restore")

@@ -1,7 +1,7 @@
 // The coming beats on wider circles, beside a plain model that works on the ranks that are drawn.
 import test_tabs { css }
-import ../playing { beams, drawn_rings, figures, gap, open_recording, open_saved, place_card, says }
-import ../rules/recordings { four_at_once, longer_rival, run_of_six, tied_rivals }
+import ../helpers { beams, drawn_rings, figures, gap, open_endless, place_card, says }
+import ../rules/recordings { digits_of, four_at_once, longer_rival, run_of_six, tied_rivals }
 
 with test_tabs
 
@@ -48,9 +48,9 @@ test "each coming beat is drawn with its rings, its runs and its gaps" {
     (longer_rival, 2, 6, 6),
     (four_at_once, 3, 6, 6),
   )
-  tab = open_recording(recording, moves_left)
+  tab = open_endless(recording.without_last(moves_left))
   aim = recording.moves.reversed()[moves_left - 1]
-  tab.tap(gap(aim.ring + 1, aim.spoke + 1))
+  tab.tap(gap(digits_of(aim)))
   now = drawn_rings(tab)
   var model = Model { rows: now, runs_cleared: figures(tab)[2].to_int() else panic("no count") }
   for beat in 1..=7 {
@@ -68,16 +68,15 @@ test "each coming beat is drawn with its rings, its runs and its gaps" {
 
 test "a game on six rings ends on the beat that the preview counted down to" {
   game = longer_rival.then_carelessly()
-  [first, second, last] = game.moves[game.moves.size - 3..] else panic("too few moves")
-  tab = open_saved(game.deal, game.moves[..game.moves.size - 3])
+  tab = open_endless(game.without_last(3))
   expect tab.texts(css(".beat small")) == ["2 gaps", "1 gap", "0 gaps"]
   expect tab.count(css(".beat.late")) == 4
 
-  for i, place in [first, second, last] {
+  for i, place in game.moves[game.moves.size - 3..] {
     expect not tab.is_visible(css(".ending"))
-    tab.hover(gap(place.ring + 1, place.spoke + 1))
+    tab.hover(gap(digits_of(place)))
     expect (says(tab) == "This fills the last gap, and ends the game.") == (i == 2)
-    place_card(tab, place.ring + 1, place.spoke + 1)
+    place_card(tab, digits_of(place))
   }
 
   expect tab.has_text(css(".ending .summary"), "on 6 rings") and figures(tab)[1] == "0"

@@ -1,6 +1,6 @@
 import test_tabs { css, wait }
-import ../playing { gap, open_after_careless, open_dawn, says }
-import ../rules/recordings { game_a, game_b }
+import ../helpers { button_at, gap, open_until_dawn, play_endless, says }
+import ../rules/recordings { careless_game, game_a, game_b }
 
 with test_tabs
 
@@ -10,16 +10,16 @@ test "the ending gives the result, the cards left and the score, and only a win 
     (game_a, "12", "The game is lost | 11 cards left, 1 too many | 1,540 points"),
     (game_b, "53 53", "The circle is full | Lost, with 35 cards left | 740 points"),
   )
-  tab = open_dawn(recording.then(last).moves)
+  tab = open_until_dawn(recording.then(last))
   expect tab.texts(css(".ending h2, .ending .left, .ending .total")).join(" | ") == shown
   expect tab.count(css(".sunrise, .won, .petals")) == if last == "54" { 3 } else { 0 }
 }
 
 test "the sun rises only when the closing beats are over, and sets again on Undo" {
   set_time_limit(120s)
-  tab = open_dawn(game_a.moves)
+  tab = open_until_dawn(game_a)
   tab.click("Sound")
-  tab.click(gap(5, 4))
+  tab.click(gap("54"))
   expect tab.count(css(".sunrise")) == 0
   tab.press_in("Skip to the ending", "enter")
   expect tab.count(css(".sunrise")) == 1 and tab.is_focused(css(".ending"))
@@ -32,7 +32,7 @@ test "the sun rises only when the closing beats are over, and sets again on Undo
 test "in both games, the ending can be put aside and brought back, by mouse, finger or keys" {
   set_time_limit(120s)
   is_endless = each(false, true)
-  tab = if is_endless { open_after_careless(21) } else { open_dawn(game_a.then("54").moves) }
+  tab = if is_endless { play_endless(careless_game) } else { open_until_dawn(game_a.then("54")) }
 
   ending = tab.screen()
   for way in ["click", "tap", "enter", "space"] {
@@ -51,11 +51,11 @@ test "in both games, the ending can be put aside and brought back, by mouse, fin
 }
 
 test "an ending stays aside when the rings are clicked, but doesn't hide the next one" {
-  tab = open_dawn(game_a.then("54").moves)
-  for target in ["See the rings", css("#place-0-0")] { tab.click(target) }
+  tab = open_until_dawn(game_a.then("54"))
+  for target in ["See the rings", button_at("11")] { tab.click(target) }
   wait(2s)
   expect tab.is_visible("Show the ending")
-  for target in ["Undo", gap(1, 2)] { tab.click(target) }
+  for target in ["Undo", gap("12")] { tab.click(target) }
   wait(10s)
   expect tab.has_text(css(".ending"), "11 cards left")
 }
@@ -63,7 +63,7 @@ test "an ending stays aside when the rings are clicked, but doesn't hide the nex
 test "with the ending aside, every card that's left can be seen" {
   set_time_limit(120s)
   (last, count) = each(("57 43", 29), ("53 53", 35))
-  tab = open_dawn(game_b.then(last).moves)
+  tab = open_until_dawn(game_b.then(last))
   tab.reload()
   tab.click("See the rings")
   for (width, height) in [(1280, 800), (390, 844), (320, 640), (844, 390)] {

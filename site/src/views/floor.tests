@@ -1,13 +1,13 @@
 // These tests need a real layout, so they run in Chromium.
 import math
 import test_tabs { css, open_tab }
-import ../playing { gap, open_after, open_dawn, open_recording }
-import ../rules/recordings { game_a, longer_rival, tied_rivals }
+import ../helpers { gap, open_endless, open_until_dawn, play_endless }
+import ../rules/recordings { game_a, good_game, longer_rival, tied_rivals }
 
 with test_tabs
 
 test "a card is drawn at the place that its button names, after the rings have turned" {
-  tab = open_after(8)
+  tab = play_endless(good_game.first(8))
   tab.reload()
 
   // The only 5 is on the first ring, and the only 7 is on the second.
@@ -23,7 +23,7 @@ test "a card is drawn at the place that its button names, after the rings have t
 }
 
 test "on six rings, each card is drawn on its own ring and spoke, and all fit a small phone" {
-  tab = open_recording(longer_rival, moves_left: 0)
+  tab = open_endless(longer_rival)
   tab.resize(320, 640)
   tab.reload()
   floor = tab.bounding_box(css("#floor"))
@@ -49,9 +49,9 @@ test "on six rings, each card is drawn on its own ring and spoke, and all fit a 
 test "the whole floor and the hand fit the window" {
   set_time_limit(120s)
   (width, height) = each((320, 640), (390, 780), (844, 390), (820, 1180), (1280, 720))
-  tab = open_after(13)
+  tab = play_endless(good_game.first(13))
   tab.resize(width, height)
-  tab.hover(gap(1, 4))
+  tab.hover(gap("14"))
   expect not tab.overflows_horizontally(css("html"))
   for box in tab.bounding_boxes(css("#floor, .hand, .tally, .tools")) {
     expect box.x >= 0.0 and box.x + box.width <= F64(width) and box.y + box.height <= F64(height)
@@ -63,7 +63,7 @@ test "the widest figures fit the window, clear of the cards in hand" {
 
   // One has ten runs to go to the next ring, and the other has a score in the thousands.
   (recording, moves_left) = each((tied_rivals, 8), (longer_rival, 0))
-  tab = open_recording(recording, moves_left)
+  tab = open_endless(recording.without_last(moves_left))
   save = tab.stored(:unsent, "widening-circles") else panic("nothing was saved")
   tab.store(:unsent, "widening-circles", save.replace(`"deal"`, `"best_score":88880,"deal"`))
   for (width, height) in [(320, 640), (360, 740), (640, 360), (820, 1180), (960, 544)] {
@@ -80,7 +80,7 @@ test "the widest figures fit the window, clear of the cards in hand" {
 
 test "Until dawn's figures fit the window, cover nothing, and leave the rings their size" {
   set_time_limit(120s)
-  tab = open_dawn(game_a.then("53").moves)
+  tab = open_until_dawn(game_a.then("53"))
 
   // That leaves a record, and a full hand.
   for _ in 0..4 { tab.click("Undo") }

@@ -1,31 +1,31 @@
 import test_tabs { css, open_tab }
-import ../playing { gap, marks, open_after, open_after_careless, open_recording, place_card }
-import ../rules/recordings { longer_rival, run_of_six }
+import ../helpers { gap, marks, open_endless, place_card, play_endless }
+import ../rules/recordings { careless_game, good_game, longer_rival, run_of_six }
 
 with test_tabs
 
 test "a gap that makes a run glows with the points that it adds" {
   // A 6-5-4 is on its way. The 7 can lengthen it from 30 points to 80, or break it up for
   // another 30.
-  expect marks(open_after(13), "offer") == ["1/4: +50", "3/2: +0"]
+  expect marks(play_endless(good_game.first(13)), "offer") == ["14: +50", "32: +0"]
 }
 
 test "a gap whose run would come too late says so" {
-  expect marks(open_after_careless(16), "offer") == ["3/2: late", "3/3: +30", "3/7: +30"]
+  expect marks(play_endless(careless_game.first(16)), "offer") == ["32: late", "33: +30", "37: +30"]
 }
 
 test "the cards of a coming run count down to it" {
-  tab = open_after(2)
+  tab = play_endless(good_game.first(2))
   expect marks(tab, "countdown") == []
-  tab.hover(gap(1, 5))
-  expect marks(tab, "countdown") == ["1/5: 2", "2/2: 2", "3/3: 2"]
-  place_card(tab, 1, 5)
-  expect marks(tab, "countdown") == ["1/6: 1", "2/1: 1", "3/5: 1"]
+  tab.hover(gap("15"))
+  expect marks(tab, "countdown") == ["15: 2", "22: 2", "33: 2"]
+  place_card(tab, "15")
+  expect marks(tab, "countdown") == ["16: 1", "21: 1", "35: 1"]
 }
 
 test "trails lead each card its own way round to the spoke where they'll meet" {
-  tab = open_after(2)
-  tab.hover(gap(1, 5))
+  tab = play_endless(good_game.first(2))
+  tab.hover(gap("15"))
 
   // The seventh spoke is 51.4 degrees to the left of the top.
   expect tab.attribute(css(".beam"), "d") == "M -81.3 -64.8 L -203.3 -162.1"
@@ -42,16 +42,16 @@ test "trails lead each card its own way round to the spoke where they'll meet" {
 }
 
 test "a gap that's marked for the next card glows once that card is drawn" {
-  tab = open_after(1)
-  tab.hover(gap(3, 3))
-  expect marks(tab, "follow-up") == ["1/4: 7"]
-  place_card(tab, 3, 3)
-  expect marks(tab, "offer") == ["1/5: +30"]
+  tab = play_endless(good_game.first(1))
+  tab.hover(gap("33"))
+  expect marks(tab, "follow-up") == ["14: 7"]
+  place_card(tab, "33")
+  expect marks(tab, "offer") == ["15: +30"]
 }
 
 test "the next card's mark goes if this card would take its gap" {
-  tab = open_after(1)
-  tab.hover(gap(1, 4))
+  tab = play_endless(good_game.first(1))
+  tab.hover(gap("14"))
   expect marks(tab, "follow-up") == []
 }
 
@@ -59,9 +59,9 @@ test "the next card's mark leaves a glow's points in sight" {
   (width, height) = each((1280, 800), (390, 844))
   tab = open_tab("/")
   tab.resize(width, height)
-  place_card(tab, 2, 1)
-  tab.hover(gap(1, 1))
-  expect marks(tab, "offer") == ["1/4: +30"] and marks(tab, "follow-up") == ["1/4: 7"]
+  place_card(tab, "21")
+  tab.hover(gap("11"))
+  expect marks(tab, "offer") == ["14: +30"] and marks(tab, "follow-up") == ["14: 7"]
   expect not tab.bounding_box(css(".follow-up")).overlaps(tab.bounding_box(css(".offer text")))
 }
 
@@ -70,12 +70,12 @@ test "every mark's figure is clear of the other marks and the cards, and large e
 
   // These have three to six rings, and `shared` gaps with both a glow and the next card's mark.
   (recording, moves_left, aim, shared) = each(
-    (run_of_six, 76, gap(1, 2), 1),
-    (run_of_six, 62, gap(1, 1), 1),
-    (run_of_six, 8, gap(2, 4), 4),
-    (longer_rival, 4, gap(1, 1), 1),
+    (run_of_six, 76, gap("12"), 1),
+    (run_of_six, 62, gap("11"), 1),
+    (run_of_six, 8, gap("24"), 4),
+    (longer_rival, 4, gap("11"), 1),
   )
-  tab = open_recording(recording, moves_left)
+  tab = open_endless(recording.without_last(moves_left))
   tab.tap(aim)
   glowing = marks(tab, "offer").map(mark => Text(mark.cut(':').0))
   expect marks(tab, "follow-up").count(mark => glowing.has(mark.cut(':').0)) == shared

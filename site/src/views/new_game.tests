@@ -1,5 +1,6 @@
 import test_tabs { css, open_tab, wait }
-import ../playing { drawn_rings, figures, open_after, open_after_careless, says }
+import ../helpers { drawn_rings, figures, play_endless, says }
+import ../rules/recordings { careless_game, good_game }
 
 with test_tabs
 
@@ -7,7 +8,7 @@ const field = css("dialog input[inputmode]")
 
 test "a new game starts afresh, and keeps the best score" {
   set_time_limit(120s)
-  tab = open_after(4)
+  tab = play_endless(good_game.first(4))
   tab.click(css("#beat-2"))
   tab.click("New game")
   expect tab.is_visible("This replaces the game that you're playing.")
@@ -37,7 +38,7 @@ test "New game offers both games, with the current one chosen" {
 
 test "a number that isn't a deal can't be played, and Cancel keeps the game" {
   set_time_limit(120s)
-  tab = open_after(1)
+  tab = play_endless(good_game.first(1))
   tab.click("New game")
   tab.type(field, each("", "0", "1000000", "seven"))
   expect tab.is_disabled("Deal")
@@ -46,7 +47,7 @@ test "a number that isn't a deal can't be played, and Cancel keeps the game" {
 }
 
 test "Enter, pressed twice on New game, keeps the game that's being played" {
-  tab = open_after(4)
+  tab = play_endless(good_game.first(4))
   tab.press_in("New game", "enter")
   tab.press("enter")
   expect figures(tab) == ["60", "17", "2", "in 1 run"]
@@ -55,7 +56,7 @@ test "Enter, pressed twice on New game, keeps the game that's being played" {
 test "Deal has the focus unless a game is under way, and then it's one Tab further" {
   set_time_limit(120s)
   (beats, keys) = each((21, "enter"), (20, "tab enter"))
-  tab = open_after_careless(beats)
+  tab = play_endless(careless_game.first(beats))
   tab.press_in("New game", "enter")
   for key in keys.words() { tab.press(key) }
   expect figures(tab) == ["0", "15", "0", "in 3 runs"]
@@ -63,7 +64,7 @@ test "Deal has the focus unless a game is under way, and then it's one Tab furth
 
 test "a finished deal can be played again" {
   set_time_limit(120s)
-  tab = open_after_careless(21)
+  tab = play_endless(careless_game)
   tab.click("Play again")
   expect not tab.is_visible("This replaces the game that you're playing.")
   tab.click("This deal again")

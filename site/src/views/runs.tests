@@ -1,22 +1,22 @@
 // Rare beats, from real games. Each is checked as it's previewed, as it leaves, and afterward.
 import test_tabs { css, wait }
-import ../playing { beams, drawn_rings, figures, gap, marks, open_recording, says }
+import ../helpers { beams, drawn_rings, figures, gap, marks, open_endless, says }
 import ../rules/recordings { four_at_once, longer_rival, run_of_six, tied_rivals }
 
 with test_tabs
 
 test "of two equal runs that share a card, only the one nearer the lamp is marked, and leaves" {
-  tab = open_recording(tied_rivals, moves_left: 1)
+  tab = open_endless(tied_rivals.without_last(1))
 
-  // The 2 at 4/6 and the 1 at 5/1 would make 3-2-1 with the 3 at 3/2.
-  expect marks(tab, "countdown") == ["1/3: 1", "1/6: 1", "2/1: 1", "2/5: 1", "3/2: 1", "3/5: 1"]
+  // The 2 at 46 and the 1 at 51 would make 3-2-1 with the 3 at 32.
+  expect marks(tab, "countdown") == ["13: 1", "16: 1", "21: 1", "25: 1", "32: 1", "35: 1"]
   expect tab.texts(css("#beat-1")) == ["1 1 2 3 7 6 5 +120 29 gaps"]
   tab.click(css("#beat-1"))
   expect drawn_rings(tab) == ["...12.7", ".7.2..6", "...3..5", "...21..", "...1..."]
   expect beams(tab) == ["1-3/4", "1-3/7"]
   tab.click("Back to now")
 
-  tab.click(gap(4, 1))
+  tab.click(gap("41"))
   expect beams(tab) == ["1-3/4", "1-3/7"]
   expect tab.texts(css(".leaving")).sorted() == ["1", "2", "3", "5", "6", "7"]
   wait(2s)
@@ -26,17 +26,17 @@ test "of two equal runs that share a card, only the one nearer the lamp is marke
 }
 
 test "a card that lengthens the outer of two rivals wins it the shared card" {
-  tab = open_recording(longer_rival, moves_left: 1)
-  expect marks(tab, "countdown") == ["1/6: 1", "2/1: 1", "3/5: 1"]
+  tab = open_endless(longer_rival.without_last(1))
+  expect marks(tab, "countdown") == ["16: 1", "21: 1", "35: 1"]
   expect tab.texts(css("#beat-1")) == ["1 6 5 4 +30 18 gaps"]
-  expect marks(tab, "offer").has("6/3: +50")
+  expect marks(tab, "offer").has("63: +50")
 
-  tab.hover(gap(6, 3))
-  expect marks(tab, "countdown") == ["3/5: 1", "4/2: 1", "5/4: 1", "6/3: 1"]
+  tab.hover(gap("63"))
+  expect marks(tab, "countdown") == ["35: 1", "42: 1", "54: 1", "63: 1"]
   expect tab.texts(css("#beat-1")) == ["1 4 5 6 7 +80 19 gaps"]
   expect says(tab) == "Here it makes 4-5-6-7 on this beat." and beams(tab) == ["3-6/7"]
 
-  tab.click(gap(6, 3))
+  tab.click(gap("63"))
   expect tab.texts(css(".leaving")) == ["4", "5", "6", "7"] and beams(tab) == ["3-6/7"]
   wait(2s)
   expect drawn_rings(tab) == ["1276.76", "72..255", ".7771..", ".216...", "7.7.71.", "..6...."]
@@ -44,11 +44,11 @@ test "a card that lengthens the outer of two rivals wins it the shared card" {
 }
 
 test "two runs on one spoke both leave, and both count in the multiplier" {
-  tab = open_recording(four_at_once, moves_left: 1)
+  tab = open_endless(four_at_once.without_last(1))
   expect figures(tab) == ["830", "14", "20", "all open"]
   expect tab.texts(css("#beat-1 .line")) == ["1 2 3", "7 6 5", "4 3 2", "1 2 3"]
   expect tab.texts(css("#beat-1 .outcome")) == ["+480 25 gaps"]
-  tab.click(gap(2, 1))
+  tab.click(gap("21"))
   expect beams(tab) == ["1-3/1", "4-6/1", "4-6/2", "4-6/5"]
   expect tab.texts(css(".points")) == ["+480"] and tab.count(css(".leaving")) == 12
   wait(2s)
@@ -56,9 +56,9 @@ test "two runs on one spoke both leave, and both count in the multiplier" {
 }
 
 test "a run of six leaves from the lamp to the rim" {
-  tab = open_recording(run_of_six, moves_left: 1)
+  tab = open_endless(run_of_six.without_last(1))
   expect tab.texts(css("#beat-1")) == ["1 2 3 4 5 6 +150 27 gaps"]
-  tab.click(gap(6, 1))
+  tab.click(gap("61"))
   expect tab.texts(css(".leaving")).join("") == "234567" and beams(tab) == ["1-6/5"]
   wait(2s)
   expect says(tab) == "Cleared 2-3-4-5-6-7 for 240 points."

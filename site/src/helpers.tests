@@ -1,15 +1,49 @@
-// Helpers for the page's tests. Rings and spokes are counted from 1 here, as the page counts them.
+// Helpers for the page's tests. A move is two digits, as in rules/recordings.tests.
 import json
 import test_tabs { BrowserTab, css, open_tab, wait }
-import ./rules/recordings { Recording, careless_game, good_game }
+import ./rules/recordings { Recording, digits_of, place_of }
 import ./rules/run { Place }
 import ./views/geometry { center_of, move_to }
 
-pub fn gap(ring: Int, spoke: Int) -> Text { "Ring {ring}, spoke {spoke}: gap" }
+// Opens the game after the recording's moves. Its save names no kind of game, as one from before
+// there were two didn't.
+pub fn open_endless(recording: Recording) -> BrowserTab {
+  tab = open_tab("/")
+  save = json.fill(`{"deal":?,"moves":?}`, recording.deal, recording.moves)
+  tab.store(:unsent, "widening-circles", save)
+  wait(2s)
+  tab
+}
+
+// This also turns the sound off, so that a test seldom needs Chromium.
+pub fn open_until_dawn(recording: Recording) -> BrowserTab {
+  tab = open_tab("/")
+  tab.store(:local, "widening-circles-sound", "false")
+  save = json.fill(`{"deal":?,"mode":"until_dawn","moves":?}`, recording.deal, recording.moves)
+  tab.store(:unsent, "widening-circles", save)
+  wait(2s)
+  tab
+}
+
+// The last move is clicked, so the page has made its own save. The others are opened, to be quick.
+pub fn play_endless(recording: Recording) -> BrowserTab {
+  tab = open_endless(recording.without_last(1))
+  place_card(tab, digits_of(recording.moves.last() else panic("there's no move to play")))
+  tab
+}
+
+// The label of a place that's a gap.
+pub fn gap(move: Str) -> Text { "Ring {move[..1]}, spoke {move[1..]}: gap" }
+
+// The button of a place, whatever lies there.
+pub fn button_at(move: Str) -> Text {
+  place = place_of(move)
+  css("#place-{place.ring}-{place.spoke}")
+}
 
 // Places the card in hand, and waits for the rings to come to rest.
-pub fn place_card(tab: BrowserTab, ring: Int, spoke: Int) {
-  tab.click(gap(ring, spoke))
+pub fn place_card(tab: BrowserTab, move: Str) {
+  tab.click(gap(move))
   wait(2s)
 }
 
@@ -61,51 +95,14 @@ pub fn open_backup(tab: BrowserTab) {
 
 pub fn stored_save(tab: BrowserTab) -> Text? { tab.stored(:unsent, "widening-circles") }
 
-pub fn open_after(beats: Int) -> BrowserTab { open_with(good_game.first(beats).moves) }
-
-pub fn open_after_careless(beats: Int) -> BrowserTab { open_with(careless_game.first(beats).moves) }
-
-pub fn open_saved(deal: Int, moves: List<Place>) -> BrowserTab {
-  tab = open_tab("/")
-  tab.store(:unsent, "widening-circles", "\{\"deal\":{deal},\"moves\":{json.encode(moves)}}")
-  wait(2s)
-  tab
-}
-
-// Opens deal 1 Until dawn, after these moves. With the sound off, a test seldom needs Chromium.
-pub fn open_dawn(moves: List<Place>) -> BrowserTab {
-  tab = open_tab("/")
-  tab.store(:local, "widening-circles-sound", "false")
-  tab.store(
-    :unsent,
-    "widening-circles",
-    json.fill(`{"deal":1,"mode":"until_dawn","moves":?}`, moves),
-  )
-  wait(2s)
-  tab
-}
-
-// Opens a recorded game with this many of its moves still to play.
-pub fn open_recording(recording: Recording, moves_left: Int) -> BrowserTab {
-  moves = recording.moves
-  open_saved(recording.deal, moves[..moves.size - moves_left])
-}
-
-// Only the last move is clicked. The others come from a save, which is much quicker.
-fn open_with(moves: [Place]) -> BrowserTab {
-  last = moves[moves.size - 1]
-  tab = open_saved(1, moves[..moves.size - 1])
-  place_card(tab, last.ring + 1, last.spoke + 1)
-  tab
-}
-
-// The marks of one kind on the rings, each as "ring/spoke: its text".
+// The marks of one kind on the rings, each as its place and its text, such as "27: +30".
 pub fn marks(tab: BrowserTab, kind: Str) -> List<Text> {
   var found = List<Text>()
   for ring in 0..6 {
     for spoke in 0..7 {
-      texts = tab.texts(css(".{kind}[transform='{move_to(Place { ring, spoke })}']"))
-      for text in texts { found.push("{ring + 1}/{spoke + 1}: {text}") }
+      place = Place { ring, spoke }
+      texts = tab.texts(css(".{kind}[transform='{move_to(place)}']"))
+      for text in texts { found.push("{digits_of(place)}: {text}") }
     }
   }
 
