@@ -1,17 +1,15 @@
 import json
 import test_tabs { BoundingBox, BrowserTab, css, open_tab, wait }
 import ./helpers {
-  button_at, figures, gap, marks, open_endless, open_until_dawn, pictured, play_endless,
-  stock_figures, stored_save,
+  button_at, figure, gap, has_save, marks, open_endless, open_until_dawn, pictured, play_endless,
+  stored_save,
 }
 import ./rules/recordings { game_a, good_game, longer_rival, moves_of, tied_rivals }
 import ./saves { Saved }
 
 with test_tabs
 
-fn saved_moves(tab: BrowserTab) -> List<Place> {
-  json.decode<Saved>(stored_save(tab) else panic("nothing was saved")).moves
-}
+fn saved_moves(tab: BrowserTab) -> List<Place> { json.decode<Saved>(stored_save(tab)).moves }
 
 // This point is just inside gap 41 of four rings, and in gap 31 of three.
 fn land_finger(tab: BrowserTab) { tab.finger_down(css("#floor"), 0.0, -380.0) }
@@ -75,14 +73,16 @@ test "Enter places the card where the mouse has tried it, and not where the focu
   tab.hover(gap("27"))
   expect marks(tab, "aim") == ["27: "]
   tab.press("enter")
-  expect figures(tab)[..2] == ["30", "17"] and saved_moves(tab) == moves_of("27")
+  expect figure(tab, :score) == "30" and figure(tab, :gaps) == "17"
+  expect saved_moves(tab) == moves_of("27")
 }
 
 test "one tap places a card that the keys have tried there" {
   tab = open_tab("/")
   tab.press("right")
   tab.tap(gap("11"))
-  expect figures(tab)[..2] == ["0", "14"] and stock_figures(tab)[0] == "83"
+  expect figure(tab, :score) == "0" and figure(tab, :gaps) == "14"
+  expect figure(tab, :to_place) == "83"
 }
 
 test "a tap on a card lets go of the one that's tried, so the next tap only tries it again" {
@@ -90,8 +90,8 @@ test "a tap on a card lets go of the one that's tried, so the next tap only trie
   for target in [gap("27"), "Ring 1, spoke 2: 1 of moons"] { tab.tap(target) }
   expect marks(tab, "aim") == []
   tab.tap(gap("27"))
-  expect marks(tab, "aim") == ["27: "] and figures(tab)[..2] == ["0", "15"]
-  expect stored_save(tab) is none
+  expect marks(tab, "aim") == ["27: "] and figure(tab, :score) == "0" and figure(tab, :gaps) == "15"
+  expect not has_save(tab)
 }
 
 // Which card is still tried after looking ahead, wherever the mouse has been meanwhile.
@@ -143,7 +143,7 @@ test "back in the present, a card stays tried unless the mouse tried it and is n
     expect (path, is_card_tried(tab)) == (path, aiming != "mouse")
   }
 
-  expect figures(tab)[..2] == ["0", "15"]
+  expect figure(tab, :score) == "0" and figure(tab, :gaps) == "15"
 }
 
 test "on six rings, the mouse's gap ends where it's drawn to, in a wide window or a tall one" {
@@ -196,7 +196,7 @@ test "a double click on Back to now places nothing, though the tried card's gap 
   tab.press("f")
   point_through_veil(tab, card)
   tab.double_click(css(".veil"))
-  expect is_card_tried(tab) and figures(tab)[..2] == ["0", "15"]
+  expect is_card_tried(tab) and figure(tab, :score) == "0" and figure(tab, :gaps) == "15"
 }
 
 test "a card is let go if the mouse leaves before its gap has zoomed back under it" {

@@ -1,7 +1,8 @@
 // A first visit plays deal 1, whose stock begins 2, 3, 7, 5, 1, 7, 1, 2, 4.
 import test_tabs { css, open_tab, wait }
 import ./helpers {
-  angle_of, drawn_rings, figures, gap, open_endless, pictured, place_card, play_endless, says,
+  angle_of, drawn_rings, figure, figures, gap, open_endless, pictured, place_card, play_endless,
+  says, store_save, stored_save,
 }
 import ./rules/recordings { careless_game, digits_of, good_game, run_of_six, tied_rivals }
 
@@ -84,7 +85,8 @@ test "each run lights a lamp on the rim, and the third opens a ring" {
 
 test "the tenth run opens the fifth ring" {
   tab = open_endless(tied_rivals.without_last(9))
-  expect drawn_rings(tab).size == 4 and figures(tab)[2..] == ["9", "in 1 run"]
+  expect drawn_rings(tab).size == 4
+  expect figure(tab, :runs) == "9" and figure(tab, :next_ring) == "in 1 run"
   expect (tab.count(css(".lit")), tab.count(css(".little-lamp"))) == (6, 7)
   place_card(tab, "23")
   expect says(tab) == "Cleared 3-2-1 for 30 points. A wider ring opens!"
@@ -118,8 +120,8 @@ test "each ring's arrowheads show its pace, and its cards stay upright as it tur
 
 test "a score that's short of the best isn't called the best" {
   tab = play_endless(careless_game)
-  save = tab.stored(:unsent, "widening-circles") else panic("nothing was saved")
-  tab.store(:unsent, "widening-circles", save.replace(`"best_score":60`, `"best_score":70`))
+  save = stored_save(tab)
+  store_save(tab, save.replace(`"best_score":60`, `"best_score":70`))
   tab.reload()
   expect tab.is_visible("60 points") and not tab.is_visible("Your best yet")
 }

@@ -1,6 +1,8 @@
 // Until dawn's last card, and the closing beats that follow it.
 import test_tabs { BrowserTab, css, open_blank_tab, open_tab, wait }
-import ./helpers { button_at, figures, gap, marks, open_until_dawn, pictured, says, stock_figures }
+import ./helpers {
+  button_at, figure, figures, gap, marks, open_until_dawn, pictured, says, stock_figures,
+}
 import ./rules/recordings { game_a, game_b }
 
 with test_tabs
@@ -34,7 +36,7 @@ test "trying the last card shows the rest of the game, and then just that happen
     ("Closing beat 5 of 6.", "1,470", "29"),
     ("Closing beat 6 of 6. Cleared 7-6-5 for 30 points.", "1,500", "32"),
   ] {
-    expect says(tab) == sentence and figures(tab)[0] == score and figures(tab)[1] == gaps
+    expect says(tab) == sentence and figure(tab, :score) == score and figure(tab, :gaps) == gaps
     expect tab.count(css(".closing")) == 6 - beat and tab.count(css(".ending, .hand svg")) == 0
     wait(if sentence.contains("Cleared") { 1500ms } else { 900ms })
   }
@@ -74,8 +76,8 @@ test "one Undo takes back the last card and its closing beats, but not the best 
   undoing = if each(false, true) { open_tab("/") } else { tab }
   undoing.click("Undo")
   for _ in 0..2 {
-    expect figures(tab)[0] == "1,330" and stock_figures(tab) == ["1", "19"]
-    expect pictured(tab, ".current") == "5 of lotuses" and tab.texts(css(".best dd")) == ["1,500"]
+    expect figure(tab, :score) == "1,330" and stock_figures(tab) == ["1", "19"]
+    expect pictured(tab, ".current") == "5 of lotuses" and figure(tab, :best) == "1,500"
     wait(10s)
   }
 
@@ -102,7 +104,7 @@ test "a new game stops the closing beats" {
   tab = open_in_first_closing_beat()
   for button in ["New game", "This deal again", "Deal"] { tab.click(button) }
   wait(10s)
-  expect figures(tab)[..2] == ["0", "15"] and tab.texts(css(".best dd")) == ["1,500"]
+  expect figure(tab, :score) == "0" and figure(tab, :gaps) == "15" and figure(tab, :best) == "1,500"
 }
 
 test "a last card that fills the last gap gets the warning, and no closing beats" {
@@ -129,7 +131,7 @@ test "a closing beat opens a ring, as the preview showed" {
     == "Closing beat 2 of 6. Cleared a one-suit 4-5-6 for 60 points. A wider ring opens!"
   wait(10s)
   expect says(tab) == "Dawn finds 29 cards on the rings, so the game is lost."
-  expect figures(tab)[0] == "830"
+  expect figure(tab, :score) == "830"
 }
 
 test "the last card's sentence stays in the window, on a phone that's upright or on its side" {

@@ -9,8 +9,7 @@ import ./views/geometry { center_of, move_to }
 // there were two didn't.
 pub fn open_endless(recording: Recording) -> BrowserTab {
   tab = open_tab("/")
-  save = json.fill(`{"deal":?,"moves":?}`, recording.deal, recording.moves)
-  tab.store(:unsent, "widening-circles", save)
+  store_save(tab, json.fill(`{"deal":?,"moves":?}`, recording.deal, recording.moves))
   wait(2s)
   tab
 }
@@ -20,7 +19,7 @@ pub fn open_until_dawn(recording: Recording) -> BrowserTab {
   tab = open_tab("/")
   tab.store(:local, "widening-circles-sound", "false")
   save = json.fill(`{"deal":?,"mode":"until_dawn","moves":?}`, recording.deal, recording.moves)
-  tab.store(:unsent, "widening-circles", save)
+  store_save(tab, save)
   wait(2s)
   tab
 }
@@ -69,13 +68,36 @@ pub fn pictured(tab: BrowserTab, selector: Str) -> Text { tab.name_of(css("{sele
 
 pub fn says(tab: BrowserTab) -> Text { tab.texts(css(".commentary")).join("") }
 
-// The score, the gaps, the runs and the next ring.
-pub fn figures(tab: BrowserTab) -> List<Text> {
-  ["score", "gaps", "runs", "widening"].flat_map(figure => tab.texts(css(".{figure} dd")))
+// The kind of game and the deal.
+pub fn title(tab: BrowserTab) -> List<Text> { tab.texts(css(".mode, .deal")) }
+
+// The ending's heading, its cards left and its points.
+pub fn verdict(tab: BrowserTab) -> List<Text> { tab.texts(css(".ending :is(h2, .left, .total)")) }
+
+// The figures beside the rings.
+pub table Figure | class: Str {
+  score          | "score"
+  best           | "best"
+  gaps           | "gaps"
+  runs           | "runs"
+  next_ring      | "widening"
+  to_place       | "to-place"
+  on_rings       | "on-rings"
+  record         | "record"
 }
 
-// The cards that are still to place, and those on the rings.
-pub fn stock_figures(tab: BrowserTab) -> List<Text> { tab.texts(css(".to-place dd, .on-rings dd")) }
+pub fn figure(tab: BrowserTab, which: Figure) -> Text {
+  [shown] = tab.texts(css(".{which.class} dd")) else panic("it isn't shown just once")
+  shown
+}
+
+pub fn figures(tab: BrowserTab) -> List<Text> {
+  [figure(tab, :score), figure(tab, :gaps), figure(tab, :runs), figure(tab, :next_ring)]
+}
+
+pub fn stock_figures(tab: BrowserTab) -> List<Text> {
+  [figure(tab, :to_place), figure(tab, :on_rings)]
+}
 
 // The best score, and the record if one is shown.
 pub fn bests(tab: BrowserTab) -> List<Text> { tab.texts(css(".best dd, .record dd")) }
@@ -93,7 +115,18 @@ pub fn open_backup(tab: BrowserTab) {
   for button in ["New game", "Backup"] { tab.click(button) }
 }
 
-pub fn stored_save(tab: BrowserTab) -> Text? { tab.stored(:unsent, "widening-circles") }
+const save_key = "widening-circles"
+
+pub fn has_save(tab: BrowserTab) -> Bool { tab.stored(:unsent, save_key) is not none }
+
+pub fn stored_save(tab: BrowserTab) -> Text {
+  tab.stored(:unsent, save_key) else panic("nothing was saved")
+}
+
+// The page takes this for another tab's save, which it misses unless it's heard.
+pub fn store_save(tab: BrowserTab, text: Str?, is_heard: Bool = true) {
+  tab.store(:unsent, save_key, text, is_heard: is_heard)
+}
 
 // The marks of one kind on the rings, each as its place and its text, such as "27: +30".
 pub fn marks(tab: BrowserTab, kind: Str) -> List<Text> {

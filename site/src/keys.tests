@@ -1,5 +1,5 @@
 import test_tabs { css, open_tab, wait }
-import ./helpers { figures, gap, marks, play_endless, says }
+import ./helpers { figure, figures, gap, marks, play_endless, says }
 import ./rules/recordings { careless_game, good_game }
 
 with test_tabs
@@ -18,17 +18,17 @@ test "the arrows go from gap to gap, over cards, and stop at the edges" {
   expect tab.is_focused(gap("27"))
   tab.press(each("enter", "space"))
   wait(2s)
-  expect figures(tab)[0] == "30"
+  expect figure(tab, :score) == "30"
   tab.press("u")
-  expect figures(tab)[0] == "0"
+  expect figure(tab, :score) == "0"
 }
 
 test "a key places nothing unless a card is seen in a gap, and in the present" {
   tab = open_tab("/")
   for key in ["up", "escape", "enter", "up", "f", "enter"] { tab.press(key) }
-  expect figures(tab)[1] == "15"
+  expect figure(tab, :gaps) == "15"
   for key in ["escape", "enter"] { tab.press(key) }
-  expect figures(tab)[1] == "14"
+  expect figure(tab, :gaps) == "14"
 }
 
 test "F and B look through the seven beats, and no further" {
@@ -45,7 +45,7 @@ test "keys don't reach the game through a dialog" {
   tab.click("New game")
   tab.press("u")
   tab.press("escape")
-  expect figures(tab)[0] == "30"
+  expect figure(tab, :score) == "30"
 }
 
 test "Enter tries the card in a gap that's been tabbed to, and holding it down does no more" {
@@ -54,7 +54,7 @@ test "Enter tries the card in a gap that's been tabbed to, and holding it down d
   tab.key_down("enter")
   tab.key_repeat("enter")
   tab.key_up("enter")
-  expect marks(tab, "aim") == ["11: "] and figures(tab)[1] == "15"
+  expect marks(tab, "aim") == ["11: "] and figure(tab, :gaps) == "15"
 }
 
 test "holding U down takes back one move" {
@@ -109,9 +109,10 @@ test "the press that chooses Back to now places nothing, and the next one places
   }
 
   tab.key_up(key)
-  expect marks(tab, "aim") == ["27: "] and figures(tab)[..2] == ["0", "15"]
+  expect marks(tab, "aim") == ["27: "] and figure(tab, :score) == "0" and figure(tab, :gaps) == "15"
   tab.press(key)
-  expect figures(tab)[..2] == ["30", "17"] and says(tab) == "Cleared 3-2-1 for 30 points."
+  expect figure(tab, :score) == "30" and figure(tab, :gaps) == "17"
+  expect says(tab) == "Cleared 3-2-1 for 30 points."
 }
 
 test "however Back to now goes away, the game is as it was, and a key places the tried card" {
@@ -132,9 +133,10 @@ test "however Back to now goes away, the game is as it was, and a key places the
     else => tab.press_in("Back to now", way_back)
   }
 
-  expect says(tab) == "Here it makes 3-2-1 on this beat." and figures(tab)[..2] == ["0", "15"]
+  expect says(tab) == "Here it makes 3-2-1 on this beat."
+  expect figure(tab, :score) == "0" and figure(tab, :gaps) == "15"
   tab.press("enter")
-  expect figures(tab)[..2] == ["30", "17"]
+  expect figure(tab, :score) == "30" and figure(tab, :gaps) == "17"
 }
 
 test "Escape leaves the focus on the beat that was chosen, so that Enter looks ahead again" {
@@ -142,5 +144,5 @@ test "Escape leaves the focus on the beat that was chosen, so that Enter looks a
   tab.press("right")
   tab.press_in(css("#beat-2"), "enter")
   for key in ["escape", "enter"] { tab.press(key) }
-  expect says(tab) == "In 2 beats: no run." and figures(tab)[1] == "15"
+  expect says(tab) == "In 2 beats: no run." and figure(tab, :gaps) == "15"
 }

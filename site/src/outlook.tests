@@ -1,5 +1,5 @@
 import test_tabs { css, open_tab, wait }
-import ./helpers { drawn_rings, figures, gap, marks, place_card, play_endless, says }
+import ./helpers { drawn_rings, figure, figures, gap, marks, place_card, play_endless, says }
 import ./rules/recordings { careless_game, good_game }
 
 with test_tabs
@@ -45,10 +45,10 @@ test "a finger tries the card with one tap, and places it with a second on the s
   expect says(tab) == "Here it joins no run yet."
   tab.tap(gap("27"))
   expect says(tab) == "Here it makes 3-2-1 on this beat."
-  expect figures(tab)[..2] == ["0", "15"]
+  expect figure(tab, :score) == "0" and figure(tab, :gaps) == "15"
   tab.tap(gap("27"))
   wait(2s)
-  expect figures(tab)[..2] == ["30", "17"]
+  expect figure(tab, :score) == "30" and figure(tab, :gaps) == "17"
 }
 
 test "choosing a beat turns the rings to it, and going back changes nothing" {
@@ -72,7 +72,7 @@ test "a card that's being tried turns with the rest, and isn't placed" {
   tab.tap(css("#beat-1"))
   expect drawn_rings(tab) == ["..1..3.", "..61.2.", "5....1."]
   tab.tap("Back to now")
-  expect says(tab) == "Here it makes 3-2-1 on this beat." and figures(tab)[0] == "0"
+  expect says(tab) == "Here it makes 3-2-1 on this beat." and figure(tab, :score) == "0"
 }
 
 test "a card that the mouse tried is let go if the mouse left while a coming beat was shown" {
@@ -95,7 +95,7 @@ test "a card that the mouse tried is let go if the mouse left while a coming bea
 test "a card that a finger tried is placed by one more tap after Back to now" {
   tab = open_tab("/")
   for target in [gap("27"), css("#beat-2"), "Back to now"] { tab.tap(target) }
-  expect marks(tab, "aim") == ["27: "] and figures(tab)[..2] == ["0", "15"]
+  expect marks(tab, "aim") == ["27: "] and figure(tab, :score) == "0" and figure(tab, :gaps) == "15"
   tab.tap(gap("27"))
-  expect figures(tab)[..2] == ["30", "17"]
+  expect figure(tab, :score) == "30" and figure(tab, :gaps) == "17"
 }

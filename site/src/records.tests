@@ -1,6 +1,8 @@
 // Records, wherever the page shows them.
 import test_tabs { css, open_tab, wait }
-import ./helpers { bests, gap, looked_up, open_until_dawn, says }
+import ./helpers {
+  bests, figure, gap, looked_up, open_until_dawn, says, store_save, stored_save, title,
+}
 import ./rules/recordings { game_a, game_b }
 
 with test_tabs
@@ -42,16 +44,16 @@ test "only a better result is a new record, and it outlasts Undo, a new game and
   expect bests(tab) == ["1,590"] and looked_up(tab, "1") == deal_1_won
   expect looked_up(tab, "2") == "Deal 2 has no record yet. 1 deal has come out."
 
-  save = tab.stored(:unsent, "widening-circles") else panic("nothing was saved")
-  tab.store(:unsent, "widening-circles", save.replace(`"deal":2`, `"deal":0`))
+  save = stored_save(tab)
+  store_save(tab, save.replace(`"deal":2`, `"deal":0`))
   tab.reload()
   expect says(tab).contains("set aside") and bests(tab) == ["1,590", "10 left, 1,590"]
-  expect tab.texts(css(".mode, .deal")) == ["Until dawn", "Deal 1"]
+  expect title(tab) == ["Until dawn", "Deal 1"]
 
   damaged = save.replace(`"records":[`, `"records":[[3,{"cards_left":-1,"score":900}],`)
-  tab.store(:unsent, "widening-circles", damaged)
+  store_save(tab, damaged)
   tab.reload()
-  expect damaged != save and tab.texts(css(".mode, .deal")) == ["Endless", "Deal 2"]
+  expect damaged != save and title(tab) == ["Endless", "Deal 2"]
   expect bests(tab) == ["1,590"] and looked_up(tab, "1") == deal_1_won
   expect looked_up(tab, "3") == "Deal 3 has no record yet. 1 deal has come out."
 }
@@ -69,7 +71,7 @@ test "a loss at dawn is a record, though its deal hasn't come out, and a full ci
   tab = open_until_dawn(game_b.then(before))
   tab.click(last)
   wait(10s)
-  expect bests(tab)[1] == record and tab.is_visible("New record") == (before == "57")
+  expect figure(tab, :record) == record and tab.is_visible("New record") == (before == "57")
   expect looked_up(tab, "1").ends_with(" 0 deals have come out.")
 }
 
@@ -87,11 +89,11 @@ test "a worse result in another tab, during the closing beats, leaves the record
 
 test "a tab that missed another's record doesn't write over it, though their games are the same" {
   tab = open_until_dawn(game_a)
-  save = tab.stored(:unsent, "widening-circles") else panic("nothing was saved")
+  save = stored_save(tab)
   newer = save.replace(`"deal"`, `"records":[[1,{"cards_left":10,"score":1590}]],"deal"`)
-  tab.store(:unsent, "widening-circles", newer, is_heard: false)
+  store_save(tab, newer, is_heard: false)
   tab.click(each(gap("22"), "Undo"))
   expect not tab.is_visible("Skip to the ending")
   tab.reload()
-  expect bests(tab)[1] == "10 left, 1,590"
+  expect figure(tab, :record) == "10 left, 1,590"
 }

@@ -2,8 +2,8 @@
 import test_tabs { BrowserTab, css, open_blank_tab, open_tab, role, wait }
 import ./backups { with_checksum, write_backup }
 import ./helpers {
-  bests, drawn_rings, figures, gap, looked_up, marks, open_backup, open_endless, open_until_dawn,
-  pictured, place_card, says, stock_figures, stored_save,
+  bests, drawn_rings, figure, gap, looked_up, marks, open_backup, open_endless, open_until_dawn,
+  pictured, place_card, says, stock_figures, store_save, stored_save, title, verdict,
 }
 import ./rules/recordings { deal_1, game_a, moves_of }
 import ./saves { Saved, first_visit }
@@ -38,8 +38,6 @@ fn restore(tab: BrowserTab, text: Str) {
   expect tab.count(css("dialog")) == 0
 }
 
-fn title(tab: BrowserTab) -> List<Text> { tab.texts(css(".mode, .deal")) }
-
 // Deal 2 Endless, after deal 1 has come out.
 fn backup_after_a_win() -> Text {
   tab = open_until_dawn(game_a)
@@ -56,14 +54,14 @@ test "a game carries on in a second browser, where Undo goes back as far as its 
   expect not second.is_visible(warning)
   second.click("Restore")
   expect title(second) == ["Until dawn", "Deal 1"] and drawn_rings(second) == drawn_rings(first)
-  expect figures(second)[0] == "30" and bests(second) == ["30", "none yet"]
+  expect figure(second, :score) == "30" and bests(second) == ["30", "none yet"]
   expect stock_figures(second) == ["83", "4"] and pictured(second, ".current") == "3 of flames"
 
   // The sound is off only in the first browser.
   expect [first, second].map(tab => tab.attribute("Sound", "aria-pressed")) == ["false", "true"]
 
   second.click("Undo")
-  expect figures(second)[0] == "0" and stock_figures(second)[0] == "84"
+  expect figure(second, :score) == "0" and figure(second, :to_place) == "84"
   expect pictured(second, ".current") == "2 of leaves" and second.is_disabled("Undo")
 }
 
@@ -77,14 +75,13 @@ test "a game is restored on a phone by finger, with spaces around it, and is won
   for target in ["New game", "Backup", box] { phone.tap(target) }
   phone.paste(box, "  {backup}\n")
   phone.tap("Restore")
-  expect figures(phone)[0] == "1,330" and stock_figures(phone) == ["1", "19"]
+  expect figure(phone, :score) == "1,330" and stock_figures(phone) == ["1", "19"]
   expect bests(phone) == ["1,330", "none yet"] and pictured(phone, ".current") == "5 of lotuses"
 
   for _ in 0..2 { phone.tap(gap("54")) }
   expect says(phone) == "The last card is placed."
   wait(10s)
-  expect phone.texts(css(".ending :is(h2, .left, .total)"))
-    == ["It came out!", "10 cards left at dawn", "1,500 points"]
+  expect verdict(phone) == ["It came out!", "10 cards left at dawn", "1,500 points"]
   expect phone.is_visible("New record")
 }
 
@@ -95,12 +92,11 @@ test "a backup from the closing beats opens at its ending, and Undo takes back t
   backup = copy_backup(first)
   expect first.is_visible("Skip to the ending")
   restore(second, backup)
-  expect second.texts(css(".ending :is(h2, .left, .total)"))
-    == ["It came out!", "10 cards left at dawn", "1,590 points"]
+  expect verdict(second) == ["It came out!", "10 cards left at dawn", "1,590 points"]
   expect bests(second) == ["1,590", "10 left, 1,590"] and second.is_visible("New record")
 
   second.click("Undo")
-  expect figures(second)[0] == "1,330" and pictured(second, ".current") == "5 of lotuses"
+  expect figure(second, :score) == "1,330" and pictured(second, ".current") == "5 of lotuses"
 }
 
 test "Restore warns of a game under way, and what it brings shows in other tabs and after a reload" {
@@ -109,12 +105,12 @@ test "Restore warns of a game under way, and what it brings shows in other tabs 
   place_card(tab, "27")
   save = stored_save(tab)
   paste_backup(tab, backup)
-  expect tab.is_visible(warning) and figures(tab)[0] == "30" and stored_save(tab) == save
+  expect tab.is_visible(warning) and figure(tab, :score) == "30" and stored_save(tab) == save
 
   tab.click("Restore")
   for _ in 0..2 {
     for shown in [tab, other] {
-      expect title(shown) == ["Endless", "Deal 2"] and figures(shown)[0] == "0"
+      expect title(shown) == ["Endless", "Deal 2"] and figure(shown, :score) == "0"
       expect bests(shown) == ["1,590"] and pictured(shown, ".current") == "7 of leaves"
       expect shown.is_disabled("Undo")
     }
@@ -128,7 +124,8 @@ test "Restore warns of a game under way, and what it brings shows in other tabs 
 test "an Endless game of 84 moves is still Endless, with no closing beats and no record" {
   tab = open_second_browser()
   restore(tab, copy_backup(open_endless(game_a.then("54"))))
-  expect title(tab) == ["Endless", "Deal 1"] and figures(tab)[..2] == ["1,330", "22"]
+  expect title(tab) == ["Endless", "Deal 1"]
+  expect figure(tab, :score) == "1,330" and figure(tab, :gaps) == "22"
   expect pictured(tab, ".current") == "7 of lotuses"
   rings = drawn_rings(tab)
   wait(10s)
@@ -151,8 +148,8 @@ test "what isn't a whole backup is refused, stays in the box and changes nothing
   }
 
   tab.reload()
-  expect title(tab) == ["Until dawn", "Deal 1"] and figures(tab)[0] == "30"
-  expect bests(tab) == ["30", "none yet"] and stock_figures(tab)[0] == "83"
+  expect title(tab) == ["Until dawn", "Deal 1"] and figure(tab, :score) == "30"
+  expect bests(tab) == ["30", "none yet"] and figure(tab, :to_place) == "83"
 }
 
 // A won game's backup, as mail broke it.
@@ -167,8 +164,7 @@ test "a backup that mail has wrapped is restored, and is shown as one line again
   (indent, line_end) = each(("", "\n"), ("", "\r\n"), ("\t", "\n"), ("", " "))
   tab = open_tab("/")
   restore(tab, mailed.map(line => "{indent}{line}").join(line_end))
-  expect tab.texts(css(".ending :is(h2, .left, .total)"))
-    == ["It came out!", "10 cards left at dawn", "1,590 points"]
+  expect verdict(tab) == ["It came out!", "10 cards left at dawn", "1,590 points"]
   expect bests(tab) == ["1,590", "10 left, 1,590"]
   open_backup(tab)
   expect tab.value("Your backup") == mailed.join("") and tab.value("Your backup").size == 220
@@ -192,8 +188,8 @@ test "a wrapped backup that isn't whole is refused, and stays in the box with it
   }
 
   tab.reload()
-  expect figures(tab)[0] == "30" and bests(tab) == ["30", "none yet"]
-  expect stock_figures(tab)[0] == "83"
+  expect figure(tab, :score) == "30" and bests(tab) == ["30", "none yet"]
+  expect figure(tab, :to_place) == "83"
 }
 
 // Deal 1 Until dawn, after game A and these moves.
@@ -218,7 +214,7 @@ test "after a restore, the backup lists this browser's records first, each at it
   tab = open_tab("/")
   records = `"records":[[7,{"cards_left":12,"score":980}]]}`
   save = `{"deal":1,"mode":"until_dawn","moves":[],"best_score":980,` + records
-  tab.store(:unsent, "widening-circles", save)
+  store_save(tab, save)
   restore(tab, "circles1/until_dawn/1/27/1590/1-10-1590,7-12-900/old/3534037397")
   expect copy_backup(tab) == "circles1/until_dawn/1/27/1590/7-12-980,1-10-1590/old/3882329726"
 }
@@ -229,12 +225,11 @@ test "a restored game that filled the circle opens at its ending, and Undo opens
     tab,
     "circles1/until_dawn/1/111111161121212121213131132231112732313134/60//old/2745457277",
   )
-  expect tab.texts(css(".ending :is(h2, .left, .total)"))
-    == ["The circle is full", "Lost, with 21 cards left", "60 points"]
-  expect stock_figures(tab)[0] == "63" and bests(tab) == ["60", "none yet"]
+  expect verdict(tab) == ["The circle is full", "Lost, with 21 cards left", "60 points"]
+  expect figure(tab, :to_place) == "63" and bests(tab) == ["60", "none yet"]
   tab.click("Undo")
-  expect pictured(tab, ".current") == "2 of lotuses" and stock_figures(tab)[0] == "64"
-  expect figures(tab)[..2] == ["60", "1"]
+  expect pictured(tab, ".current") == "2 of lotuses" and figure(tab, :to_place) == "64"
+  expect figure(tab, :score) == "60" and figure(tab, :gaps) == "1"
 }
 
 test "a restored game opens at its ending in each tab, though an ending had been put aside" {
@@ -263,16 +258,16 @@ test "a tab that missed another's save says so, and restores at the next press" 
   tab = open_until_dawn(deal_1)
   paste_backup(tab, backup_of_a(""))
   newer = `{"deal":7,"best_score":2000,"records":[[1,{"cards_left":9,"score":900}]]}`
-  tab.store(:unsent, "widening-circles", newer, is_heard: false)
+  store_save(tab, newer, is_heard: false)
   tab.click("Restore")
-  expect tab.has_text(role(:alert), "nothing was restored") and title(tab)[1] == "Deal 7"
+  expect tab.has_text(role(:alert), "nothing was restored") and title(tab) == ["Endless", "Deal 7"]
   tab.click("Restore")
-  expect figures(tab)[0] == "1,330" and bests(tab) == ["2,000", "9 left, 900"]
+  expect figure(tab, :score) == "1,330" and bests(tab) == ["2,000", "9 left, 900"]
 }
 
 test "a restore over a game that was set aside keeps that text, and ends the message" {
   tab = open_tab("/")
-  tab.store(:unsent, "widening-circles", "nonsense")
+  store_save(tab, "nonsense")
   expect says(tab).contains("set aside")
   restore(tab, backup_of_a(""))
   expect not says(tab).contains("set aside")

@@ -1,8 +1,8 @@
 import random
 import test_tabs { BrowserTab, css, open_tab, wait }
 import ./helpers {
-  bests, drawn_rings, figures, gap, open_endless, pictured, place_card, play_endless, says,
-  stock_figures,
+  bests, drawn_rings, figure, figures, gap, open_endless, pictured, place_card, play_endless, says,
+  store_save, title,
 }
 import ./rules/game { Game }
 import ./rules/recordings { digits_of, good_game, run_of_six }
@@ -31,7 +31,7 @@ test "undo takes back the card, the run and the ring that it opened, but not the
   expect drawn_rings(tab) == [".1.5...", ".71.1..", "3.....1"]
   expect pictured(tab, ".current") == "2 of moons"
   place_card(tab, "11")
-  expect figures(tab)[0] == "60" and tab.texts(css(".best dd")) == ["90"]
+  expect figure(tab, :score) == "60" and figure(tab, :best) == "90"
 }
 
 test "undo cuts a celebration short, and stops at the deal" {
@@ -50,12 +50,12 @@ test "two tabs play the same game, and a move in one drops the other's aim" {
   place_card(first, "27")
   expect says(second) == "Cleared 3-2-1 for 30 points."
   place_card(second, "33")
-  expect figures(first)[..2] == ["30", "16"]
+  expect figure(first, :score) == "30" and figure(first, :gaps) == "16"
 }
 
 test "a tab that missed the other's saves catches up, and nothing done in it erases them" {
   tab = play_endless(good_game.first(1))
-  tab.store(:unsent, "widening-circles", later_save, is_heard: false)
+  store_save(tab, later_save, is_heard: false)
   match each("play", "undo", "deal") {
     "play" => tab.click(gap("33"))
     "undo" => tab.click("Undo")
@@ -67,7 +67,7 @@ test "a tab that missed the other's saves catches up, and nothing done in it era
 
   expect figures(tab) == ["60", "17", "2", "in 1 run"] and tab.count(css(".leaving")) == 0
   tab.reload()
-  expect figures(tab) == ["60", "17", "2", "in 1 run"] and tab.texts(css(".best dd")) == ["900"]
+  expect figures(tab) == ["60", "17", "2", "in 1 run"] and figure(tab, :best) == "900"
 }
 
 // A test can't kill the browser, so this takes away what that may: everything outside `:unsent`.
@@ -78,7 +78,7 @@ test "the game and the best score outlast a browser that's killed" {
   tab.close()
 
   again = open_tab("/")
-  expect figures(again) == ["30", "17", "1", "in 2 runs"] and again.texts(css(".best dd")) == ["30"]
+  expect figures(again) == ["30", "17", "1", "in 2 runs"] and figure(again, :best) == "30"
 }
 
 test "a game that an earlier version saved carries on, with its best score" {
@@ -88,7 +88,7 @@ test "a game that an earlier version saved carries on, with its best score" {
   expect figures(tab) == ["60", "17", "2", "in 1 run"]
   tab.click("Undo")
   tab.reload()
-  expect figures(tab) == ["30", "15", "1", "in 2 runs"] and tab.texts(css(".best dd")) == ["900"]
+  expect figures(tab) == ["30", "15", "1", "in 2 runs"] and figure(tab, :best) == "900"
 }
 
 test "moves that couldn't be saved are saved with the next one that can" {
@@ -107,7 +107,7 @@ test "the game goes on when it can't be saved" {
   tab.set_storage_full(true)
   place_card(tab, "27")
   place_card(tab, "33")
-  expect figures(tab)[..2] == ["30", "16"]
+  expect figure(tab, :score) == "30" and figure(tab, :gaps) == "16"
 }
 
 test "a damaged save gives way to a fresh deal, which can be played" {
@@ -117,20 +117,20 @@ test "a damaged save gives way to a fresh deal, which can be played" {
     `{"deal":1,"moves":[{"ring":1,"spoke":6},{"ring":5,"spoke":0},{"ring":0,"spoke":0}]}`,
   )
   tab = open_tab("/")
-  tab.store(:unsent, "widening-circles", text)
+  store_save(tab, text)
   tab.reload()
-  expect figures(tab)[1] == "15"
+  expect figure(tab, :gaps) == "15"
 
   // It isn't mistaken for another tab's newer save, which would stop the game from going on.
   place_card(tab, "11")
   tab.reload()
-  expect figures(tab)[1] == "14"
+  expect figure(tab, :gaps) == "14"
 }
 
 // `earlier` is what an earlier version of the page left.
 fn open_with_saves(latest: Str?, earlier: Str? = none) -> BrowserTab {
   tab = open_tab("/")
-  tab.store(:unsent, "widening-circles", latest)
+  store_save(tab, latest)
   tab.store(:local, "widening-circles", earlier)
   tab.reload()
   tab
@@ -159,23 +159,23 @@ test "a save with a move on a ring that isn't open is set aside, and keeps its b
   rest = `"best_score":900,"records":[[1,{"cards_left":12,"score":800}]]}`
   text = `{"deal":1,"mode":"until_dawn","moves":` + "{moves},{rest}"
   tab = open_with_saves(text)
-  expect tab.texts(css(".mode, .deal, .score dd")) == ["Until dawn", "Deal 1", "0"]
-  expect stock_figures(tab)[0] == "84" and bests(tab) == ["900", "12 left, 800"]
+  expect title(tab) == ["Until dawn", "Deal 1"] and figure(tab, :score) == "0"
+  expect figure(tab, :to_place) == "84" and bests(tab) == ["900", "12 left, 800"]
   expect says_unreadable(tab)
 
   place_card(tab, "27")
   tab.reload()
-  expect figures(tab)[0] == "30" and bests(tab) == ["900", "12 left, 800"]
+  expect figure(tab, :score) == "30" and bests(tab) == ["900", "12 left, 800"]
   expect not says_unreadable(tab) and tab.stored(:unsent, "widening-circles.unread") == text
 }
 
 test "a save with a move onto a card is set aside, and one with a move into a gap isn't" {
-  (move, title, score, is_set_aside) = each(
+  (move, kind, score, is_set_aside) = each(
     (`{"ring":0,"spoke":1}`, "Until dawn", "0", true),
     (`{"ring":1,"spoke":6}`, "Endless", "30", false),
   )
   tab = open_with_saves(`{"deal":1,"moves":[` + move + `],"best_score":900}`)
-  expect tab.texts(css(".mode")) == [title] and standing(tab) == ["Deal 1", score, "900"]
+  expect tab.texts(css(".mode")) == [kind] and standing(tab) == ["Deal 1", score, "900"]
   expect says_unreadable(tab) == is_set_aside
 }
 
@@ -209,7 +209,7 @@ test "a best score is kept if it fits in 64 bits, and the game is kept either wa
 test "a save that's cut short is set aside with a word, which a first visit doesn't get" {
   is_saved = each(true, false)
   tab = open_with_saves(if is_saved { `{"deal":5,"mov` } else { none })
-  expect standing(tab) == ["Deal 1", "0", "0"] and figures(tab)[1] == "15"
+  expect standing(tab) == ["Deal 1", "0", "0"] and figure(tab, :gaps) == "15"
   expect says_unreadable(tab) == is_saved
 }
 
@@ -283,7 +283,7 @@ test "an earlier version's game stands in for one that's set aside, and the high
     (`{"deal":5,"best_score":"x"}`, ["Deal 5", "0", "900"], false),
   )
   tab = open_with_saves(text, earlier: later_save)
-  expect standing(tab) == shown.map(figure => Text(figure)) and says_unreadable(tab) == is_announced
+  expect standing(tab) == shown.map(it => Text(it)) and says_unreadable(tab) == is_announced
 }
 
 test "a game that's set aside gives way to Until dawn, unless an earlier version's stands in" {
@@ -294,7 +294,7 @@ test "a game that's set aside gives way to Until dawn, unless an earlier version
     (some(later_save), "Endless"),
   ] {
     tab = open_with_saves(text, earlier: earlier)
-    expect tab.texts(css(".mode, .deal")) == [mode, "Deal 1"] and says_unreadable(tab)
+    expect title(tab) == [mode, "Deal 1"] and says_unreadable(tab)
     tab.close()
   }
 }
@@ -309,10 +309,10 @@ test "a sound save takes nothing from an earlier version's" {
 
 test "a tab that missed a damaged save doesn't write over its best score" {
   tab = open_tab("/")
-  tab.store(:unsent, "widening-circles", `{"deal":0,"best_score":900}`, is_heard: false)
+  store_save(tab, `{"deal":0,"best_score":900}`, is_heard: false)
   tab.click(gap("27"))
   tab.reload()
-  expect standing(tab)[2] == "900"
+  expect figure(tab, :best) == "900"
 }
 
 test "once one tab has replaced a save that was set aside, another plays on without the message" {
@@ -393,7 +393,8 @@ test "moves, Undo, reloads and new games in two tabs match a stack of positions"
     best = max(best, now.score)
     expect drawn_rings(other) == ranks_of(now)
     for shown in tabs {
-      expect figures(shown)[..2] == [now.score.with_commas(), "{now.circle.gaps().size}"]
+      expect figure(shown, :score) == now.score.with_commas()
+      expect figure(shown, :gaps) == "{now.circle.gaps().size}"
       expect shown.texts(css(".deal, .best dd")) == ["Deal {now.deal}", best.with_commas()]
       expect pictured(shown, ".current") == now.card()?.name()
     }

@@ -1,5 +1,7 @@
 import test_tabs { BrowserTab, css, open_tab, wait }
-import ../helpers { figures, gap, open_backup, open_until_dawn, place_card, says, stored_save }
+import ../helpers {
+  figure, gap, has_save, open_backup, open_until_dawn, place_card, says, stored_save,
+}
 import ../rules/recordings { game_a }
 
 with test_tabs
@@ -16,7 +18,7 @@ test "Copy copies just the line that's shown, says so and changes nothing" {
   tab.click("Copy")
   expect tab.copied() == tab.value("Your backup") and copy_note(tab) == "Copied."
   tab.click("Close")
-  expect figures(tab)[0] == "30" and (stored_save(tab), tab.screen()) == (save, shown)
+  expect figure(tab, :score) == "30" and (stored_save(tab), tab.screen()) == (save, shown)
 }
 
 type RefusingCopier {}
@@ -36,7 +38,7 @@ test "after another tab's move, the line follows and isn't said to be copied" {
   (first, second) = (open_tab("/"), open_tab("/"))
   open_backup(first)
   first.click("Copy")
-  expect copy_note(first) == "Copied." and stored_save(first) is none
+  expect copy_note(first) == "Copied." and not has_save(first)
   place_card(second, "27")
   expect first.value("Your backup").contains("/27/30/") and copy_note(first) != "Copied."
 }

@@ -1,6 +1,6 @@
 // The coming beats on wider circles, beside a plain model that works on the ranks that are drawn.
 import test_tabs { css }
-import ../helpers { beams, drawn_rings, figures, gap, open_endless, place_card, says }
+import ../helpers { beams, drawn_rings, figure, gap, open_endless, place_card, says }
 import ../rules/recordings { digits_of, four_at_once, longer_rival, run_of_six, tied_rivals }
 
 with test_tabs
@@ -52,7 +52,7 @@ test "each coming beat is drawn with its rings, its runs and its gaps" {
   aim = recording.moves.reversed()[moves_left - 1]
   tab.tap(gap(digits_of(aim)))
   now = drawn_rings(tab)
-  var model = Model { rows: now, runs_cleared: figures(tab)[2].to_int() else panic("no count") }
+  var model = Model { rows: now, runs_cleared: figure(tab, :runs).to_int() else panic("no count") }
   for beat in 1..=7 {
     tab.tap(css("#beat-{beat}"))
     model.turn()
@@ -79,5 +79,5 @@ test "a game on six rings ends on the beat that the preview counted down to" {
     place_card(tab, digits_of(place))
   }
 
-  expect tab.has_text(css(".ending .summary"), "on 6 rings") and figures(tab)[1] == "0"
+  expect tab.has_text(css(".ending .summary"), "on 6 rings") and figure(tab, :gaps) == "0"
 }

@@ -1,5 +1,5 @@
 import test_tabs { css, wait }
-import ../helpers { button_at, gap, open_until_dawn, play_endless, says }
+import ../helpers { button_at, gap, open_until_dawn, play_endless, says, verdict }
 import ../rules/recordings { careless_game, game_a, game_b }
 
 with test_tabs
@@ -11,7 +11,7 @@ test "the ending gives the result, the cards left and the score, and only a win 
     (game_b, "53 53", "The circle is full | Lost, with 35 cards left | 740 points"),
   )
   tab = open_until_dawn(recording.then(last))
-  expect tab.texts(css(".ending h2, .ending .left, .ending .total")).join(" | ") == shown
+  expect verdict(tab).join(" | ") == shown
   expect tab.count(css(".sunrise, .won, .petals")) == if last == "54" { 3 } else { 0 }
 }
 

@@ -1,7 +1,7 @@
 // These tests need a real layout, so they run in Chromium.
 import math
 import test_tabs { css, open_tab }
-import ../helpers { gap, open_endless, open_until_dawn, play_endless }
+import ../helpers { gap, open_endless, open_until_dawn, play_endless, store_save, stored_save }
 import ../rules/recordings { game_a, good_game, longer_rival, tied_rivals }
 
 with test_tabs
@@ -64,8 +64,8 @@ test "the widest figures fit the window, clear of the cards in hand" {
   // One has ten runs to go to the next ring, and the other has a score in the thousands.
   (recording, moves_left) = each((tied_rivals, 8), (longer_rival, 0))
   tab = open_endless(recording.without_last(moves_left))
-  save = tab.stored(:unsent, "widening-circles") else panic("nothing was saved")
-  tab.store(:unsent, "widening-circles", save.replace(`"deal"`, `"best_score":88880,"deal"`))
+  save = stored_save(tab)
+  store_save(tab, save.replace(`"deal"`, `"best_score":88880,"deal"`))
   for (width, height) in [(320, 640), (360, 740), (640, 360), (820, 1180), (960, 544)] {
     tab.resize(width, height)
     for box in tab.bounding_boxes(css(".tally dd")) {

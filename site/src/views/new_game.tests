@@ -1,5 +1,5 @@
 import test_tabs { css, open_tab, wait }
-import ../helpers { drawn_rings, figures, play_endless, says }
+import ../helpers { drawn_rings, figure, figures, play_endless, says }
 import ../rules/recordings { careless_game, good_game }
 
 with test_tabs
@@ -15,7 +15,7 @@ test "a new game starts afresh, and keeps the best score" {
   tab.type(field, "42")
   tab.click("Deal")
   expect figures(tab) == ["0", "15", "0", "in 3 runs"]
-  expect tab.texts(css(".best dd")) == ["60"] and tab.texts(css(".deal")) == ["Deal 42"]
+  expect figure(tab, :best) == "60" and tab.texts(css(".deal")) == ["Deal 42"]
   expect says(tab).starts_with("Place the") and tab.is_disabled("Undo")
 }
 
@@ -43,7 +43,7 @@ test "a number that isn't a deal can't be played, and Cancel keeps the game" {
   tab.type(field, each("", "0", "1000000", "seven"))
   expect tab.is_disabled("Deal")
   tab.click("Cancel")
-  expect figures(tab)[0] == "30" and not tab.is_visible("Cancel")
+  expect figure(tab, :score) == "30" and not tab.is_visible("Cancel")
 }
 
 test "Enter, pressed twice on New game, keeps the game that's being played" {

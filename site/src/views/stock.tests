@@ -1,7 +1,7 @@
 // Until dawn, as its stock runs out.
 import test_tabs { css, open_tab, wait }
 import ../helpers {
-  figures, gap, marks, open_endless, open_until_dawn, pictured, place_card, stock_figures,
+  figure, gap, marks, open_endless, open_until_dawn, pictured, place_card, stock_figures, title,
 }
 import ../rules/recordings { game_a }
 
@@ -11,9 +11,9 @@ test "a first visit counts the cards to place and on the rings, and a reload is 
   tab = open_tab("/")
   expect stock_figures(tab) == ["84", "6"] and tab.texts(css(".goal dd")) == ["10 or fewer"]
   place_card(tab, "27")
-  expect figures(tab)[0] == "30" and stock_figures(tab) == ["83", "4"]
+  expect figure(tab, :score) == "30" and stock_figures(tab) == ["83", "4"]
   tab.reload()
-  expect tab.texts(css(".mode, .deal")) == ["Until dawn", "Deal 1"]
+  expect title(tab) == ["Until dawn", "Deal 1"]
   expect stock_figures(tab) == ["83", "4"]
 }
 
@@ -41,6 +41,7 @@ test "a save from before there were two games is Endless, and goes on past the 8
   shown = tab.screen()
   wait(15s)
   expect tab.screen() == shown
-  expect tab.texts(css(".mode")) == ["Endless"] and figures(tab)[..2] == ["1,330", "22"]
+  expect tab.texts(css(".mode")) == ["Endless"]
+  expect figure(tab, :score) == "1,330" and figure(tab, :gaps) == "22"
   expect pictured(tab, ".current") == "7 of lotuses" and tab.count(css(".stock, .closing")) == 0
 }
