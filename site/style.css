@@ -6,6 +6,7 @@
   --night: #150f26;
   --dusk: #241a3b;
   --line: #f6c15b2e;
+  --edge: #f6c15b66;
   --gold: #f6c15b;
   --ivory: #fdf3dc;
   --faint: #b9abc9;
@@ -48,7 +49,7 @@ h2, .player dt {
 }
 
 /* No spoke points at the floor's top corners, so a button there covers no card. */
-.corner { position: absolute; top: 0; right: 0.4rem; border: 1px solid #f6c15b66; border-radius: 1rem; color: var(--gold); font-size: 0.8rem }
+.corner { position: absolute; top: 0; right: 0.4rem; border: 1px solid var(--edge); border-radius: 1rem; color: var(--gold); font-size: 0.8rem }
 
 /* A high-contrast theme leaves a pressed button its own pale colors, unless it's told not to. */
 @media (forced-colors: active) {

@@ -1,4 +1,3 @@
-header { display: flex; justify-content: space-between; align-items: center }
 .line { display: flex; gap: 0.5rem; margin-top: 0.4rem }
 .line input { flex: 1; min-width: 0; font-family: monospace; text-overflow: ellipsis }
 form p { margin: 0 }

@@ -1,19 +1,14 @@
 // Taking a game, the best score and the records to another browser.
 import browser
-import icons { Icon }
 import widgets/dialog
 import ../backups { read_backup }
 import ../copying { Copier }
 import ../session
+import ./dialog_header { DialogHeader }
 
 pub view Backup(on.restore, on.close) {
   <dialog.Dialog aria-label="Backup" on.close={on.close()}>
-    <header>
-      <h3>"Backup"</h3>
-      <button class="ghost icon" aria-label="Close" on.click={on.close()}>
-        <Icon name={icons.x}/>
-      </button>
-    </header>
+    <DialogHeader title="Backup" on.close={on.close()}/>
     <Line text={session.backup()}/>
     <Restore on.restore={on.restore()}/>
   </dialog.Dialog>

@@ -22,7 +22,7 @@ li + li { border-top: 1px solid var(--line) }
   place-items: center;
   width: 1.6rem;
   height: 1.6rem;
-  border: 1px solid #f6c15b66;
+  border: 1px solid var(--edge);
   border-radius: 50%;
   color: var(--faint);
   font-size: 0.85rem;

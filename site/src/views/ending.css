@@ -40,12 +40,20 @@ p { margin: 0 }
 .won h2 { color: #8f1d4f; font: 700 1.7em/1.2 var(--font-heading); letter-spacing: 0; text-transform: none }
 .won .total { color: #7a2f10; font-size: 2.2em }
 .won .primary { background: var(--dusk); color: var(--gold) }
-.won .ghost:not(:hover) { color: inherit }
 .won button:focus-visible { outline: 2px solid var(--dusk) }
 
-.petals { position: absolute; inset: -15%; width: 130%; max-width: none; height: 130%; fill: #ffc94d; pointer-events: none }
+.petals {
+  position: absolute;
+  inset: -15%;
+  width: 130%;
+  max-width: none;
+  height: 130%;
+  fill: #ffc94d;
+  pointer-events: none;
+  animation: bloom calc(var(--turn) * 5) ease-out;
+}
+
 .petals path:nth-child(even) { fill: #ff7fa8 }
-.petals { animation: bloom calc(var(--turn) * 5) ease-out }
 
 @keyframes bloom {
   from { opacity: 0; rotate: -90deg }

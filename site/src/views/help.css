@@ -1,5 +1,4 @@
 .help { width: 56rem; max-width: calc(100vw - 1.5rem); --card-size: 2.3rem }
-header { display: flex; justify-content: space-between; align-items: center }
 .pages { display: grid; grid-template-columns: repeat(auto-fit, minmax(min(20rem, 100%), 1fr)); gap: 0 2.5rem; margin: 0 }
 
 h4 { margin: 1rem 0 0.3rem; color: var(--gold); font: 1.05rem var(--font-heading) }

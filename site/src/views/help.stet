@@ -9,15 +9,11 @@ import ../rules/dawn { closing_beats, goal, stock_size }
 import ../rules/run { points_for_length }
 import ../rules/spoke { runs_to_clear }
 import ./card { Picture }
+import ./dialog_header { DialogHeader }
 
 pub view Help(on.close) {
   <dialog.Dialog class="help" aria-label="The rules" on.close={on.close()}>
-    <header>
-      <h3>"How to play"</h3>
-      <button class="ghost icon" aria-label="Close" on.click={on.close()}>
-        <Icon name={icons.x}/>
-      </button>
-    </header>
+    <DialogHeader title="How to play" on.close={on.close()}/>
     <div class="pages">
       <div><Rules/><Backups/></div>
       <div><Games/><Planning/></div>

@@ -4,7 +4,7 @@
 .marigolds.small { stroke: #c23a6b; stroke-width: 4; stroke-dashoffset: 0.5 }
 
 .little-lamp > * { transition: all var(--turn) var(--turn) }
-.little-lamp circle { fill: var(--dusk); stroke: #f6c15b66 }
+.little-lamp circle { fill: var(--dusk); stroke: var(--edge) }
 .bowl { fill: #7b5560 }
 .flame { fill: #fff0b8; scale: 0 }
 

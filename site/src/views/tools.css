@@ -1,6 +1,6 @@
 .tools { grid-area: tools; display: flex; gap: 0.2rem; justify-content: end; align-items: start }
 .icon:not(:hover) { background: none; color: var(--faint) }
-.new { border: 1px solid #f6c15b66; color: var(--gold) }
+.new { border: 1px solid var(--edge); color: var(--gold) }
 
 @media (width < 60rem) {
   .tools { gap: 0 }
