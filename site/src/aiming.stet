@@ -27,6 +27,8 @@ data Tap {
 }
 
 var trial: Trial? = none
+
+// This is always replaced whole. An edit of one field slows the same event's save, if it's large.
 var tap = Tap {}
 
 // In pixels from the window's top left corner. It's none while no pointer hovers over the page.
@@ -56,7 +58,7 @@ pub fn press_place(event: PointerEvent, place: Place) {
 // The card stays where it is while a coming beat is shown, so that it turns with the rest.
 fn set_trial(next: Trial?) {
   if session.beats_ahead > 0 { return }
-  if next?.place != @trial?.place { @tap.may_place = false }
+  if next?.place != @trial?.place { @tap = Tap { ..@tap, may_place: false } }
   @trial = next
 }
 
@@ -86,13 +88,16 @@ pub fn let_go_if_pointer_has_left() {
 // Placing it.
 
 pub fn press_floor(event: PointerEvent) {
-  @tap.is_under_way = pointer_of(event).taps
-  if @tap.is_under_way { @tap.may_place = @aim is not none }
+  @tap = if pointer_of(event).taps {
+    Tap { is_under_way: true, may_place: @aim is not none }
+  } else {
+    Tap { ..@tap, is_under_way: false }
+  }
 }
 
 pub fn click_place(event: PointerEvent, place: Place) {
   is_tap = @tap.is_under_way or pointer_of(event).taps
-  @tap.is_under_way = false
+  @tap = Tap { ..@tap, is_under_way: false }
   if not is_tap or (@tap.may_place and @aim == place) { session.play(place) } else { pin_at(place) }
 }
 

@@ -10,18 +10,17 @@ import ./save_slots { save_slots }
 import ./saves { Backup }
 
 live slots = save_slots(on.outside_change: come_to_rest())
-live saved = @slots.saved
-live deal = @saved.deal
-live mode = @saved.mode
+live deal = @slots.saved.deal
+live mode = @slots.saved.mode
 live first_position = Game(@deal, mode: @mode)
-live after_last_move = @first_position.after(@saved.moves)
+live after_last_move = @first_position.after(@slots.saved.moves)
 
 pub live game = @after_last_move.after_closing(beats: pacing.closing_beats_shown)
 pub live is_closing = pacing.is_dancing and @after_last_move.is_closing()
 pub live is_under_way = not @game.moves.is_empty() and @game.awaits_card()
-pub live best_score = @saved.best_score
-pub live records = @saved.records
-pub live is_new_record = @saved.is_new_record
+pub live best_score = @slots.saved.best_score
+pub live records = @slots.saved.records
+pub live is_new_record = @slots.saved.is_new_record
 pub live is_save_set_aside = @slots.is_set_aside
 
 // A game is won as its last closing beat begins, and the page says so once that beat is over.
@@ -72,17 +71,17 @@ pub fn start(new_deal: Deal, new_mode: Mode) {
 }
 
 // This isn't a live value, so that no move has to wait for it.
-pub fn backup() -> Text { write_backup(@saved) }
+pub fn backup() -> Text { write_backup(@slots.saved) }
 
 // Returns false if another tab's save came first, and so nothing was restored.
 pub fn restore(backed_up: Backup) -> Bool {
-  if not @slots.store(@saved.with_backup(backed_up)) { return false }
+  if not @slots.store(@slots.saved.with_backup(backed_up)) { return false }
   come_to_rest()
   @redraw_key += 1
   true
 }
 
-fn save(next: Game) -> Bool { @slots.store(@saved.with_game(next)) }
+fn save(next: Game) -> Bool { @slots.store(@slots.saved.with_game(next)) }
 
 pub fn come_to_rest() {
   pacing.stop()
